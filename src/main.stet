@@ -1,0 +1,40 @@
+// The command line, and the exit codes.
+import cli
+import io
+import printf
+import system
+import ./scratch
+
+// Tests how a folder treats saved files.
+type Command =
+  | clean(folder: cli.File, Clean)  // remove what crashed runs have left in a folder
+
+data Clean {
+  other_machines: Bool,  // also clean up after other machines, whose runs must have ended
+}
+
+Command is cli.Cli
+Clean is cli.Cli
+
+const exit_ok: u8 = 0
+const exit_unmet: u8 = 1
+const exit_unfinished: u8 = 3
+
+fn complain(exit_code: u8, message: Str) -> u8 {
+  io.report(exit_code, "will-saves-work: {system.unquoted_line(message)}")
+}
+
+fn clean(folder: Path, options: Clean) -> u8 {
+  leftovers = scratch.remove_leftovers(io.Folder.open_to_edit(folder), options.other_machines)
+  for leftover in leftovers { Console.print(printf.replace_control_chars(leftover.text())) }
+  if leftovers.all(leftover => leftover.outcome is :removed) { exit_ok } else { exit_unmet }
+}
+
+fn main() -> u8 {
+  command = cli.read<Command>("will-saves-work") catch e { return cli.report(e) }
+  match command {
+    :clean(folder, options) => clean(folder.path(), options)
+  } catch e {
+    complain(exit_unfinished, "{e}")
+  }
+}

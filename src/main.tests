@@ -1,0 +1,72 @@
+// These tests run the real main on a simulated machine.
+import server/scenarios { CommandResult, main_host, read_file, run_command, write_file }
+import ./names { Owner, Run }
+import ./samples { Version }
+
+// Runs a test's commands on a machine whose folder "share" has one file of a user's.
+fn with_share(scene: fn()) {
+  scenarios.run(main, autostart: false, files: [("share/budget", "figures")], scene)
+}
+
+fn names_in(folder: Path) -> List<Text> {
+  main_host()
+    .run_function(() => io.list_names(folder) catch _ { panic("the test made this folder") })
+}
+
+// A run whose process is gone.
+fn crashed_run(host: Str) -> Run {
+  Run(Owner { machine: names.machine_tag(host), pid: 99_999, start_time: 1 }, 7)
+}
+
+fn leave_file(run: Run, name: Str, contents: [u8]) -> Text {
+  path = "share/{run.folder_name}/{name}"
+  write_file(path, contents)
+  path
+}
+
+test "clean removes what a crashed run left" with scenarios {
+  with_share(() => {
+    run = crashed_run("server")
+    _ = leave_file(run, run.file_name(1, :document), Version.original.bytes())
+    _ = leave_file(run, run.file_name(1, :draft), Version.first.bytes()[..100])
+    _ = leave_file(run, run.file_name(1, :lock), "")
+    expect run_command("clean share") == CommandResult { stdout: "removed {run.folder_name}\n" }
+    expect names_in("share") == ["budget"]
+  })
+}
+
+test "clean keeps what anyone else put there" with scenarios {
+  with_share(() => {
+    run = crashed_run("server")
+    own = leave_file(run, run.file_name(1, :draft), Version.first.bytes())
+    edited = leave_file(run, run.file_name(1, :document), "My own notes")
+    dropped = leave_file(run, "document", "")
+    nested = leave_file(run, "{run.file_name(1, :backup)}/inner", "")
+    write_file("share/will-saves-work-results/{run.file_name(1, :draft)}", "")
+
+    result = run_command("clean share")
+    expect result.exit_code == 1 and result.stdout.contains("files that aren't the tester's")
+    expect read_file(own) is none
+    expect read_file(edited) == "My own notes"
+    expect read_file(dropped) == "" and read_file(nested) == ""
+    expect names_in("share/will-saves-work-results").size == 1
+  })
+}
+
+test "clean leaves another machine's run alone, unless it's told otherwise" with scenarios {
+  with_share(() => {
+    run = crashed_run("laptop")
+    path = leave_file(run, run.file_name(1, :lock), "")
+    expect run_command("clean share").exit_code == 1
+    expect read_file(path) == ""
+    expect run_command("clean share --other-machines").exit_code == 0
+    expect names_in("share") == ["budget"]
+  })
+}
+
+test "a folder that's missing is reported" with scenarios {
+  with_share(() => {
+    result = run_command("clean nowhere")
+    expect result.exit_code == 3 and result.stderr.contains("no such file or folder")
+  })
+}

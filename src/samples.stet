@@ -1,0 +1,48 @@
+// The only bytes that the tester ever writes: three versions of a sample document.
+
+// Each version spans several disk blocks, and they differ in length, so that a stale size shows.
+pub table Version | title: Str               | line_count: Int {
+  original        | "the old version"        | 240
+  first           | "the new version"        | 320
+  second          | "the second new version" | 160
+}
+
+fn make_sample(version: Version) -> Text {
+  var text = ""
+  for line in 0..version.line_count {
+    text.add("{version.name} version of will-saves-work's test data, line {line}\n")
+  }
+
+  text
+}
+
+const samples: List<Text> = Version.all.map(version => make_sample(version))
+
+// No file of the tester's is larger than this.
+pub const max_bytes = samples.map(sample => sample.size).max() else 0
+
+pub fn Version.bytes(self) -> [u8] { samples[Int(self)].bytes }
+
+// Returns true if the tester could have written every one of these bytes. That includes a part of
+// a version, and the zeros or the mixture of versions that a power cut may leave.
+pub fn is_test_data(bytes: [u8]) -> Bool {
+  if bytes.size > max_bytes { return false }
+  for at, byte in bytes {
+    if byte != 0 and not samples.any(sample => sample.get(at) == byte) { return false }
+  }
+
+  true
+}
+
+test "whatever a crash leaves of a version is test data" (version: Version, cut: u16, hole: u16) {
+  var bytes = copy version.bytes().first_items(cut)
+  if hole < bytes.size { bytes[hole] = 0 }
+  expect is_test_data(bytes)
+}
+
+test "a version that someone has edited isn't test data" (version: Version, at: u16) {
+  var bytes = copy version.bytes()
+  bytes[Int(at) % bytes.size] = '!'
+  expect not is_test_data(bytes)
+  expect not is_test_data(concat([version.bytes(), "My own notes"]))
+}

@@ -1,0 +1,109 @@
+// A run's test subfolder: making it, and removing the tester's own files from it.
+import file_details
+import io
+import system
+import unix
+import ./names { Owner, Run }
+import ./samples
+
+pub type Scratch { pub readonly run: Run, pub readonly folder: io.Folder }
+
+// What cleaning up did with one run's subfolder.
+pub type Outcome =
+  | removed
+  | kept(List<Text>)  // It has these files, which aren't the tester's.
+  | running
+  | other_machine
+  | failed(io.Error)
+
+pub data Leftover { name: Text, outcome: Outcome }
+
+// The system won't say which process or machine this is.
+pub data NoIdentity { reason: system.FsError }
+
+fn this_machine() -> Text {
+  match Process.host_name() {
+    :ok(name) => names.machine_tag(name)
+    :failed(reason) => fail NoIdentity { reason }
+  }
+}
+
+// Returns true unless that process, on this machine, is known to have ended.
+fn may_be_running(owner: Owner) -> Bool {
+  match Machine.process(owner.pid) {
+    :ok(process) => process.start_time is none or process.start_time == owner.start_time
+    :failed(reason) => reason is not :missing
+  }
+}
+
+pub fn Scratch.open(parent: io.Folder, run: Run) -> Scratch {
+  Scratch { run, folder: parent.subfolder(run.folder_name) }
+}
+
+// A file is the tester's if it has one of this run's names, and holds nothing that anyone else
+// wrote. So one that somebody has opened and saved their own work in is theirs.
+fn Scratch.is_own(self, name: Str) -> Bool {
+  if not @run.has_file_name(name) { return false }
+  stat = @folder.stat(name) else return false
+  match stat.kind {
+    :file => stat.size <= samples.max_bytes and samples.is_test_data(@folder.read(name))
+    :link => @run.has_file_name(file_details.link_target_in(@folder, name).utf8_lossy())
+    else => false
+  }
+}
+
+// Removes the tester's own files, and returns the names of the rest.
+pub fn Scratch.sweep(self) -> List<Text> {
+  var kept = List<Text>()
+  for name in @folder.list_names() {
+    if @is_own(name) { @folder.remove(name, durable: false) } else { kept.push(name) }
+  }
+
+  kept
+}
+
+// Removes a run's files, and then its subfolder if that leaves it empty.
+pub fn remove(parent: io.Folder, run: Run) -> Outcome {
+  {
+    kept = Scratch.open(parent, run).sweep()
+    if parent.remove_folder_if_empty(run.folder_name, durable: false) {
+      :removed
+    } else {
+      :kept(kept)
+    }
+  } catch e {
+    :failed(e)
+  }
+}
+
+// Cleans up after earlier runs. Whether a run on another machine has ended can't be told from
+// here, so those are left alone unless the operator vouches for it.
+pub fn remove_leftovers(parent: io.Folder, other_machines: Bool) -> List<Leftover> {
+  machine = this_machine()
+  var leftovers = List<Leftover>()
+  for name in parent.list_names() {
+    run = Run.of_folder(name) else continue
+    is_local = run.owner.machine == machine
+    outcome: Outcome = if is_local and may_be_running(run.owner) {
+      :running
+    } else if is_local or other_machines {
+      remove(parent, run)
+    } else {
+      :other_machine
+    }
+
+    leftovers.push(Leftover { name, outcome })
+  }
+
+  leftovers
+}
+
+pub fn Leftover.text(self) -> Text {
+  match @outcome {
+    :removed => "removed {@name}"
+    :kept(others) => "kept {@name}: it has files that aren't the tester's: {others.join(", ")}"
+    :running => "kept {@name}: that run is still going"
+    :other_machine => "kept {@name}: it's another machine's (see clean --other-machines)"
+    :failed(e) => "couldn't remove {@name}: {e.unquoted()}"
+  }
+}
