@@ -3,11 +3,14 @@ import cli
 import io
 import printf
 import system
-import ./scratch
+import ./names { Run }
+import ./scratch { Scratch }
+import ./writer
 
 // Tests how a folder treats saved files.
 type Command =
-  | clean(folder: cli.File, Clean)  // remove what crashed runs have left in a folder
+  | clean(folder: cli.File, Clean)       // remove what crashed runs have left in a folder
+  | writer(folder: cli.File, run: Text)  // (internal) be one of a run's child writers
 
 data Clean {
   other_machines: Bool,  // also clean up after other machines, whose runs must have ended
@@ -18,6 +21,7 @@ Clean is cli.Cli
 
 const exit_ok: u8 = 0
 const exit_unmet: u8 = 1
+const exit_usage: u8 = 2
 const exit_unfinished: u8 = 3
 
 fn complain(exit_code: u8, message: Str) -> u8 {
@@ -30,10 +34,17 @@ fn clean(folder: Path, options: Clean) -> u8 {
   if leftovers.all(leftover => leftover.outcome is :removed) { exit_ok } else { exit_unmet }
 }
 
+fn be_writer(folder: Path, subfolder: Str) -> u8 {
+  run = Run.of_folder(subfolder) else return complain(exit_usage, "that isn't a test subfolder")
+  writer.serve(Scratch.open(io.Folder.open_to_edit(folder), run))
+  exit_ok
+}
+
 fn main() -> u8 {
   command = cli.read<Command>("will-saves-work") catch e { return cli.report(e) }
   match command {
     :clean(folder, options) => clean(folder.path(), options)
+    :writer(folder, run) => be_writer(folder.path(), run)
   } catch e {
     complain(exit_unfinished, "{e}")
   }

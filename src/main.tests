@@ -70,3 +70,7 @@ test "a folder that's missing is reported" with scenarios {
     expect result.exit_code == 3 and result.stderr.contains("no such file or folder")
   })
 }
+
+test "a writer refuses to work outside a test subfolder" with scenarios {
+  with_share(() => { expect run_command("writer . share").exit_code == 2 })
+}
