@@ -4,11 +4,14 @@ import io
 import printf
 import system
 import ./names { Run }
-import ./scratch { Scratch }
+import ./probes
+import ./scratch { Leftover, Scratch }
+import ./trial { Lab }
 import ./writer
 
 // Tests how a folder treats saved files.
 type Command =
+  | check(folder: cli.File)              // test a folder
   | clean(folder: cli.File, Clean)       // remove what crashed runs have left in a folder
   | writer(folder: cli.File, run: Text)  // (internal) be one of a run's child writers
 
@@ -28,6 +31,29 @@ fn complain(exit_code: u8, message: Str) -> u8 {
   io.report(exit_code, "will-saves-work: {system.unquoted_line(message)}")
 }
 
+fn warn(leftover: Leftover) { _ = complain(exit_ok, leftover.text()) }
+
+fn check(folder: Path) -> u8 {
+  parent = io.Folder.open_to_edit(folder)
+  for leftover in scratch.remove_leftovers(parent, other_machines: false) { warn(leftover) }
+  run = scratch.create(parent)
+  exit_code = {
+    var lab = Lab(folder, Scratch.open(parent, run))
+    for (feature, failure) in probes.probe_all(edit lab) {
+      Console.print("{feature.title}: {if failure is none { "works" } else { "doesn't work" }}")
+    }
+
+    exit_ok
+  } catch e {
+    complain(exit_unfinished, "{e}")
+  }
+
+  outcome = as_cleanup(() => scratch.remove(parent, run))
+  if outcome is :removed { return exit_code }
+  warn(Leftover { name: run.folder_name, outcome })
+  exit_unfinished
+}
+
 fn clean(folder: Path, options: Clean) -> u8 {
   leftovers = scratch.remove_leftovers(io.Folder.open_to_edit(folder), options.other_machines)
   for leftover in leftovers { Console.print(printf.replace_control_chars(leftover.text())) }
@@ -43,6 +69,7 @@ fn be_writer(folder: Path, subfolder: Str) -> u8 {
 fn main() -> u8 {
   command = cli.read<Command>("will-saves-work") catch e { return cli.report(e) }
   match command {
+    :check(folder) => check(folder.path())
     :clean(folder, options) => clean(folder.path(), options)
     :writer(folder, run) => be_writer(folder.path(), run)
   } catch e {

@@ -5,7 +5,13 @@ import ./samples { Version }
 
 // Runs a test's commands on a machine whose folder "share" has one file of a user's.
 fn with_share(scene: fn()) {
-  scenarios.run(main, autostart: false, files: [("share/budget", "figures")], scene)
+  scenarios.run(
+    main,
+    autostart: false,
+    files: [("share/budget", "figures")],
+    other_programs: _ => main(),
+    scene,
+  )
 }
 
 fn names_in(folder: Path) -> List<Text> {
@@ -73,4 +79,12 @@ test "a folder that's missing is reported" with scenarios {
 
 test "a writer refuses to work outside a test subfolder" with scenarios {
   with_share(() => { expect run_command("writer . share").exit_code == 2 })
+}
+
+test "check works in a subfolder, and removes it" with scenarios {
+  with_share(() => {
+    expect run_command("check share")
+      == CommandResult { stdout: "replacing a file by renaming: works\n" }
+    expect names_in("share") == ["budget"]
+  })
 }

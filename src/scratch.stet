@@ -28,6 +28,24 @@ fn this_machine() -> Text {
   }
 }
 
+fn this_process() -> Owner {
+  pid = Process.pid()
+  match Machine.process(pid) {
+    :ok(process) => Owner { machine: this_machine(), pid, start_time: process.start_time else 0 }
+    :failed(reason) => fail NoIdentity { reason }
+  }
+}
+
+// Makes a new run's subfolder, which only this user may enter. It never takes over one that exists.
+pub fn create(parent: io.Folder) -> Run {
+  run = Run(this_process(), u32(Random.below(1 << 32)))
+  if Fs.mkdir(parent.handle.below(run.folder_name), :private) is :failed(reason) {
+    fail parent.error("", reason)
+  }
+
+  run
+}
+
 // Returns true unless that process, on this machine, is known to have ended.
 fn may_be_running(owner: Owner) -> Bool {
   match Machine.process(owner.pid) {

@@ -1,0 +1,128 @@
+// One experiment in the test subfolder: fresh files, up to two child writers, and a record of what
+// has happened so far. Probes and the trials of saving methods are both written with it.
+import io
+import system
+import tasks
+import ./child { Child }
+import ./names { Role }
+import ./reader { Sighting }
+import ./samples { Version }
+import ./scratch { Scratch }
+import ./steps { Step }
+import ./writer { Actor, Answer, Order }
+
+// What happened, in order. The last event is the one that went wrong.
+pub type Sequence = List<Text>
+
+// The failure that ends a trial when the folder or a method doesn't do what it should.
+pub data Mishap { sequence: Sequence }
+
+// Where trials take place. `parent` is the folder under test, which child writers open again.
+pub type Lab { parent: Path, scratch: Scratch, trial_count: Int = 0 }
+
+pub fn Lab.new(parent: Path, take scratch: Scratch) -> Lab { Lab { parent, scratch } }
+
+pub type Trial {
+  lab: read Lab,
+  number: Int,
+  writers: Map<Actor, Child> = Map(),
+  events: Sequence = [],
+}
+
+// Runs a trial that starts with the old version of the document, and returns the sequence that
+// ended it, if something went wrong. Its writers and files are gone afterward.
+pub fn Lab.attempt<E>(edit self, script: fn(edit Trial) fails E | Mishap) -> Sequence? {
+  @trial_count += 1
+  var trial = Trial { lab: self, number: @trial_count }
+  trial.put(:document, :original)
+  var failure: Sequence? = none
+  script(edit trial) catch Mishap(mishap) { failure = mishap.sequence }
+  for actor in Actor.all { trial.end_writer(actor) }
+  _ = @scratch.sweep()
+  failure
+}
+
+pub fn Trial.folder(self) -> read io.Folder { @lab.scratch.folder }
+
+pub fn Trial.name(self, role: Role) -> Text { @lab.scratch.run.file_name(@number, role) }
+
+fn Trial.place(self, role: Role) -> system.At { @folder().handle.below(@name(role)) }
+
+// Makes a file that's there before the story starts.
+pub fn Trial.put(self, role: Role, version: Version) {
+  file = @folder().create_new(@name(role), none, mode: 0o600)
+  file.write_at(0, version.bytes())
+  file.close()
+}
+
+pub fn Trial.note(edit self, take event: Text) { @events.push(event) }
+
+// Returns the events so far, and then one that went wrong.
+pub fn Trial.ending_in(self, take event: Text) -> Mishap { Mishap { sequence: @events + [event] } }
+
+// Asks a writer for one step, and starts the writer if need be. It isn't recorded as an event.
+pub fn Trial.ask(edit self, actor: Actor, step: Step) -> Answer {
+  if not @writers.has(actor) { @writers[actor] = Child.start(@lab.parent, @lab.scratch.run) }
+  edit writer = @writers.get(actor) else panic("it has been started")
+  answer = writer.ask(Order { trial: @number, actor, step })
+  answer else fail @ending_in("{describe(actor, step)}: no answer in {child.patience}")
+}
+
+pub fn describe(actor: Actor, step: Step) -> Text { "{actor.title}: {step.title()}" }
+
+// Has a writer carry out steps, all of which have to succeed.
+pub fn Trial.run(edit self, actor: Actor, steps: [Step]) {
+  for step in steps {
+    match @ask(actor, step) {
+      :done => @note(describe(actor, step))
+      :held(why) | :failed(why) => fail @ending_in("{describe(actor, step)}: fails, {why}")
+    }
+  }
+}
+
+// Has the first writer carry out a step while the reader keeps reading the document, and reads it
+// once more afterward. Returns the sequence, if the reader saw anything but a whole version.
+pub fn Trial.run_watched(edit self, step: Step) -> Mishap? {
+  document = @place(:document)
+  var during: Sighting? = none
+  tasks.cancel_when_with(
+    edit during,
+    () => @run(:first, [step]),
+    seen => { seen = reader.watch(document) },
+  )
+  after = reader.look(document)
+  if not after.is_old_or_new() {
+    return @ending_in("reader: reads the document and {after.title()}")
+  }
+
+  during.map(seen => @ending_in("reader: reads the document during that step and {seen.title()}"))
+}
+
+fn Trial.end_writer(edit self, actor: Actor) {
+  if take @writers.swap_remove(actor) is some(writer) { writer.kill() }
+}
+
+pub fn Trial.kill(edit self, actor: Actor) {
+  @end_writer(actor)
+  @note("{actor.title}: is killed")
+}
+
+// Returns the sequence, unless the reader finds one of these.
+pub fn Trial.check(self, role: Role, allowed: [Sighting]) -> Mishap? {
+  seen = reader.look(@place(role))
+  if allowed.has(seen) { none } else { @ending_in("reader: reads {role.title} and {seen.title()}") }
+}
+
+// Ends the trial unless the reader finds this.
+pub fn Trial.confirm(self, role: Role, wanted: Sighting) {
+  if @check(role, [wanted]) is some(mishap) { fail mishap }
+}
+
+// Ends the trial unless a step is turned away because the lock or the name is taken.
+pub fn Trial.confirm_kept_out(edit self, actor: Actor, step: Step) {
+  match @ask(actor, step) {
+    :held(_) => {}
+    :done => fail @ending_in("{describe(actor, step)}: isn't kept out")
+    :failed(why) => fail @ending_in("{describe(actor, step)}: fails, {why}")
+  }
+}
