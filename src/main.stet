@@ -3,8 +3,10 @@ import cli
 import io
 import printf
 import system
+import ./evidence { Evidence }
 import ./names { Run }
 import ./probes
+import ./report
 import ./scratch { Leftover, Scratch }
 import ./trial { Lab }
 import ./writer
@@ -39,10 +41,9 @@ fn check(folder: Path) -> u8 {
   run = scratch.create(parent)
   exit_code = {
     var lab = Lab(folder, Scratch.open(parent, run))
-    for (feature, failure) in probes.probe_all(edit lab) {
-      Console.print("{feature.title}: {if failure is none { "works" } else { "doesn't work" }}")
-    }
-
+    var evidence = Evidence {}
+    probes.probe_all(edit lab, edit evidence)
+    io.write_stdout(report.features_section(evidence))
     exit_ok
   } catch e {
     complain(exit_unfinished, "{e}")

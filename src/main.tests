@@ -1,5 +1,7 @@
 // These tests run the real main on a simulated machine.
+import system { FakeDisk }
 import server/scenarios { CommandResult, main_host, read_file, run_command, write_file }
+import ./features { Feature }
 import ./names { Owner, Run }
 import ./samples { Version }
 
@@ -81,10 +83,50 @@ test "a writer refuses to work outside a test subfolder" with scenarios {
   with_share(() => { expect run_command("writer . share").exit_code == 2 })
 }
 
-test "check works in a subfolder, and removes it" with scenarios {
+// Returns the features that a report doesn't say yes to.
+fn lacking(output: Str) -> List<Feature> {
+  Feature.all.filter(feature => {
+    not output.lines().any(line => line.trim().strip_prefix(feature.title)?.trim() == "yes")
+  })
+}
+
+test "check probes in a subfolder, and removes it" with scenarios {
   with_share(() => {
-    expect run_command("check share")
-      == CommandResult { stdout: "replacing a file by renaming: works\n" }
+    result = run_command("check share")
+    expect result.exit_code == 0 and result.stderr == ""
+    expect lacking(result.stdout) == [:ignored_case]
+    expect names_in("share") == ["budget"]
+  })
+}
+
+// Ways in which a folder differs from an ordinary local one.
+type Quirk = no_links | no_exchange | no_flock | no_folder_flush | ignores_case | fixed_mode
+
+fn give_quirk(edit disk: FakeDisk, quirk: Quirk) {
+  match quirk {
+    :no_links => disk.supports_links = false
+    :no_exchange => disk.supports_swaps = false
+    :no_flock => disk.has_flock = false
+    :no_folder_flush => disk.can_sync_folders = false
+    :ignores_case => disk.ignores_case = true
+    :fixed_mode => disk.fixed_mode = 0o755
+  }
+}
+
+table lacking_with(quirk: Quirk) -> List<Feature> {
+  :no_links        => [:hard_links, :symbolic_links, :ignored_case]
+  :no_exchange     => [:exchanging, :ignored_case]
+  :no_flock        => [:whole_file_locks, :ignored_case]
+  :no_folder_flush => [:folder_flush, :ignored_case]
+  :ignores_case    => [:distinct_case]
+  :fixed_mode      => [:permissions, :ignored_case]
+}
+
+test "the probes find just what a folder lacks" with scenarios {
+  quirk = each(Quirk.all)
+  with_share(() => {
+    main_host().edit_disk(disk => give_quirk(edit disk, quirk))
+    expect lacking(run_command("check share").stdout) == lacking_with(quirk)
     expect names_in("share") == ["budget"]
   })
 }

@@ -1,10 +1,51 @@
 // A probe for each feature. A call that succeeds isn't enough: a probe looks for its effect too.
+// Flushes are the exception, since only a power cut would show what they did.
+import file_details
+import system { FileTime }
+import tasks
+import ./evidence { Evidence, Finding, Precision }
 import ./features { Feature }
 import ./names { Role }
-import ./steps { Step }
-import ./trial { Lab, Sequence, Trial }
+import ./reader
+import ./steps { Lock, Step }
+import ./trial { Lab, Trial }
+
+// A gap inside one system call is brief, so the reader gets this many chances to see one.
+const watched_rounds = 40
+
+// An even second, which even FAT can store.
+const base_time_nanos = 1_700_000_000_000_000_000
 
 fn write_new(role: Role) -> List<Step> { [:create(role), :write(:first), :write(:second), :close] }
+
+const rewrite: List<Step> = [:open(:document), :truncate, :write(:first), :write(:second), :close]
+
+fn probe_writing(edit trial: Trial) {
+  trial.run(:first, write_new(:draft))
+  trial.confirm(:draft, :whole(:first))
+}
+
+fn probe_exclusive_create(edit trial: Trial) {
+  trial.run(:first, [:create(:lock)])
+  trial.confirm_kept_out(:second, :create(:lock))
+}
+
+// The second writer's version is shorter than the old one, so it's only whole if emptying worked.
+fn probe_rewriting(edit trial: Trial) {
+  trial.run(:second, rewrite)
+  trial.confirm(:document, :whole(:second))
+}
+
+fn probe_removing(edit trial: Trial) {
+  trial.run(:first, [:remove(:document)])
+  trial.confirm(:document, :missing)
+}
+
+fn probe_renaming(edit trial: Trial) {
+  trial.run(:first, [:rename(:document, :backup)])
+  trial.confirm(:backup, :whole(:original))
+  trial.confirm(:document, :missing)
+}
 
 fn probe_replacing(edit trial: Trial) {
   trial.run(:first, write_new(:draft) + [:replace(:draft, :document)])
@@ -12,6 +53,146 @@ fn probe_replacing(edit trial: Trial) {
   trial.confirm(:draft, :missing)
 }
 
-pub fn probe_all(edit lab: Lab) -> List<(Feature, Sequence?)> {
-  [(:replacing, lab.attempt(probe_replacing))]
+// Neither a reader that keeps opening the document nor one that has it open may notice the step.
+fn swap_in_unseen(edit trial: Trial, step: Step) {
+  held = trial.folder().open(trial.name(:document))
+  trial.note("reader: opens the document")
+  trial.run(:first, write_new(:draft))
+  if trial.run_watched(step) is some(mishap) { fail mishap }
+  trial.confirm(:document, :whole(:first))
+  seen = reader.look_into(held.handle)
+  if seen != :whole(:original) {
+    fail trial.ending_in("reader: reads the file that it had opened and {seen.title()}")
+  }
+}
+
+fn probe_exchanging(edit trial: Trial) {
+  swap_in_unseen(edit trial, :exchange(:draft, :document))
+  trial.confirm(:draft, :whole(:original))
+}
+
+// A folder that copies the file in place of linking it fails this.
+fn probe_hard_links(edit trial: Trial) {
+  trial.run(:first, [:link(:document, :other_name)] + rewrite)
+  trial.confirm(:other_name, :whole(:first))
+}
+
+fn probe_symbolic_links(edit trial: Trial) {
+  trial.make_symlink(:other_name, to: :document)
+  trial.run(:first, rewrite)
+  seen = reader.look(:path(trial.path(:other_name)))
+  if seen != :whole(:first) {
+    fail trial.ending_in("reader: follows the link and {seen.title()}")
+  }
+}
+
+// Two modes are tried, since a folder that ignores them may happen to show one.
+fn probe_permissions(edit trial: Trial) {
+  for mode in [0o640, 0o600] {
+    trial.set_mode(mode)
+    if trial.check_mode(mode) is some(mishap) { fail mishap }
+  }
+}
+
+// A lock has to keep another process out, and end both when it's given up and when its holder dies.
+fn probe_lock(edit trial: Trial, lock: Lock) {
+  trial.run(:first, [:lock(lock)])
+  trial.confirm_kept_out(:second, :lock(lock))
+  trial.run(:first, [:unlock(lock)])
+  trial.run(:second, [:lock(lock)])
+  trial.confirm_kept_out(:first, :lock(lock))
+  trial.kill(:second)
+  trial.run(:first, [:lock(lock)])
+}
+
+fn modified_time(trial: Trial) -> FileTime {
+  stat = trial.folder().stat(trial.name(:document))
+  (stat else fail trial.ending_in("reader: finds the document missing")).modified
+}
+
+// Returns the finest step in which the document's time can be set and read back.
+fn measure_precision(edit trial: Trial) -> Precision? {
+  document = trial.name(:document)
+  for precision in Precision.all {
+    time = FileTime.from_nanos(base_time_nanos + precision.nanos)
+    trial.set_up("set the document's time to {precision.title} past an even second", folder => {
+      file_details.set_metadata(folder, document, modified: time)
+    })
+
+    if modified_time(trial) == time { return precision }
+  }
+
+  none
+}
+
+fn probe_fine_times(edit trial: Trial, edit precision: Precision?) {
+  precision = measure_precision(edit trial)
+  found = precision else fail trial.ending_in("reader: never finds the time that was set")
+  if found.nanos > Precision.millisecond.nanos {
+    fail trial.ending_in("reader: finds that times are only kept to {found.title}")
+  }
+}
+
+// The fractions are compared, so that a clock of whole seconds can't pass by ticking just then.
+fn probe_write_times(edit trial: Trial) {
+  trial.run(:first, rewrite)
+  before = modified_time(trial)
+  _ = tasks.sleep(20ms)
+  trial.note("20 ms pass")
+  trial.run(:first, rewrite)
+  if modified_time(trial).subsecond_nanos == before.subsecond_nanos {
+    fail trial.ending_in("reader: finds that the fraction of a second in its time hasn't changed")
+  }
+}
+
+fn probe_distinct_case(edit trial: Trial) {
+  trial.run(:first, write_new(:lower_case))
+  trial.run(:second, write_new(:upper_case))
+  trial.confirm(:lower_case, :whole(:first))
+  trial.confirm(:upper_case, :whole(:second))
+}
+
+fn probe_ignored_case(edit trial: Trial) {
+  trial.run(:first, write_new(:lower_case))
+  trial.confirm(:upper_case, :whole(:first))
+}
+
+fn probe(edit trial: Trial, feature: Feature, edit precision: Precision?) {
+  match feature {
+    :writing => probe_writing(edit trial)
+    :exclusive_create => probe_exclusive_create(edit trial)
+    :rewriting => probe_rewriting(edit trial)
+    :removing => probe_removing(edit trial)
+    :renaming => probe_renaming(edit trial)
+    :replacing => probe_replacing(edit trial)
+    :unseen_replacing => swap_in_unseen(edit trial, :replace(:draft, :document))
+    :exchanging => probe_exchanging(edit trial)
+    :hard_links => probe_hard_links(edit trial)
+    :symbolic_links => probe_symbolic_links(edit trial)
+    :permissions => probe_permissions(edit trial)
+    :whole_file_locks => probe_lock(edit trial, :flock)
+    :range_locks => probe_lock(edit trial, :range)
+    :file_flush => trial.run(:first, [:create(:draft), :write(:first), :flush])
+    :folder_flush => trial.run(:first, [:create(:draft), :flush_folder])
+    :fine_times => probe_fine_times(edit trial, edit precision)
+    :write_times => probe_write_times(edit trial)
+    :distinct_case => probe_distinct_case(edit trial)
+    :ignored_case => probe_ignored_case(edit trial)
+  }
+}
+
+fn examine(edit lab: Lab, feature: Feature, edit precision: Precision?) -> Finding {
+  rounds = if feature is :unseen_replacing | :exchanging { watched_rounds } else { 1 }
+  for _ in 0..rounds {
+    failure = lab.attempt(trial => probe(edit trial, feature, edit precision))
+    if failure is some(sequence) { return :failed(sequence) }
+  }
+
+  :worked
+}
+
+pub fn probe_all(edit lab: Lab, edit evidence: Evidence) {
+  for feature in Feature.all {
+    evidence.probes[feature] = examine(edit lab, feature, edit evidence.precision)
+  }
 }

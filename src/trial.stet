@@ -1,9 +1,11 @@
 // One experiment in the test subfolder: fresh files, up to two child writers, and a record of what
 // has happened so far. Probes and the trials of saving methods are both written with it.
+import file_details
 import io
 import system
 import tasks
 import ./child { Child }
+import ./evidence { Sequence }
 import ./names { Role }
 import ./reader { Sighting }
 import ./samples { Version }
@@ -11,11 +13,10 @@ import ./scratch { Scratch }
 import ./steps { Step }
 import ./writer { Actor, Answer, Order }
 
-// What happened, in order. The last event is the one that went wrong.
-pub type Sequence = List<Text>
-
 // The failure that ends a trial when the folder or a method doesn't do what it should.
 pub data Mishap { sequence: Sequence }
+
+pub type Mode = Int where 0 <= it <= 0o777
 
 // Where trials take place. `parent` is the folder under test, which child writers open again.
 pub type Lab { parent: Path, scratch: Scratch, trial_count: Int = 0 }
@@ -46,10 +47,14 @@ pub fn Trial.folder(self) -> read io.Folder { @lab.scratch.folder }
 
 pub fn Trial.name(self, role: Role) -> Text { @lab.scratch.run.file_name(@number, role) }
 
+pub fn Trial.path(self, role: Role) -> Path {
+  "{@lab.parent}/{@lab.scratch.run.folder_name}/{@name(role)}"
+}
+
 fn Trial.place(self, role: Role) -> system.At { @folder().handle.below(@name(role)) }
 
-// Makes a file that's there before the story starts.
-pub fn Trial.put(self, role: Role, version: Version) {
+// Makes a file that's there before the trial starts.
+fn Trial.put(self, role: Role, version: Version) {
   file = @folder().create_new(@name(role), none, mode: 0o600)
   file.write_at(0, version.bytes())
   file.close()
@@ -59,6 +64,36 @@ pub fn Trial.note(edit self, take event: Text) { @events.push(event) }
 
 // Returns the events so far, and then one that went wrong.
 pub fn Trial.ending_in(self, take event: Text) -> Mishap { Mishap { sequence: @events + [event] } }
+
+// Does something that the folder may refuse, in this process, and records it as an event.
+pub fn Trial.set_up(edit self, event: Str, action: fn(io.Folder) fails io.Error) {
+  action(@folder()) catch e { fail @ending_in("{event}: fails, {e.reason}") }
+  @note(event)
+}
+
+pub fn Trial.make_symlink(edit self, at: Role, to: Role) {
+  (link, target) = (@name(at), @name(to))
+  @set_up(
+    "make {at.title} a symbolic link to {to.title}",
+    folder => file_details.make_symlink_below(folder, link, target),
+  )
+}
+
+pub fn Trial.set_mode(edit self, mode: Mode) {
+  document = @name(:document)
+  @set_up(
+    "set the document's permissions to {mode.to_radix(8)}",
+    folder => file_details.set_metadata(folder, document, mode: mode),
+  )
+}
+
+// Returns the sequence, unless the document has these permissions.
+pub fn Trial.check_mode(self, mode: Mode) -> Mishap? {
+  metadata = file_details.metadata_in(@folder(), @name(:document))
+    else return @ending_in("reader: finds the document missing")
+  if metadata.mode == mode { return none }
+  @ending_in("reader: finds that its permissions are {metadata.mode.to_radix(8)}")
+}
 
 // Asks a writer for one step, and starts the writer if need be. It isn't recorded as an event.
 pub fn Trial.ask(edit self, actor: Actor, step: Step) -> Answer {
