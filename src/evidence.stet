@@ -1,5 +1,7 @@
 // What was observed in a folder. Anything that isn't recorded here wasn't observed.
 import ./features { Feature }
+import ./methods { Method }
+import ./needs { Need }
 
 // What happened, in order. The last event is the one that went wrong.
 pub type Sequence = List<Text>
@@ -17,6 +19,35 @@ pub table Precision | nanos: Int    | title: Str {
   fat_tick          | 2_000_000_000 | "2 s"
 }
 
-pub data Evidence { probes: Map<Feature, Finding> = Map(), precision: Precision? = none }
+// What was seen of one need, once a method had carried out this many of its steps.
+pub data Check { method: Method, need: Need, steps_done: Int, finding: Finding }
+
+pub data Evidence {
+  probes: Map<Feature, Finding> = Map(),
+  precision: Precision? = none,
+  checks: List<Check> = [],
+}
 
 pub fn Evidence.shows(self, feature: Feature) -> Bool { @probes.get(feature) is some(:worked) }
+
+pub fn Evidence.has_failure(self, method: Method, need: Need) -> Bool {
+  @checks.any(
+    check => check.method == method and check.need == need and check.finding is :failed(_)
+  )
+}
+
+fn Evidence.has_pass(self, method: Method, need: Need, steps_done: Int) -> Bool {
+  @checks.has(Check { method, need, steps_done, finding: :worked })
+}
+
+// Returns true if the need was checked wherever it has to be, and never failed. A trial that's
+// missing, as after a step that failed, leaves the need unmet.
+pub fn Evidence.passed(self, method: Method, need: Need) -> Bool {
+  last = method.steps().size
+  first = if need.checked is :at_each_step { 1 } else { last }
+  for steps_done in first..last + 1 {
+    if not @has_pass(method, need, steps_done) { return false }
+  }
+
+  not @has_failure(method, need)
+}

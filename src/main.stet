@@ -4,6 +4,7 @@ import io
 import printf
 import system
 import ./evidence { Evidence }
+import ./method_trials
 import ./names { Run }
 import ./probes
 import ./report
@@ -43,7 +44,8 @@ fn check(folder: Path) -> u8 {
     var lab = Lab(folder, Scratch.open(parent, run))
     var evidence = Evidence {}
     probes.probe_all(edit lab, edit evidence)
-    io.write_stdout(report.features_section(evidence))
+    method_trials.try_all(edit lab, edit evidence)
+    io.write_stdout("{report.features_section(evidence)}\n{report.methods_section(evidence)}")
     exit_ok
   } catch e {
     complain(exit_unfinished, "{e}")

@@ -130,3 +130,29 @@ test "the probes find just what a folder lacks" with scenarios {
     expect names_in("share") == ["budget"]
   })
 }
+
+// Worked out by hand from what each method does. The columns are saves, readers, kill, resave,
+// writers, backup, mode, link and symlink.
+const ordinary_results: List<Text> = [
+  "rename ok ok ok ok FAIL FAIL ok FAIL FAIL",
+  "link-backup ok ok ok ok FAIL ok ok FAIL FAIL",
+  "exchange ok ok ok ok FAIL ok ok FAIL FAIL",
+  "undo-copy ok FAIL ok ok FAIL ok ok ok ok",
+  "flock-rename ok ok ok ok ok FAIL ok FAIL FAIL",
+  "flock-link-backup ok ok ok ok ok ok ok FAIL FAIL",
+  "flock-undo-copy ok FAIL ok ok ok ok ok ok ok",
+  "range-lock-rename ok ok ok ok ok FAIL ok FAIL FAIL",
+  "range-lock-undo-copy ok FAIL ok ok ok ok ok ok ok",
+  "lock-file-rename ok ok ok FAIL ok FAIL ok FAIL FAIL",
+  "unflushed-rename ok ok ok ok FAIL FAIL ok FAIL FAIL",
+  "move-aside ok FAIL FAIL FAIL FAIL ok FAIL FAIL FAIL",
+  "delete-first ok FAIL FAIL ok FAIL FAIL ok FAIL FAIL",
+  "overwrite ok FAIL FAIL ok FAIL FAIL ok ok ok",
+]
+
+test "the trials find each method's known weaknesses, and no others" with scenarios {
+  with_share(() => {
+    rows = run_command("check share").stdout.lines().map(line => line.words().list().join(" "))
+    for row in ordinary_results { expect rows.has(row) }
+  })
+}

@@ -185,7 +185,7 @@ fn examine(edit lab: Lab, feature: Feature, edit precision: Precision?) -> Findi
   rounds = if feature is :unseen_replacing | :exchanging { watched_rounds } else { 1 }
   for _ in 0..rounds {
     failure = lab.attempt(trial => probe(edit trial, feature, edit precision))
-    if failure is some(sequence) { return :failed(sequence) }
+    if failure is some(mishap) { return :failed(mishap.sequence) }
   }
 
   :worked

@@ -30,14 +30,18 @@ pub type Trial {
   events: Sequence = [],
 }
 
+pub fn mishap_in<E>(script: fn() fails E | Mishap) -> Mishap? {
+  script() catch Mishap(mishap) { return mishap }
+  none
+}
+
 // Runs a trial that starts with the old version of the document, and returns the sequence that
 // ended it, if something went wrong. Its writers and files are gone afterward.
-pub fn Lab.attempt<E>(edit self, script: fn(edit Trial) fails E | Mishap) -> Sequence? {
+pub fn Lab.attempt<E>(edit self, script: fn(edit Trial) fails E | Mishap) -> Mishap? {
   @trial_count += 1
   var trial = Trial { lab: self, number: @trial_count }
   trial.put(:document, :original)
-  var failure: Sequence? = none
-  script(edit trial) catch Mishap(mishap) { failure = mishap.sequence }
+  failure = mishap_in(() => script(edit trial))
   for actor in Actor.all { trial.end_writer(actor) }
   _ = @scratch.sweep()
   failure

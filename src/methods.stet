@@ -1,0 +1,107 @@
+// The saving methods. Each is a list of steps, and the features that it relies on are worked out
+// from that same list, so the two can't disagree.
+import ./features { Feature }
+import ./steps { Lock, Step }
+
+pub type Technique =
+  | rename
+  | link_backup
+  | exchange
+  | undo_copy
+  | move_aside
+  | delete_first
+  | overwrite
+
+// In order of preference: of those that suit an application, the first is recommended.
+pub table Method       | title: Str             | technique: Technique | lock: Lock? = none | flushes: Bool = true {
+  rename               | "rename"               | :rename
+  link_backup          | "link-backup"          | :link_backup
+  exchange             | "exchange"             | :exchange
+  undo_copy            | "undo-copy"            | :undo_copy
+  flock_rename         | "flock-rename"         | :rename              | :flock
+  flock_link_backup    | "flock-link-backup"    | :link_backup         | :flock
+  flock_undo_copy      | "flock-undo-copy"      | :undo_copy           | :flock
+  range_lock_rename    | "range-lock-rename"    | :rename              | :range
+  range_lock_undo_copy | "range-lock-undo-copy" | :undo_copy           | :range
+  lock_file_rename     | "lock-file-rename"     | :rename              | :file
+  unflushed_rename     | "unflushed-rename"     | :rename              | none               | false
+  move_aside           | "move-aside"           | :move_aside          | none               | false
+  delete_first         | "delete-first"         | :delete_first        | none               | false
+  overwrite            | "overwrite"            | :overwrite           | none               | false
+}
+
+const fill: List<Step> = [:write(:first), :write(:second), :flush, :close]
+const write_draft: List<Step> = [:create(:draft), :adopt_permissions] + fill
+const rewrite: List<Step> = [:open(:document), :truncate] + fill
+
+// The undo copy only gets its name once it's whole, so a restart can trust one that it finds.
+const make_undo_copy: List<Step> = [
+  :create(:draft),
+  :write_copy(:document, :first),
+  :write_copy(:document, :second),
+  :flush,
+  :close,
+  :rename(:draft, :undo),
+  :flush_folder,
+]
+
+const roll_back: List<Step> = [
+  :open(:document),
+  :truncate,
+  :write_copy(:undo, :first),
+  :write_copy(:undo, :second),
+  :flush,
+  :close,
+  :remove(:undo),
+]
+
+fn Technique.steps(self) -> List<Step> {
+  match self {
+    :rename => write_draft + [:replace(:draft, :document)]
+    :link_backup =>
+      write_draft + [:remove(:backup), :link(:document, :backup), :replace(:draft, :document)]
+    :exchange => write_draft + [:exchange(:draft, :document), :replace(:draft, :backup)]
+    :undo_copy => make_undo_copy + rewrite + [:replace(:undo, :backup)]
+    :move_aside => [:replace(:document, :backup), :create(:document)] + fill
+    :delete_first => write_draft + [:remove(:document), :rename(:draft, :document)]
+    :overwrite => rewrite
+  }
+}
+
+// Adds this method's lock and its last flush to some steps, or takes out their flushes.
+fn Method.finish(self, steps: [Step]) -> List<Step> {
+  inner = if @flushes {
+    steps + [:flush_folder]
+  } else {
+    steps.filter(step => step is not :flush | :flush_folder)
+  }
+
+  lock = @lock else return inner
+  [:lock(lock)] + inner + [:unlock(lock)]
+}
+
+pub fn Method.steps(self) -> List<Step> { @finish(@technique.steps()) }
+
+// What the application does when it starts and finds an undo copy. Most methods make none.
+pub fn Method.recovery(self) -> List<Step> {
+  if @technique is :undo_copy { @finish(roll_back) } else { [] }
+}
+
+pub fn Method.features(self) -> List<Feature> {
+  steps = @steps() + @recovery()
+  Feature.all.filter(feature => steps.any(step => step.feature() == feature))
+}
+
+expect Method.overwrite.steps()
+  == [:open(:document), :truncate, :write(:first), :write(:second), :close]
+
+expect Method.unflushed_rename.features() == [:writing, :replacing]
+
+expect Method.flock_link_backup.features()
+  == [:writing, :removing, :replacing, :hard_links, :whole_file_locks, :file_flush, :folder_flush]
+
+expect Method.lock_file_rename.features()
+  == [:writing, :exclusive_create, :removing, :replacing, :file_flush, :folder_flush]
+
+expect Method.undo_copy.features()
+  == [:writing, :rewriting, :removing, :renaming, :replacing, :file_flush, :folder_flush]

@@ -1,0 +1,44 @@
+// What an application can need of its saves.
+import ./features { Feature }
+
+// How a need is checked: after every step of a method, once its save is over, by a probe of the
+// folder alone, or not at all.
+pub type Checked = at_each_step | at_the_end | by_probe | not_at_all
+
+// `feature` has to work for the need to be met, whatever the method. Every application needs
+// `saving`, whether or not it says so.
+pub table Need         | heading: Str | checked: Checked | feature: Feature? = none {
+  saving               | "saves"      | :at_the_end
+  whole_for_readers    | "readers"    | :at_each_step    | :unseen_replacing
+  survives_kill        | "kill"       | :at_each_step
+  saves_after_kill     | "resave"     | :at_each_step
+  one_writer           | "writers"    | :at_each_step
+  keeps_previous       | "backup"     | :at_the_end
+  keeps_permissions    | "mode"       | :at_the_end      | :permissions
+  keeps_hard_links     | "link"       | :at_the_end      | :hard_links
+  keeps_symbolic_links | "symlink"    | :at_the_end      | :symbolic_links
+  millisecond_times    | ""           | :by_probe        | :fine_times
+  times_show_changes   | ""           | :by_probe        | :write_times
+  case_sensitive       | ""           | :by_probe        | :distinct_case
+  case_insensitive     | ""           | :by_probe        | :ignored_case
+  survives_power_cut   | ""           | :not_at_all
+}
+
+pub fn Need.is_tried(self) -> Bool { @checked is :at_each_step | :at_the_end }
+
+pub table meaning(need: Need) -> Str {
+  :saving               => "a save finishes, and leaves the new version"
+  :whole_for_readers    => "a reader always finds a whole version, even during a save"
+  :survives_kill        => "after a kill and a restart, the document is whole"
+  :saves_after_kill     => "after a kill and a restart, the next save works"
+  :one_writer           => "a second writer is kept out until the save is over"
+  :keeps_previous       => "the previous version is kept as a backup"
+  :keeps_permissions    => "the document keeps its permission bits"
+  :keeps_hard_links     => "a hard link to the document shows the new version"
+  :keeps_symbolic_links => "saving to a symbolic link updates the file that it leads to"
+  :millisecond_times    => "file times are kept to a millisecond or better"
+  :times_show_changes   => "saves 20 ms apart have different times"
+  :case_sensitive       => "names that differ only by case are different files"
+  :case_insensitive     => "names that differ only by case are the same file"
+  :survives_power_cut   => "a finished save survives a power cut"
+}
