@@ -3,6 +3,8 @@ import cli
 import io
 import printf
 import system
+import ./advice
+import ./applications { Application }
 import ./evidence { Evidence }
 import ./method_trials
 import ./names { Run }
@@ -14,15 +16,20 @@ import ./writer
 
 // Tests how a folder treats saved files.
 type Command =
-  | check(folder: cli.File)              // test a folder
+  | check(folder: cli.File, Check)       // test a folder, and recommend ways to save there
   | clean(folder: cli.File, Clean)       // remove what crashed runs have left in a folder
   | writer(folder: cli.File, run: Text)  // (internal) be one of a run's child writers
+
+data Check {
+  needs: cli.File?,  // a JSON file of applications and their needs
+}
 
 data Clean {
   other_machines: Bool,  // also clean up after other machines, whose runs must have ended
 }
 
 Command is cli.Cli
+Check is cli.Cli
 Clean is cli.Cli
 
 const exit_ok: u8 = 0
@@ -36,18 +43,26 @@ fn complain(exit_code: u8, message: Str) -> u8 {
 
 fn warn(leftover: Leftover) { _ = complain(exit_ok, leftover.text()) }
 
-fn check(folder: Path) -> u8 {
+fn test_and_report(take lab: Lab, applications: [Application]) -> u8 {
+  var evidence = Evidence {}
+  probes.probe_all(edit lab, edit evidence)
+  method_trials.try_all(edit lab, edit evidence)
+  io.write_stdout(report.render(evidence, applications))
+  all_served =
+    applications.all(application => advice.advise(evidence, application.needs) is :recommended(_))
+  if all_served { exit_ok } else { exit_unmet }
+}
+
+fn check(folder: Path, options: Check) -> u8 {
+  var stated = List<Application>()
+  if options.needs is some(file) {
+    stated = applications.load(file.path()) catch e { return complain(exit_usage, "--needs: {e}") }
+  }
+
   parent = io.Folder.open_to_edit(folder)
   for leftover in scratch.remove_leftovers(parent, other_machines: false) { warn(leftover) }
   run = scratch.create(parent)
-  exit_code = {
-    var lab = Lab(folder, Scratch.open(parent, run))
-    var evidence = Evidence {}
-    probes.probe_all(edit lab, edit evidence)
-    method_trials.try_all(edit lab, edit evidence)
-    io.write_stdout("{report.features_section(evidence)}\n{report.methods_section(evidence)}")
-    exit_ok
-  } catch e {
+  exit_code = test_and_report(Lab(folder, Scratch.open(parent, run)), stated) catch e {
     complain(exit_unfinished, "{e}")
   }
 
@@ -72,7 +87,7 @@ fn be_writer(folder: Path, subfolder: Str) -> u8 {
 fn main() -> u8 {
   command = cli.read<Command>("will-saves-work") catch e { return cli.report(e) }
   match command {
-    :check(folder) => check(folder.path())
+    :check(folder, options) => check(folder.path(), options)
     :clean(folder, options) => clean(folder.path(), options)
     :writer(folder, run) => be_writer(folder.path(), run)
   } catch e {

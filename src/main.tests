@@ -1,4 +1,5 @@
 // These tests run the real main on a simulated machine.
+import json
 import system { FakeDisk }
 import server/scenarios { CommandResult, main_host, read_file, run_command, write_file }
 import ./features { Feature }
@@ -154,5 +155,80 @@ test "the trials find each method's known weaknesses, and no others" with scenar
   with_share(() => {
     rows = run_command("check share").stdout.lines().map(line => line.words().list().join(" "))
     for row in ordinary_results { expect rows.has(row) }
+  })
+}
+
+// Checks the share for some applications, each given as its needs with spaces between them.
+fn check_for(applications: [Str]) -> CommandResult {
+  entries = applications.map(needs => {
+    json.object().put("name", "App").put("needs", needs.words().map(need => Text(need))).finish()
+  })
+
+  write_file("needs.json", "\{\"applications\":[{entries.join(",")}]}")
+  run_command("check share --needs needs.json")
+}
+
+fn headlines(result: CommandResult) -> List<Str> {
+  result.stdout.lines().filter_map(line => line.strip_prefix("App: "))
+}
+
+test "each application gets the method that its needs call for" with scenarios {
+  cases: List<(Str, Str)> = [
+    ("", "recommended: rename"),
+    ("whole_for_readers keeps_previous", "recommended: link-backup"),
+    ("survives_kill keeps_symbolic_links", "recommended: undo-copy"),
+    ("one_writer saves_after_kill", "recommended: flock-rename"),
+    ("whole_for_readers keeps_hard_links", "NO METHOD meets its needs here"),
+    ("case_insensitive", "NO METHOD meets its needs here"),
+  ]
+
+  with_share(() => {
+    result = check_for(cases.map(case => case.0))
+    expect headlines(result) == cases.map(case => case.1)
+    expect result.exit_code == 1
+  })
+}
+
+test "surviving a kill passes the check, but isn't taken for surviving a power cut" with scenarios {
+  (needs, exit_code, headline) = each(
+    ("survives_kill", 0, "recommended: rename"),
+    (
+      "survives_kill survives_power_cut",
+      1,
+      "NOT CONFIRMED: a power cut wasn't tested. The candidate is rename",
+    ),
+  )
+
+  with_share(() => {
+    result = check_for([needs])
+    expect headlines(result) == [headline] and result.exit_code == exit_code
+    expect result.stdout.contains("No power cut was tested.")
+  })
+}
+
+test "the advice follows what the folder can do" with scenarios {
+  (quirk, needs, headline) = each(
+    (Quirk.no_links, "keeps_previous", "recommended: exchange"),
+    (Quirk.no_links, "keeps_hard_links", "NO METHOD meets its needs here"),
+    (Quirk.no_flock, "one_writer", "recommended: range-lock-rename"),
+    (Quirk.no_folder_flush, "survives_kill", "recommended: unflushed-rename"),
+    (Quirk.no_folder_flush, "survives_power_cut", "NO METHOD meets its needs here"),
+    (Quirk.ignores_case, "case_insensitive", "recommended: rename"),
+    (Quirk.fixed_mode, "survives_kill", "recommended: rename"),
+    (Quirk.fixed_mode, "keeps_permissions", "NO METHOD meets its needs here"),
+  )
+
+  with_share(() => {
+    main_host().edit_disk(disk => give_quirk(edit disk, quirk))
+    expect headlines(check_for([needs])) == [headline]
+  })
+}
+
+test "a misspelled need stops the run before it starts" with scenarios {
+  with_share(() => {
+    write_file("needs.json", `{"applications":[{"name":"App","needs":["one_writter"]}]}`)
+    result = run_command("check share --needs needs.json")
+    expect result.exit_code == 2 and result.stdout == ""
+    expect result.stderr.contains("applications[0].needs[0]")
   })
 }

@@ -1,4 +1,5 @@
 // What an application can need of its saves.
+import json { Json }
 import ./features { Feature }
 
 // How a need is checked: after every step of a method, once its save is over, by a probe of the
@@ -23,6 +24,8 @@ pub table Need         | heading: Str | checked: Checked | feature: Feature? = n
   case_insensitive     | ""           | :by_probe        | :ignored_case
   survives_power_cut   | ""           | :not_at_all
 }
+
+pub Need is Json
 
 pub fn Need.is_tried(self) -> Bool { @checked is :at_each_step | :at_the_end }
 

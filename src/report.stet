@@ -1,9 +1,23 @@
 // The report, as text.
+import printf
 import unicode
+import ./advice { Verdict }
+import ./applications { Application }
 import ./evidence { Evidence }
 import ./features { Feature }
 import ./methods { Method }
 import ./needs { Need }
+
+const page_width = 100
+
+const scope_section = """
+  WHAT THIS DOESN'T SHOW
+    No power cut was tested. A killed writer's data is still in the system's memory, so surviving a
+    kill is no proof of surviving a power cut, and nor is a flush that was accepted.
+    All the writers and the reader ran on this machine, as this user. On a network share, locks and
+    replacements may look different from another desktop.
+
+  """
 
 fn indented(text: Str) -> Text { text.lines().map(line => "  {line}\n").join("") }
 
@@ -15,7 +29,7 @@ fn feature_row(evidence: Evidence, feature: Feature) -> List<Text> {
   }
 }
 
-pub fn features_section(evidence: Evidence) -> Text {
+fn features_section(evidence: Evidence) -> Text {
   var rows = Feature.all.map(feature => feature_row(evidence, feature))
   rows.push(["finest time that was kept", evidence.precision?.title else "none"])
   "WHAT WORKS IN THIS FOLDER\n{indented(unicode.format_table(rows, []))}"
@@ -31,7 +45,7 @@ fn result_cell(evidence: Evidence, method: Method, need: Need) -> Text {
   }
 }
 
-pub fn methods_section(evidence: Evidence) -> Text {
+fn methods_section(evidence: Evidence) -> Text {
   tried = Need.all.filter(need => need.is_tried())
   var rows: List<List<Text>> = [["method"] + tried.map(need => Text(need.heading))]
   for method in Method.all {
@@ -43,4 +57,83 @@ pub fn methods_section(evidence: Evidence) -> Text {
   kills = evidence.checks.count(check => check.need is :survives_kill)
   "HOW THE METHODS DID ({kills.with_noun("writer", "writers")} killed, one after each step)\n"
     + "{indented(unicode.format_table(rows, []))}\n{indented(unicode.format_table(key, []))}"
+}
+
+// Lists items after a label, and starts a new line wherever the next item wouldn't fit.
+fn listing(label: Str, items: [Text], separator: Str = ",") -> Text {
+  var text = "", line = Text(label)
+  for at, item in items {
+    piece = if at + 1 < items.size { " {item}{separator}" } else { " {item}" }
+    if at > 0 and line.size + piece.size > page_width {
+      text.add("{line}\n")
+      line = " ".repeat(label.size)
+    }
+
+    line.add(piece)
+  }
+
+  "{text}{line}\n"
+}
+
+fn headline(verdict: Verdict) -> Text {
+  match verdict {
+    :recommended(method) => "recommended: {method.title}"
+    :unconfirmed(method) =>
+      "NOT CONFIRMED: a power cut wasn't tested. The candidate is {method.title}"
+    :nothing_suits => "NO METHOD meets its needs here"
+  }
+}
+
+fn method_details(method: Method) -> Text {
+  var text = listing("  Steps:    ", method.steps().map(step => step.title()))
+  if not method.recovery().is_empty() {
+    text.add(
+      listing(
+        "  At start: ",
+        ["if there's an undo copy"] + method.recovery().map(step => step.title()),
+      )
+    )
+  }
+
+  text + listing("  Relies on:", method.features().map(feature => Text(feature.title)))
+}
+
+fn application_section(evidence: Evidence, application: Application) -> Text {
+  verdict = advice.advise(evidence, application.needs)
+  var text = "{printf.replace_control_chars(application.name)}: {headline(verdict)}\n"
+  text.add(
+    listing(
+      "  Needs:    ",
+      ["saving"]
+        + application.needs.filter(need => need is not :saving).map(need => Text(need.name)),
+    )
+  )
+  if verdict is :recommended(best) | :unconfirmed(best) {
+    text.add(method_details(best))
+    others = Method.all.filter(
+      method => method != best and advice.suits(evidence, method, application.needs)
+    )
+    label = if verdict is :recommended(_) { "  Also fit: " } else { "  Other candidates:" }
+    if not others.is_empty() {
+      text.add(listing(label, others.map(method => Text(method.title))))
+    }
+  }
+
+  text
+}
+
+fn summary_section(evidence: Evidence, applications: [Application]) -> Text {
+  rows: List<List<Text>> = applications.map(application => {
+    [application.name, headline(advice.advise(evidence, application.needs))]
+  })
+
+  "SUMMARY\n{indented(unicode.format_table(rows, []))}"
+}
+
+pub fn render(evidence: Evidence, applications: [Application]) -> Text {
+  var sections: List<Text> = [features_section(evidence), methods_section(evidence)]
+  for application in applications { sections.push(application_section(evidence, application)) }
+  if not applications.is_empty() { sections.push(summary_section(evidence, applications)) }
+  sections.push(scope_section)
+  sections.join("\n")
 }

@@ -1,0 +1,64 @@
+import ./evidence { Check }
+import ./features { Feature }
+
+// Evidence in which everything worked, so that a test can take one thing away.
+fn flawless() -> Evidence {
+  var evidence = Evidence {}
+  for feature in Feature.all { evidence.probes[feature] = :worked }
+  for method in Method.all {
+    for need in Need.all {
+      for steps_done in 1..=method.steps().size {
+        evidence.checks.push(Check { method, need, steps_done, finding: :worked })
+      }
+    }
+  }
+
+  evidence
+}
+
+test "with no evidence, nothing is recommended" (needs: List<Need>) {
+  expect advise(Evidence {}, needs) == :nothing_suits
+}
+
+test "the most preferred method that suits is recommended" {
+  expect advise(flawless(), []) == :recommended(:rename)
+  expect advise(flawless(), [:survives_kill, :survives_kill]) == :recommended(:rename)
+}
+
+test "a feature that failed, or wasn't probed, rules out the methods that rely on it" {
+  var evidence = flawless()
+  if each(true, false) {
+    evidence.probes[:folder_flush] = :failed(["refused"])
+  } else {
+    evidence.probes.swap_remove(:folder_flush)
+  }
+
+  expect advise(evidence, []) == :recommended(:unflushed_rename)
+  expect advise(evidence, [:survives_power_cut]) == :nothing_suits
+}
+
+test "a step at which no writer was killed isn't a pass" {
+  var evidence = flawless()
+  skipped = each(1..=Method.rename.steps().size)
+  evidence.checks.retain(check => {
+    not (check.method is :rename and check.need is :survives_kill and check.steps_done == skipped)
+  })
+
+  expect advise(evidence, [:survives_kill]) == :recommended(:link_backup)
+}
+
+test "one failure outweighs a pass at the same step" {
+  var evidence = flawless()
+  evidence.checks.push(Check {
+    method: :rename,
+    need: :saving,
+    steps_done: 8,
+    finding: :failed(["lost"]),
+  })
+
+  expect advise(evidence, []) == :recommended(:link_backup)
+}
+
+test "no evidence confirms a power cut" {
+  expect advise(flawless(), [:survives_kill, :survives_power_cut]) == :unconfirmed(:rename)
+}
