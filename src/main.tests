@@ -169,7 +169,7 @@ fn check_for(applications: [Str]) -> CommandResult {
 }
 
 fn headlines(result: CommandResult) -> List<Str> {
-  result.stdout.lines().filter_map(line => line.strip_prefix("App: "))
+  result.stdout.lines().filter_map(line => line.strip_prefix("== App: "))
 }
 
 test "each application gets the method that its needs call for" with scenarios {
@@ -230,5 +230,50 @@ test "a misspelled need stops the run before it starts" with scenarios {
     result = run_command("check share --needs needs.json")
     expect result.exit_code == 2 and result.stdout == ""
     expect result.stderr.contains("applications[0].needs[0]")
+  })
+}
+
+const rejected_for_kills = """
+    Rejected:  move-aside
+      Fails survives_kill (after a kill and a restart, the document is whole):
+        1. writer: rename the document over the backup
+        2. writer: is killed
+        3. reader: reads the document and finds it missing
+
+    Rejected:  delete-first
+      Fails survives_kill (after a kill and a restart, the document is whole):
+        1. writer: create a draft
+        2. writer: try to give it the document's permissions
+        3. writer: write the first half
+        4. writer: write the second half
+        5. writer: close it
+        6. writer: remove the document
+        7. writer: is killed
+        8. reader: reads the document and finds it missing
+
+    Rejected:  overwrite
+      Fails survives_kill (after a kill and a restart, the document is whole):
+        1. writer: open the document
+        2. writer: empty it
+        3. writer: is killed
+        4. reader: reads the document and finds it empty
+  """
+
+test "each rejected method comes with its shortest failing sequence" with scenarios {
+  with_share(() => {
+    output = check_for(["survives_kill"]).stdout
+    expect output.contains(rejected_for_kills)
+    expect output.count("Rejected:") == 3
+  })
+}
+
+test "a method that a probe rules out comes with that probe's sequence" with scenarios {
+  with_share(() => {
+    main_host().edit_disk(disk => give_quirk(edit disk, :no_links))
+    expect check_for([""]).stdout.contains(
+      "  Rejected:  link-backup, flock-link-backup\n"
+        + "    Relies on hard links, which didn't work:\n"
+        + "      1. writer: hard-link the document as the other name: fails, "
+    )
   })
 }

@@ -16,8 +16,8 @@ pub type Run { pub readonly owner: Owner, pub readonly folder_name: Text, seal: 
 // What a file is for, in one trial.
 pub table Role | suffix: Str    | title: Str {
   document     | "document"     | "the document"
-  draft        | "draft"        | "a draft"
-  second_draft | "second-draft" | "a draft"
+  draft        | "draft"        | "the draft"
+  second_draft | "second-draft" | "the draft"
   backup       | "backup"       | "the backup"
   undo         | "undo"         | "the undo copy"
   lock         | "lock"         | "the lock file"

@@ -7,6 +7,7 @@ import ./evidence { Evidence }
 import ./features { Feature }
 import ./methods { Method }
 import ./needs { Need }
+import ./rejections { Cause }
 
 const page_width = 100
 
@@ -98,9 +99,43 @@ fn method_details(method: Method) -> Text {
   text + listing("  Relies on:", method.features().map(feature => Text(feature.title)))
 }
 
+fn cause_line(cause: Cause) -> Text {
+  match cause {
+    :feature(feature) => "Relies on {feature.title}, which didn't work:"
+    :need(need) => "Fails {need.name} ({needs.meaning(need)}):"
+  }
+}
+
+fn why_rejected(evidence: Evidence, method: Method, stated: [Need]) -> Text {
+  failure = rejections.shortest_failure(evidence, method, stated) else {
+    if stated.has(:survives_power_cut) and not method.flushes {
+      return "    Never flushes, so it's no candidate for survives_power_cut.\n"
+    }
+
+    return "    Wasn't observed to meet every need.\n"
+  }
+
+  var text = "    {cause_line(failure.cause)}\n"
+  for at, event in failure.sequence { text.add("    {"{at + 1}".pad_start(3)}. {event}\n") }
+  text
+}
+
+// Methods that fail in the very same way are listed together.
+fn rejected_methods(evidence: Evidence, stated: [Need]) -> Text {
+  var by_reason = Map<Text, List<Text>>()
+  for method in Method.all {
+    if advice.suits(evidence, method, stated) { continue }
+    by_reason.get_or_insert(why_rejected(evidence, method, stated), []).push(method.title)
+  }
+
+  var text = ""
+  for reason, titles in by_reason { text.add("\n{listing("  Rejected: ", titles)}{reason}") }
+  text
+}
+
 fn application_section(evidence: Evidence, application: Application) -> Text {
   verdict = advice.advise(evidence, application.needs)
-  var text = "{printf.replace_control_chars(application.name)}: {headline(verdict)}\n"
+  var text = "== {printf.replace_control_chars(application.name)}: {headline(verdict)}\n"
   text.add(
     listing(
       "  Needs:    ",
@@ -119,7 +154,7 @@ fn application_section(evidence: Evidence, application: Application) -> Text {
     }
   }
 
-  text
+  text + rejected_methods(evidence, application.needs)
 }
 
 fn summary_section(evidence: Evidence, applications: [Application]) -> Text {

@@ -51,6 +51,7 @@ pub fn Step.feature(self) -> Feature {
 
 pub fn Step.title(self) -> Text {
   match self {
+    :create(:draft) => "create a draft"
     :create(role) => "create {role.title}"
     :open(role) => "open {role.title}"
     :truncate => "empty it"
