@@ -2,6 +2,7 @@
 import cli
 import io
 import printf
+import sockets
 import system
 import ./advice
 import ./applications { Application }
@@ -84,8 +85,7 @@ fn be_writer(folder: Path, subfolder: Str) -> u8 {
   exit_ok
 }
 
-fn main() -> u8 {
-  command = cli.read<Command>("will-saves-work") catch e { return cli.report(e) }
+fn dispatch(command: Command) -> u8 {
   match command {
     :check(folder, options) => check(folder.path(), options)
     :clean(folder, options) => clean(folder.path(), options)
@@ -93,4 +93,13 @@ fn main() -> u8 {
   } catch e {
     complain(exit_unfinished, "{e}")
   }
+}
+
+fn main() -> u8 {
+  command = cli.read<Command>("will-saves-work") catch e { return cli.report(e) }
+
+  // A signal cancels the work, which then cleans up. Shells expect to see that signal end it.
+  (exit_code, received) = sockets.until_signal([:int, :term, :hup], 10s, () => dispatch(command))
+  if received is some(signal) { Signals.exit_with_signal(signal) }
+  exit_code
 }

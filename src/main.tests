@@ -1,7 +1,11 @@
 // These tests run the real main on a simulated machine.
 import json
+import sim
 import system { FakeDisk }
-import server/scenarios { CommandResult, main_host, read_file, run_command, write_file }
+import tasks
+import server/scenarios {
+  CommandResult, main_host, read_file, run_command, start_command, write_file,
+}
 import ./features { Feature }
 import ./names { Owner, Run }
 import ./samples { Version }
@@ -275,5 +279,61 @@ test "a method that a probe rules out comes with that probe's sequence" with sce
         + "    Relies on hard links, which didn't work:\n"
         + "      1. writer: hard-link the document as the other name: fails, "
     )
+  })
+}
+
+// Runs a check, and stops it before one of its file operations or its writers'.
+fn check_stopped_at(operation: Int, stop: concurrent fn()) {
+  (_, stopped) =
+    sim.pause_at_file_operation(operation, 1m, () => run_command("check share"), _ => stop())
+  expect stopped is not none
+}
+
+test "after a crash, clean removes all that the tester made" with scenarios {
+  operation = each(List.filled_by(40, at => at + 1) + [200, 1000, 3000, 5000])
+  cuts_power = each(false, true)
+  with_share(() => {
+    main_host().run_function(() => io.sync_tree(".") catch _ { panic("the disk works") })
+    check_stopped_at(operation, () => if cuts_power {
+      main_host().power_loss()
+    } else {
+      main_host().kill()
+    })
+
+    main_host().start()
+    expect run_command("clean share").exit_code == 0
+    expect names_in("share") == ["budget"] and read_file("share/budget") == "figures"
+  })
+}
+
+test "Ctrl-C ends a check with no report, and leaves nothing behind" with scenarios {
+  with_share(() => {
+    process = start_command("check share")
+    _ = tasks.sleep(10ms)  // The probe of write times takes longer than this.
+    expect names_in("share").size == 2
+    process.signal(:int)
+    _ = process.wait_for_exit(1m)
+    expect process.stdout() == "" and process.stderr() == "will-saves-work: interrupted\n"
+    expect names_in("share") == ["budget"]
+  })
+}
+
+test "two checks and a clean at once leave each other alone" with scenarios {
+  with_share(() => {
+    (first, second) = (start_command("check share"), start_command("check share"))
+    _ = tasks.sleep(10ms)
+    expect run_command("clean share").stdout.count("that run is still going") == 2
+    expect first.wait_for_exit(1m) == 0 and second.wait_for_exit(1m) == 0
+    expect first.stdout() == second.stdout() and lacking(first.stdout()) == [:ignored_case]
+    expect names_in("share") == ["budget"]
+  })
+}
+
+test "a full disk ends a check with no report" with scenarios {
+  with_share(() => {
+    main_host().edit_disk(disk => { disk.free_bytes = 100 })
+    result = run_command("check share")
+    expect result.exit_code == 3 and result.stdout == ""
+    expect names_in("share") == ["budget"]
   })
 }
