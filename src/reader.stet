@@ -42,15 +42,22 @@ pub fn look(at: system.At) -> Sighting {
   }
 }
 
+// A step is often over sooner than the shortest sleep, so the reader only rests after this many
+// looks. That lets the writer run on a machine with one processor.
+const looks_between_rests = 32
+
 // Keeps looking until it's canceled, and returns the first thing that a reader shouldn't see.
 pub fn watch(at: system.At) -> Sighting? {
   var worst: Sighting? = none
-  while tasks.sleep(10us) is :woke {
-    sighting = look(at)
-    if worst is none and not sighting.is_old_or_new() { worst = sighting }
-  }
+  loop {
+    for _ in 0..looks_between_rests {
+      if tasks.sleep(0s) is not :woke { return worst }
+      sighting = look(at)
+      if worst is none and not sighting.is_old_or_new() { worst = sighting }
+    }
 
-  worst
+    _ = tasks.sleep(10us)
+  }
 }
 
 expect classify(Version.first.bytes()) == :whole(:first)

@@ -128,7 +128,11 @@ pub fn Trial.run_watched(edit self, step: Step) -> Mishap? {
     edit during,
     () => @run(:first, [step]),
     seen => { seen = reader.watch(document) },
-  )
+  ) catch Mishap(mishap) {
+    // Some shares refuse to replace a file that's open, so the reader may be the cause.
+    fail @ending_in("{mishap.sequence.last() else ""}, while a reader watches")
+  }
+
   after = reader.look(document)
   if not after.is_old_or_new() {
     return @ending_in("reader: reads the document and {after.title()}")

@@ -1,0 +1,63 @@
+// These use a scripted child, to play folders and writers that misbehave in the middle of a step.
+import exec { FakeExec, FakeStreams, Script, ScriptStep, Scripts }
+import system { FakeDisk }
+import ./child { ChildError }
+import ./names { Owner, Run }
+
+with Fs, Disk, FileInfo, FileControl = FakeDisk.new(),
+  Exec, Scripts = FakeExec.new(),
+  Net = FakeStreams.new()
+
+const replace_step: Step = :replace(:draft, :document)
+
+fn test_run() -> Run { Run(Owner { machine: "desk", pid: 12, start_time: 34 }, 7) }
+
+// Returns a lab whose writers read one order, and then do this.
+fn lab_with_writers(take then: List<ScriptStep>) -> Lab {
+  Exec.register("/proc/self/exe", Script { steps: [:read_until("\n")] + then })
+  io.make_folders("./{test_run().folder_name}")
+  Lab(".", Scratch.open(io.Folder.open_to_edit("."), test_run()))
+}
+
+fn watch_replace(edit lab: Lab) -> Sequence? {
+  lab.attempt(trial => if trial.run_watched(replace_step) is some(mishap) { fail mishap })?.sequence
+}
+
+// Takes the first trial's document away for a moment, as a share that renames in two parts would.
+fn make_gap() {
+  path = "{test_run().folder_name}/{test_run().file_name(1, :document)}"
+  _ = tasks.sleep(2ms)
+  Fs.files.swap_remove(path)
+  _ = tasks.sleep(2ms)
+  Fs.files[path] = Version.first.bytes()
+}
+
+test "the reader sees a gap that has closed again by the end of the step" {
+  var lab = lab_with_writers([:sleep(10ms), :stdout("\"done\"\n"), :read_to_end])
+  sequence = tasks.cancel_when(
+    () => watch_replace(edit lab),
+    () => {
+      make_gap()
+      _ = tasks.sleep(forever)
+    },
+  )
+
+  expect sequence?.last() == "reader: reads the document during that step and finds it missing"
+}
+
+test "a step that's refused while the reader watches says so" {
+  var lab = lab_with_writers([:stdout("\{\"held\":\"in use\"}\n"), :read_to_end])
+  expect watch_replace(edit lab)?.last()
+    == "writer: rename the draft over the document: fails, in use, while a reader watches"
+}
+
+test "a step that hangs has failed" {
+  var lab = lab_with_writers([:sleep(1h)])
+  mishap = lab.attempt(trial => trial.run(:first, [:lock(:flock)]))
+  expect mishap?.sequence.last() == "writer: take a whole-file lock: no answer in 60s"
+}
+
+test "a writer that dies by itself is no evidence about the folder" {
+  var lab = lab_with_writers([])
+  expect lab.attempt(trial => trial.run(:first, [replace_step])) fails ChildError.lost
+}
