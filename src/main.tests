@@ -150,6 +150,7 @@ const ordinary_results: List<Text> = [
   "range-lock-undo-copy ok FAIL ok ok ok ok ok ok ok",
   "lock-file-rename ok ok ok FAIL ok FAIL ok FAIL FAIL",
   "unflushed-rename ok ok ok ok FAIL FAIL ok FAIL FAIL",
+  "unflushed-flock-rename ok ok ok ok ok FAIL ok FAIL FAIL",
   "move-aside ok FAIL FAIL FAIL FAIL ok FAIL FAIL FAIL",
   "delete-first ok FAIL FAIL ok FAIL FAIL ok FAIL FAIL",
   "overwrite ok FAIL FAIL ok FAIL FAIL ok ok ok",
@@ -216,6 +217,7 @@ test "the advice follows what the folder can do" with scenarios {
     (Quirk.no_links, "keeps_hard_links", "NO METHOD meets its needs here"),
     (Quirk.no_flock, "one_writer", "recommended: range-lock-rename"),
     (Quirk.no_folder_flush, "survives_kill", "recommended: unflushed-rename"),
+    (Quirk.no_folder_flush, "one_writer", "recommended: unflushed-flock-rename"),
     (Quirk.no_folder_flush, "survives_power_cut", "NO METHOD meets its needs here"),
     (Quirk.ignores_case, "case_insensitive", "recommended: rename"),
     (Quirk.fixed_mode, "survives_kill", "recommended: rename"),

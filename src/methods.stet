@@ -13,21 +13,22 @@ pub type Technique =
   | overwrite
 
 // In order of preference: of those that suit an application, the first is recommended.
-pub table Method       | title: Str             | technique: Technique | lock: Lock? = none | flushes: Bool = true {
-  rename               | "rename"               | :rename
-  link_backup          | "link-backup"          | :link_backup
-  exchange             | "exchange"             | :exchange
-  undo_copy            | "undo-copy"            | :undo_copy
-  flock_rename         | "flock-rename"         | :rename              | :flock
-  flock_link_backup    | "flock-link-backup"    | :link_backup         | :flock
-  flock_undo_copy      | "flock-undo-copy"      | :undo_copy           | :flock
-  range_lock_rename    | "range-lock-rename"    | :rename              | :range
-  range_lock_undo_copy | "range-lock-undo-copy" | :undo_copy           | :range
-  lock_file_rename     | "lock-file-rename"     | :rename              | :file
-  unflushed_rename     | "unflushed-rename"     | :rename              | none               | false
-  move_aside           | "move-aside"           | :move_aside          | none               | false
-  delete_first         | "delete-first"         | :delete_first        | none               | false
-  overwrite            | "overwrite"            | :overwrite           | none               | false
+pub table Method         | title: Str               | technique: Technique | lock: Lock? = none | flushes: Bool = true {
+  rename                 | "rename"                 | :rename
+  link_backup            | "link-backup"            | :link_backup
+  exchange               | "exchange"               | :exchange
+  undo_copy              | "undo-copy"              | :undo_copy
+  flock_rename           | "flock-rename"           | :rename              | :flock
+  flock_link_backup      | "flock-link-backup"      | :link_backup         | :flock
+  flock_undo_copy        | "flock-undo-copy"        | :undo_copy           | :flock
+  range_lock_rename      | "range-lock-rename"      | :rename              | :range
+  range_lock_undo_copy   | "range-lock-undo-copy"   | :undo_copy           | :range
+  lock_file_rename       | "lock-file-rename"       | :rename              | :file
+  unflushed_rename       | "unflushed-rename"       | :rename              | none               | false
+  unflushed_flock_rename | "unflushed-flock-rename" | :rename              | :flock             | false
+  move_aside             | "move-aside"             | :move_aside          | none               | false
+  delete_first           | "delete-first"           | :delete_first        | none               | false
+  overwrite              | "overwrite"              | :overwrite           | none               | false
 }
 
 const fill: List<Step> = [:write(:first), :write(:second), :flush, :close]
