@@ -1,0 +1,41 @@
+#!/bin/sh
+# Plays folders that refuse system calls, or say yes and do nothing, by having strace answer them.
+set -eu
+
+if ! strace -f --seccomp-bpf -o /dev/null -e trace=flock true 2> /dev/null; then
+  echo "strace can't run here" > "$SKIP_FILE"
+  exit 0
+fi
+
+mkdir share
+
+# Arguments: the fault, the application's one need, and the headline that it should get.
+expect_advice() {
+  echo "{\"applications\": [{\"name\": \"App\", \"needs\": [\"$2\"]}]}" > needs.json
+  strace -f --seccomp-bpf -o /dev/null -e trace="${1%%:*}" -e inject="$1" \
+    "$PROGRAM" check share --needs needs.json > out || [ $? = 1 ]
+  grep -qxF "== App: $3" out || { echo "with $1, expected '$3' in:"; cat out; exit 1; }
+  [ -z "$(ls -A share)" ]
+}
+
+nothing='NO METHOD meets its needs here'
+expect_advice flock:retval=0 one_writer 'recommended: range-lock-rename'
+expect_advice linkat:retval=0 keeps_previous 'recommended: exchange'
+expect_advice renameat,renameat2:retval=0 survives_kill "$nothing"
+expect_advice ftruncate:retval=0 keeps_hard_links "$nothing"
+expect_advice utimensat:retval=0 millisecond_times "$nothing"
+expect_advice fsync:error=EIO survives_kill 'recommended: unflushed-rename'
+expect_advice fsync:error=EIO survives_power_cut "$nothing"
+
+# The tester is killed at one of its system calls, and so is the first cleanup after it.
+for call in pwrite64 unlinkat kill; do
+  for count in 1 2 30; do
+    if strace -o /dev/null -e trace=$call -e inject=$call:signal=KILL:when=$count \
+      "$PROGRAM" check share > out; then exit 1; fi
+    [ -n "$(ls -A share)" ]
+    strace -o /dev/null -e trace=unlinkat -e inject=unlinkat:signal=KILL:when=2 \
+      "$PROGRAM" clean share > out || true
+    "$PROGRAM" clean share > out
+    [ -z "$(ls -A share)" ]
+  done
+done
