@@ -7,7 +7,7 @@ import server/scenarios {
   CommandResult, main_host, read_file, run_command, start_command, write_file,
 }
 import ./features { Feature }
-import ./names { Owner, Run }
+import ./names { Owner, Role, Run }
 import ./samples { Version }
 
 // Runs a test's commands on a machine whose folder "share" has one file of a user's.
@@ -336,6 +336,16 @@ test "a full disk ends a check with no report" with scenarios {
     main_host().edit_disk(disk => { disk.free_bytes = 100 })
     result = run_command("check share")
     expect result.exit_code == 3 and result.stdout == ""
+    expect names_in("share") == ["budget"]
+  })
+}
+
+test "two cleans at once both succeed" with scenarios {
+  with_share(() => {
+    run = crashed_run("server")
+    for role in [Role.document, :draft] { _ = leave_file(run, run.file_name(1, role), "") }
+    results = simulate(only: [], () => tasks.map_index(2, _ => run_command("clean share")))
+    expect results.all(result => result.exit_code == 0)
     expect names_in("share") == ["budget"]
   })
 }

@@ -74,7 +74,9 @@ fn Scratch.is_own(self, name: Str) -> Bool {
 pub fn Scratch.sweep(self) -> List<Text> {
   var kept = List<Text>()
   for name in @folder.list_names() {
-    if @is_own(name) { @folder.remove(name, durable: false) } else { kept.push(name) }
+    // Another cleanup may get there first.
+    is_own = @is_own(name) catch io.Error { reason: :missing, .. } { continue }
+    if is_own { @folder.remove(name, durable: false) } else { kept.push(name) }
   }
 
   kept
@@ -84,13 +86,10 @@ pub fn Scratch.sweep(self) -> List<Text> {
 pub fn remove(parent: io.Folder, run: Run) -> Outcome {
   {
     kept = Scratch.open(parent, run).sweep()
-    if parent.remove_folder_if_empty(run.folder_name, durable: false) {
-      :removed
-    } else {
-      :kept(kept)
-    }
+    _ = parent.remove_folder_if_empty(run.folder_name, durable: false)
+    if parent.exists(run.folder_name) { :kept(kept) } else { :removed }
   } catch e {
-    :failed(e)
+    if e.reason is :missing { :removed } else { :failed(e) }
   }
 }
 
