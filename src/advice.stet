@@ -1,5 +1,6 @@
 // Matches methods to an application's needs, from the evidence alone.
 import ./evidence { Evidence }
+import ./features { Feature }
 import ./methods { Method }
 import ./needs { Need }
 
@@ -8,7 +9,31 @@ pub type Verdict =
   | unconfirmed(Method)  // It meets every need but a power cut's, and asks for the flushes.
   | nothing_suits
 
+spec fn probe_worked(evidence: Evidence, feature: Feature) -> Bool {
+  evidence.probes.get(feature) is some(:worked)
+}
+
+// Every step that the method may take, in a save or after a kill, was seen to work.
+spec fn rests_on_observation(evidence: Evidence, method: Method) -> Bool {
+  (every step in method.steps() { probe_worked(evidence, step.feature()) })
+    and (every step in method.recovery() { probe_worked(evidence, step.feature()) })
+}
+
+spec fn was_seen_to_meet(evidence: Evidence, method: Method, need: Need) -> Bool {
+  (if need.feature is some(feature) { probe_worked(evidence, feature) })
+    and (if need.is_tried() { evidence.was_always_met(method, need) })
+    and (if need is :survives_power_cut { method.flushes })
+}
+
+spec fn has_earned_it(evidence: Evidence, method: Method, needs: [Need]) -> Bool {
+  rests_on_observation(evidence, method)
+    and was_seen_to_meet(evidence, method, :saving)
+    and (every need in needs { was_seen_to_meet(evidence, method, need) })
+}
+
 fn meets(evidence: Evidence, method: Method, need: Need) -> Bool {
+  claim result == was_seen_to_meet(evidence, method, need)
+
   if need.feature is some(feature) and not evidence.shows(feature) { return false }
   match need.checked {
     :at_each_step | :at_the_end => evidence.passed(method, need)
@@ -20,12 +45,38 @@ fn meets(evidence: Evidence, method: Method, need: Need) -> Bool {
 
 // Returns true if all that can be observed speaks for this method.
 pub fn suits(evidence: Evidence, method: Method, needs: [Need]) -> Bool {
+  claim result == has_earned_it(evidence, method, needs)
+
   method.features().all(feature => evidence.shows(feature))
     and meets(evidence, method, :saving)
     and needs.all(need => meets(evidence, method, need))
 }
 
 pub fn advise(evidence: Evidence, needs: [Need]) -> Verdict {
+  claim if result is :recommended(method) | :unconfirmed(method) {
+    has_earned_it(evidence, method, needs)
+  }
+
+  // No application is turned away while a method has earned its place.
+  claim if result is :nothing_suits {
+    every method in Method.all { not has_earned_it(evidence, method, needs) }
+  }
+
+  // Nobody is told that a power cut is safe, whatever the evidence.
+  claim if result is :recommended(_) { not needs.has(:survives_power_cut) }
+  claim if result is :unconfirmed(method) { needs.has(:survives_power_cut) and method.flushes }
+
+  // Nobody is advised to use a method that was seen to let them down.
+  claim if result is :recommended(method) | :unconfirmed(method) {
+    every check in evidence.checks {
+      if check.method == method
+          and check.need.is_tried()
+          and (check.need is :saving or needs.has(check.need)) {
+        check.finding is :worked
+      }
+    }
+  }
+
   best = Method.all.first_where(method => suits(evidence, method, needs)) else return :nothing_suits
   if needs.has(:survives_power_cut) { :unconfirmed(best) } else { :recommended(best) }
 }

@@ -1,5 +1,4 @@
 import ./evidence { Check }
-import ./features { Feature }
 
 // Evidence in which everything worked, so that a test can take one thing away.
 fn flawless() -> Evidence {

@@ -40,9 +40,25 @@ fn Evidence.has_pass(self, method: Method, need: Need, steps_done: Int) -> Bool 
   @checks.has(Check { method, need, steps_done, finding: :worked })
 }
 
+pub spec fn Evidence.was_always_met(self, method: Method, need: Need) -> Bool {
+  last = method.steps().size
+  (every steps_done in 1..last + 1 {
+    if need.checked is :at_each_step or steps_done == last {
+      any check in @checks {
+        check.method == method and check.need == need and check.steps_done == steps_done
+      }
+    }
+  })
+    and (every check in @checks {
+      if check.method == method and check.need == need { check.finding is :worked }
+    })
+}
+
 // Returns true if the need was checked wherever it has to be, and never failed. A trial that's
 // missing, as after a step that failed, leaves the need unmet.
 pub fn Evidence.passed(self, method: Method, need: Need) -> Bool {
+  claim result == @was_always_met(method, need)
+
   last = method.steps().size
   first = if need.checked is :at_each_step { 1 } else { last }
   for steps_done in first..last + 1 {

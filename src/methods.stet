@@ -81,7 +81,11 @@ fn Method.finish(self, steps: [Step]) -> List<Step> {
   [:lock(lock)] + inner + [:unlock(lock)]
 }
 
-pub fn Method.steps(self) -> List<Step> { @finish(@technique.steps()) }
+pub fn Method.steps(self) -> List<Step> {
+  claim result.size > 0
+
+  @finish(@technique.steps())
+}
 
 // What the application does when it starts and finds an undo copy. Most methods make none.
 pub fn Method.recovery(self) -> List<Step> {
@@ -89,6 +93,13 @@ pub fn Method.recovery(self) -> List<Step> {
 }
 
 pub fn Method.features(self) -> List<Feature> {
+  claim every step in @steps() { result.has(step.feature()) }
+  claim every step in @recovery() { result.has(step.feature()) }
+  claim every feature in result {
+    (any step in @steps() { step.feature() == feature })
+      or (any step in @recovery() { step.feature() == feature })
+  }
+
   steps = @steps() + @recovery()
   Feature.all.filter(feature => steps.any(step => step.feature() == feature))
 }

@@ -1,5 +1,3 @@
-import ./evidence { Check }
-
 fn failed_check(method: Method, need: Need, events: Size) -> Check {
   Check { method, need, steps_done: 1, finding: :failed(List.filled(events, "event")) }
 }
