@@ -39,6 +39,8 @@ pub fn Run.new(owner: Owner, nonce: u32) -> Run {
 
 // Returns the run that made the folder of this name, or none if no run did.
 pub fn Run.of_folder(name: Str) -> Run? {
+  claim if result is some(found) { found.folder_name == name }
+
   parts = (try name.strip_prefix(prefix)).split('-').list()
   [machine, pid, start_time, nonce, _] = parts else return none
   owner = Owner { machine, pid: try Pid.of(try pid.to_int()), start_time: try start_time.to_int() }

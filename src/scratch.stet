@@ -61,6 +61,16 @@ pub fn Scratch.open(parent: io.Folder, run: Run) -> Scratch {
 // A file is the tester's if it has one of this run's names, and holds nothing that anyone else
 // wrote. So one that somebody has opened and saved their own work in is theirs.
 fn Scratch.is_own(self, name: Str) -> Bool {
+  claim if succeeds and result { @run.has_file_name(name) }
+  claim if succeeds and result {
+    (any io.Folder.read(_, read_name, _) returned bytes {
+      read_name == name and samples.is_test_data(bytes)
+    })
+      or (any file_details.link_target_in(_, link) returned target {
+        link == name and @run.has_file_name(target.utf8_lossy())
+      })
+  }
+
   if not @run.has_file_name(name) { return false }
   stat = @folder.stat(name) else return false
   match stat.kind {
@@ -72,6 +82,9 @@ fn Scratch.is_own(self, name: Str) -> Bool {
 
 // Removes the tester's own files, and returns the names of the rest.
 pub fn Scratch.sweep(self) -> List<Text> {
+  claim before io.Folder.remove(_, removed, _) { last Scratch.is_own(_, removed) returned true }
+  claim never uses files except [files.read, io.Folder.remove]
+
   var kept = List<Text>()
   for name in @folder.list_names() {
     // Another cleanup may get there first.
@@ -84,6 +97,9 @@ pub fn Scratch.sweep(self) -> List<Text> {
 
 // Removes a run's files, and then its subfolder if that leaves it empty.
 pub fn remove(parent: io.Folder, run: Run) -> Outcome {
+  claim before io.Folder.remove_folder_if_empty(_, name, _) { name == run.folder_name }
+  claim never uses files except [files.read, Scratch.sweep, io.Folder.remove_folder_if_empty]
+
   {
     kept = Scratch.open(parent, run).sweep()
     _ = parent.remove_folder_if_empty(run.folder_name, durable: false)
@@ -96,6 +112,18 @@ pub fn remove(parent: io.Folder, run: Run) -> Outcome {
 // Cleans up after earlier runs. Whether a run on another machine has ended can't be told from
 // here, so those are left alone unless the operator vouches for it.
 pub fn remove_leftovers(parent: io.Folder, other_machines: Bool) -> List<Leftover> {
+  claim before remove(_, run) {
+    any this_machine returned here {
+      if run.owner.machine == here {
+        last may_be_running(run.owner) returned false
+      } else {
+        other_machines
+      }
+    }
+  }
+
+  claim never uses files except [files.read, remove]
+
   machine = this_machine()
   var leftovers = List<Leftover>()
   for name in parent.list_names() {
