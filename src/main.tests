@@ -349,3 +349,10 @@ test "two cleans at once both succeed" with scenarios {
     expect names_in("share") == ["budget"]
   })
 }
+
+test "an application is told to look for an undo copy only while it holds the lock" with scenarios {
+  with_share(() => {
+    expect check_for(["one_writer keeps_hard_links survives_kill"]).stdout
+      .contains("Recovery:  before each open or save, holding the lock, if there's an undo copy,")
+  })
+}

@@ -17,6 +17,13 @@ fn Results.add(edit self, need: Need, steps_done: Int, take mishap: Mishap?) {
   @checks.push(Check { method: @method, need, steps_done, finding })
 }
 
+fn recover(edit trial: Trial, method: Method) {
+  if method.recovery().is_empty() { return }
+  if method.lock is some(lock) { trial.run(:second, [:lock(lock)]) }
+  if trial.folder().exists(trial.name(:undo)) { trial.run(:second, method.recovery()) }
+  if method.lock is some(lock) { trial.run(:second, [:unlock(lock)]) }
+}
+
 // Saves as far as one step while the reader watches, kills the writer there and starts another.
 fn kill_after(edit trial: Trial, steps_done: Size, edit results: Results) {
   steps = results.method.steps()
@@ -34,10 +41,7 @@ fn kill_after(edit trial: Trial, steps_done: Size, edit results: Results) {
   }
 
   trial.kill(:first)
-  recovery_mishap = mishap_in(() => {
-    if trial.folder().exists(trial.name(:undo)) { trial.run(:second, results.method.recovery()) }
-  })
-
+  recovery_mishap = mishap_in(() => recover(edit trial, results.method))
   results.add(:survives_kill, steps_done, recovery_mishap else trial.check(:document, allowed))
   results.add(:saves_after_kill, steps_done, recovery_mishap else mishap_in(() => {
     trial.run(:second, steps)

@@ -69,27 +69,27 @@ fn Technique.steps(self) -> List<Step> {
   }
 }
 
-// Adds this method's lock and its last flush to some steps, or takes out their flushes.
-fn Method.finish(self, steps: [Step]) -> List<Step> {
-  inner = if @flushes {
+// Adds the last flush to some steps, or takes out their flushes if this method makes none.
+fn Method.with_flushes(self, steps: [Step]) -> List<Step> {
+  if @flushes {
     steps + [:flush_folder]
   } else {
     steps.filter(step => step is not :flush | :flush_folder)
   }
-
-  lock = @lock else return inner
-  [:lock(lock)] + inner + [:unlock(lock)]
 }
 
 pub fn Method.steps(self) -> List<Step> {
   claim result.size > 0
 
-  @finish(@technique.steps())
+  inner = @with_flushes(@technique.steps())
+  lock = @lock else return inner
+  [:lock(lock)] + inner + [:unlock(lock)]
 }
 
-// What the application does when it starts and finds an undo copy. Most methods make none.
+// What the application does if it finds an undo copy, which most methods don't make. It has to
+// take the method's lock before it looks, or it could roll back a save that's still under way.
 pub fn Method.recovery(self) -> List<Step> {
-  if @technique is :undo_copy { @finish(roll_back) } else { [] }
+  if @technique is :undo_copy { @with_flushes(roll_back) } else { [] }
 }
 
 pub fn Method.features(self) -> List<Feature> {

@@ -61,10 +61,10 @@ fn methods_section(evidence: Evidence) -> Text {
 }
 
 // Lists items after a label, and starts a new line wherever the next item wouldn't fit.
-fn listing(label: Str, items: [Text], separator: Str = ",") -> Text {
+fn listing(label: Str, items: [Text]) -> Text {
   var text = "", line = Text(label)
   for at, item in items {
-    piece = if at + 1 < items.size { " {item}{separator}" } else { " {item}" }
+    piece = if at + 1 < items.size { " {item}," } else { " {item}" }
     if at > 0 and line.size + piece.size > page_width {
       text.add("{line}\n")
       line = " ".repeat(label.size)
@@ -88,12 +88,9 @@ fn headline(verdict: Verdict) -> Text {
 fn method_details(method: Method) -> Text {
   var text = listing("  Steps:    ", method.steps().map(step => step.title()))
   if not method.recovery().is_empty() {
-    text.add(
-      listing(
-        "  At start: ",
-        ["if there's an undo copy"] + method.recovery().map(step => step.title()),
-      )
-    )
+    holding = if method.lock is none { "" } else { "holding the lock, " }
+    condition = "before each open or save, {holding}if there's an undo copy"
+    text.add(listing("  Recovery: ", [condition] + method.recovery().map(step => step.title())))
   }
 
   text + listing("  Relies on:", method.features().map(feature => Text(feature.title)))
