@@ -12,3 +12,15 @@
 4. Cleanup removes only the tester's own files, even after its own crash.
 5. The tester changes nothing outside its test subfolders, and leaves a run that's still going alone.
 6. A rejected method comes with the shortest failing sequence that was observed.
+
+## Other rules
+- Of the methods that suit an application, the first in the report's table is recommended. Those that flush come first, and those with no lock before those with one.
+- A method that relies on a feature which didn't work isn't tried. Its failing sequence is the probe's.
+- A probe has to see a call's effect, and not just its success. Flushes are the exception, and are only reported as accepted.
+- A sequence's length is its number of events. A method that's rejected only because it never flushes has no sequence.
+- Giving a draft the document's permissions is best effort, so a folder that refuses it only fails `keeps_permissions`.
+- A step that gets no answer in 60 seconds has failed. A writer that dies by itself ends the run with no report, and so does a folder in which the tester can't make or remove its files.
+- An unknown need or field in the needs file stops the run before it touches the folder.
+- The test subfolder is private to the user who ran the check, so that user or root has to clean it up.
+- Machines are told apart by host name, so desktops that test one folder at the same time need different ones.
+- The `writer` command is the tester's own child process, and only works inside a test subfolder.

@@ -1,2 +1,70 @@
 # Will Saves Work Here
-A folder tester that tries real saving techniques, kills its own writers midway and recommends a method for each application's needs.
+Tells you how a folder treats saved files, and which way of saving suits each of your applications there. It runs on Linux.
+
+In a test subfolder, it probes replacement, links, locks, flushing, time precision and names that differ only by case. It then runs 15 saving methods in child processes, and kills the writer after each step while a reader watches. For each application it recommends a method, and prints the shortest failing sequence that it saw for each one that it rejects.
+
+## Running it
+    stet release -o out/will-saves-work
+    mkdir -p /tmp/new-folder
+    out/will-saves-work check /tmp/new-folder --needs examples/office.json
+    out/will-saves-work clean /tmp/new-folder
+
+Run it from one of the new desktops, as one of the staff. A check takes about a second on a local disk. Without `--needs`, it prints just the evidence. Part of a report:
+
+    == Case register: recommended: flock-undo-copy
+      ...
+      Rejected:  lock-file-rename
+        Fails saves_after_kill (after a kill and a restart, the next save works):
+          1. writer: take a lock file
+          2. writer: is killed
+          3. second writer: take a lock file: fails, it already exists (EEXIST)
+
+| Exit code | `check` | `clean` |
+|-|-|-|
+| 0 | Every application has a recommendation | No test subfolder is left |
+| 1 | Some application has none | One was kept, and it says why |
+| 2 | The command line or the needs file is wrong | The command line is wrong |
+| 3 | It couldn't finish, or couldn't remove its subfolder | It couldn't open the folder |
+
+## Stating needs
+    { "applications": [ { "name": "Letters", "needs": ["whole_for_readers", "survives_kill"] } ] }
+
+| Need | Meaning |
+|-|-|
+| `saving` | A save finishes, and leaves the new version. Every application is taken to need this |
+| `whole_for_readers` | A reader, which takes no lock, always finds a whole version, even during a save |
+| `survives_kill` | After a kill and a restart, the document is whole, and a finished save is still there |
+| `saves_after_kill` | After a kill and a restart, the next save works |
+| `one_writer` | A second writer is kept out until the save is over |
+| `keeps_previous` | A finished save leaves the previous version as a backup |
+| `keeps_permissions` | The document keeps its permission bits. Owners and ACLs aren't checked |
+| `keeps_hard_links` | A hard link to the document shows the new version |
+| `keeps_symbolic_links` | Saving to a symbolic link updates the file that it leads to |
+| `millisecond_times` | File times are kept to a millisecond or better |
+| `times_show_changes` | Saves 20 ms apart have different times |
+| `case_sensitive`, `case_insensitive` | Names that differ only by case are different files, or the same one |
+| `survives_power_cut` | **Never confirmed.** The report names a candidate that flushes, and says that it's untested |
+
+## Cleanup
+A run removes its subfolder when it ends, even after Ctrl-C. After a crash, the next `check` or `clean` on that machine does. A file is removed only if its name has that run's checksum, and it holds nothing but the tester's sample data or is a link to another such name. Anything else stays, along with the subfolder, and is reported. If another desktop crashed, and no check is running elsewhere, use `clean --other-machines`.
+
+## What's proved
+For any evidence that the probes and trials could record:
+- A method is recommended, or named as a candidate, only if the probe of each feature that its steps and the application's needs rely on worked.
+- For each need that's tried, that method has a check at every required step, and none of them failed. If some method meets all this, the application isn't turned away.
+- An application that has to survive a power cut never gets a recommendation, and its candidate is a method that's marked as flushing.
+- The sequence that's chosen for a rejected method was recorded, and none shorter was recorded that counts against it.
+
+For cleanup:
+- It removes a file only after finding that it has one of the run's names and holds sample data, or links to such a name. The only folder that it removes is the run's own, if that's empty.
+- It cleans up after another run on this machine only once that's found to have ended, and after another machine's only if it's told to.
+
+## What's only tested
+Gathering the evidence, which feature each step and need relies on, and the report's wording are only tested. So is recognizing a run's names, its sample data and whether its process has ended.
+
+The tests in src/ run the whole program on simulated disks that lack links, locks or flushes, or ignore case, and crash it or cut the power partway. The scripts in test/ use real processes and signals, and strace to make system calls fail or lie. It hasn't been run on a real network share or FAT disk.
+
+## What a report can't show
+- What a power cut would do, or how a share looks from two desktops at once.
+- A kill in the middle of a system call, or during a method's recovery.
+- A gap in a replacement that's too brief for the reader to catch.
