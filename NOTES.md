@@ -14,7 +14,7 @@
 6. A rejected method comes with the shortest failing sequence that was observed.
 
 ## Other rules
-- Of the methods that suit an application, the first in the report's table is recommended. Those that flush come first, and those with no lock before those with one.
+- Of the methods that suit an application, the first in the report's table is recommended. Those that flush come first, and among them those with no lock.
 - A method that relies on a feature which didn't work isn't tried. Its failing sequence is the probe's.
 - A probe has to see a call's effect, and not just its success. Flushes are the exception, and are only reported as accepted.
 - A sequence's length is its number of events. A method that's rejected only because it never flushes has no sequence.
