@@ -1,8 +1,9 @@
 // Matches methods to an application's needs, from the evidence alone.
-import ./evidence { Evidence }
+import ./evidence { Evidence, depends_on_method }
 import ./features { Feature }
 import ./methods { Method }
 import ./needs { Need }
+import ./reliance { method_relies_on, need_relies_on }
 
 pub type Verdict =
   | recommended(Method)
@@ -15,13 +16,16 @@ spec fn probe_worked(evidence: Evidence, feature: Feature) -> Bool {
 
 // Every step that the method may take, in a save or after a kill, was seen to work.
 spec fn rests_on_observation(evidence: Evidence, method: Method) -> Bool {
-  (every step in method.steps() { probe_worked(evidence, step.feature()) })
-    and (every step in method.recovery() { probe_worked(evidence, step.feature()) })
+  every feature: Feature {
+    if method_relies_on(method, feature) { probe_worked(evidence, feature) }
+  }
 }
 
 spec fn was_seen_to_meet(evidence: Evidence, method: Method, need: Need) -> Bool {
-  (if need.feature is some(feature) { probe_worked(evidence, feature) })
-    and (if need.is_tried() { evidence.was_always_met(method, need) })
+  (every feature: Feature {
+    if need_relies_on(need, feature) { probe_worked(evidence, feature) }
+  })
+    and (if depends_on_method(need) { evidence.was_always_met(method, need) })
     and (if need is :survives_power_cut { method.flushes })
 }
 
@@ -70,7 +74,7 @@ pub fn advise(evidence: Evidence, needs: [Need]) -> Verdict {
   claim if result is :recommended(method) | :unconfirmed(method) {
     every check in evidence.checks {
       if check.method == method
-          and check.need.is_tried()
+          and depends_on_method(check.need)
           and (check.need is :saving or needs.has(check.need)) {
         check.finding is :worked
       }

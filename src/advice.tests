@@ -36,6 +36,25 @@ test "a feature that failed, or wasn't probed, rules out the methods that rely o
   expect advise(evidence, [:survives_power_cut]) == :nothing_suits
 }
 
+test "a need is unmet without its feature, however well the methods did" {
+  (need, feature) = each(
+    (Need.whole_for_readers, Feature.unseen_replacing),
+    (Need.keeps_permissions, Feature.permissions),
+    (Need.keeps_hard_links, Feature.hard_links),
+    (Need.keeps_symbolic_links, Feature.symbolic_links),
+    (Need.millisecond_times, Feature.fine_times),
+    (Need.times_show_changes, Feature.write_times),
+    (Need.case_sensitive, Feature.distinct_case),
+    (Need.case_insensitive, Feature.ignored_case),
+  )
+
+  var evidence = flawless()
+  expect advise(evidence, [need]) == :recommended(:rename)
+  evidence.probes[feature] = :failed(["refused"])
+  expect advise(evidence, [need]) == :nothing_suits
+  expect advise(evidence, []) == :recommended(:rename)
+}
+
 test "a step at which no writer was killed isn't a pass" {
   var evidence = flawless()
   skipped = each(1..=Method.rename.steps().size)

@@ -40,10 +40,20 @@ fn Evidence.has_pass(self, method: Method, need: Need, steps_done: Int) -> Bool 
   @checks.has(Check { method, need, steps_done, finding: :worked })
 }
 
+// These two are for the claims. They don't read Need's table, so a slip there fails a proof.
+pub spec fn depends_on_method(need: Need) -> Bool {
+  need is not :millisecond_times | :times_show_changes | :case_sensitive | :case_insensitive
+    | :survives_power_cut
+}
+
+spec fn can_break_midway(need: Need) -> Bool {
+  need is :whole_for_readers | :survives_kill | :saves_after_kill | :one_writer
+}
+
 pub spec fn Evidence.was_always_met(self, method: Method, need: Need) -> Bool {
   last = method.steps().size
   (every steps_done in 1..last + 1 {
-    if need.checked is :at_each_step or steps_done == last {
+    if can_break_midway(need) or steps_done == last {
       any check in @checks {
         check.method == method and check.need == need and check.steps_done == steps_done
       }

@@ -1,6 +1,7 @@
 // The saving methods. Each is a list of steps, and the features that it relies on are worked out
 // from that same list, so the two can't disagree.
 import ./features { Feature }
+import ./reliance { method_relies_on }
 import ./steps { Lock, Step }
 
 pub type Technique =
@@ -93,12 +94,7 @@ pub fn Method.recovery(self) -> List<Step> {
 }
 
 pub fn Method.features(self) -> List<Feature> {
-  claim every step in @steps() { result.has(step.feature()) }
-  claim every step in @recovery() { result.has(step.feature()) }
-  claim every feature in result {
-    (any step in @steps() { step.feature() == feature })
-      or (any step in @recovery() { step.feature() == feature })
-  }
+  claim every feature: Feature { result.has(feature) == method_relies_on(self, feature) }
 
   steps = @steps() + @recovery()
   Feature.all.filter(feature => steps.any(step => step.feature() == feature))

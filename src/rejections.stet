@@ -3,12 +3,16 @@ import ./evidence { Check, Evidence, Sequence }
 import ./features { Feature }
 import ./methods { Method }
 import ./needs { Need }
+import ./reliance { method_relies_on, need_relies_on }
 
 pub type Cause = feature(Feature) | need(Need)
 
 pub data Failure { cause: Cause, sequence: Sequence }
 
 fn is_required(feature: Feature, method: Method, needs: [Need]) -> Bool {
+  claim result
+    == (method_relies_on(method, feature) or any need in needs { need_relies_on(need, feature) })
+
   method.features().has(feature) or needs.any(need => need.feature == feature)
 }
 

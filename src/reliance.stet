@@ -1,0 +1,47 @@
+// What relies on each feature, for the claims alone. The code has tables of the same facts in
+// steps.stet and needs.stet. These don't read those, so a slip in a table fails a proof.
+import ./features { Feature }
+import ./methods { Method }
+import ./needs { Need }
+import ./steps { Step }
+
+pub spec fn step_relies_on(step: Step, feature: Feature) -> Bool {
+  match feature {
+    :writing => step is :create(_) | :write(_) | :write_copy(_, _) | :adopt_permissions | :close
+    :exclusive_create => step is :lock(:file)
+    :rewriting => step is :open(_) | :truncate
+    :removing => step is :remove(_) | :unlock(:file)
+    :renaming => step is :rename(_, _)
+    :replacing => step is :replace(_, _)
+    :exchanging => step is :exchange(_, _)
+    :hard_links => step is :link(_, _)
+    :whole_file_locks => step is :lock(:flock) | :unlock(:flock)
+    :range_locks => step is :lock(:range) | :unlock(:range)
+    :file_flush => step is :flush
+    :folder_flush => step is :flush_folder
+    :unseen_replacing | :symbolic_links | :permissions | :fine_times | :write_times => false
+    :distinct_case | :ignored_case => false
+  }
+}
+
+// A method relies on all that its steps do, in a save or after a kill.
+pub spec fn method_relies_on(method: Method, feature: Feature) -> Bool {
+  (any step in method.steps() { step_relies_on(step, feature) })
+    or (any step in method.recovery() { step_relies_on(step, feature) })
+}
+
+// No method can meet the need in a folder that lacks the feature.
+pub spec fn need_relies_on(need: Need, feature: Feature) -> Bool {
+  match feature {
+    :unseen_replacing => need is :whole_for_readers
+    :hard_links => need is :keeps_hard_links
+    :symbolic_links => need is :keeps_symbolic_links
+    :permissions => need is :keeps_permissions
+    :fine_times => need is :millisecond_times
+    :write_times => need is :times_show_changes
+    :distinct_case => need is :case_sensitive
+    :ignored_case => need is :case_insensitive
+    :writing | :exclusive_create | :rewriting | :removing | :renaming | :replacing => false
+    :exchanging | :whole_file_locks | :range_locks | :file_flush | :folder_flush => false
+  }
+}
