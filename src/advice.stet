@@ -1,4 +1,5 @@
 // Matches methods to an application's needs, from the evidence alone.
+import ./durability { flushes_in_time }
 import ./evidence { Evidence, depends_on_method }
 import ./features { Feature }
 import ./methods { Method }
@@ -26,7 +27,7 @@ spec fn was_seen_to_meet(evidence: Evidence, method: Method, need: Need) -> Bool
     if need_relies_on(need, feature) { probe_worked(evidence, feature) }
   })
     and (if depends_on_method(need) { evidence.was_always_met(method, need) })
-    and (if need is :survives_power_cut { method.flushes })
+    and (if need is :survives_power_cut { flushes_in_time(method) })
 }
 
 spec fn has_earned_it(evidence: Evidence, method: Method, needs: [Need]) -> Bool {
@@ -38,6 +39,7 @@ spec fn has_earned_it(evidence: Evidence, method: Method, needs: [Need]) -> Bool
 fn meets(evidence: Evidence, method: Method, need: Need) -> Bool {
   claim result == was_seen_to_meet(evidence, method, need)
 
+  proof durability.flushing_methods_flush_in_time(method)
   if need.feature is some(feature) and not evidence.shows(feature) { return false }
   match need.checked {
     :at_each_step | :at_the_end => evidence.passed(method, need)
@@ -68,7 +70,9 @@ pub fn advise(evidence: Evidence, needs: [Need]) -> Verdict {
 
   // Nobody is told that a power cut is safe, whatever the evidence.
   claim if result is :recommended(_) { not needs.has(:survives_power_cut) }
-  claim if result is :unconfirmed(method) { needs.has(:survives_power_cut) and method.flushes }
+  claim if result is :unconfirmed(method) {
+    needs.has(:survives_power_cut) and flushes_in_time(method)
+  }
 
   // Nobody is advised to use a method that was seen to let them down.
   claim if result is :recommended(method) | :unconfirmed(method) {

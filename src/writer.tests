@@ -1,5 +1,7 @@
 import system { FakeDisk }
+import ./methods { Method }
 import ./names { Owner, Run }
+import ./reader { Sighting }
 
 with Fs, Disk, FileInfo, FileControl = FakeDisk.new()
 
@@ -7,9 +9,13 @@ fn test_run() -> Run { Run(Owner { machine: "desk", pid: 12, start_time: 34 }, 7
 
 fn path_of(role: Role) -> Text { "{test_run().folder_name}/{test_run().file_name(1, role)}" }
 
+fn start_writer() -> Writer {
+  Writer { scratch: Scratch.open(io.Folder.open_to_edit("."), test_run()) }
+}
+
 fn new_writer() -> Writer {
   Fs.files[path_of(:document)] = Version.original.bytes()
-  Writer { scratch: Scratch.open(io.Folder.open_to_edit("."), test_run()) }
+  start_writer()
 }
 
 fn Writer.ask(edit self, step: Step) -> Answer { @answer(Order { trial: 1, actor: :first, step }) }
@@ -59,4 +65,43 @@ test "a link to someone's file isn't followed" {
   expect writer.ask(:open(:backup)) is :failed(_)
   expect writer.ask(:truncate) is :failed(_)
   expect Fs.files["budget"] == "figures".bytes
+}
+
+// The simulated disk honors flushes, and a power cut loses a different part of the rest for each
+// seed. So these show that a candidate's steps are right, and nothing about a real disk.
+const power_cut_seeds = 12
+
+// Starts from a flushed old version, takes these steps and dies.
+fn save_until_killed(steps: [Step]) {
+  io.remove_tree("./{test_run().folder_name}")
+  var writer = new_writer()
+  io.sync_tree(".")
+  writer.run(steps)
+}
+
+// Cuts the power, and returns what the application then finds.
+fn document_after_power_cut(method: Method, seed: Int) -> Sighting {
+  Disk.restart(seed)
+  var writer = start_writer()
+  if Fs.files.has(path_of(:undo)) { writer.run(method.recovery()) }
+  reader.look(writer.scratch.folder.handle.below(test_run().file_name(1, :document)))
+}
+
+fn survives_power_cuts(method: Method) -> Bool {
+  steps = method.steps()
+  for steps_done in 1..=steps.size {
+    for seed in 0..power_cut_seeds {
+      save_until_killed(steps[..steps_done])
+      found = document_after_power_cut(method, seed)
+      is_unsaved = steps_done < steps.size and found == :whole(:original)
+      if found != :whole(:first) and not is_unsaved { return false }
+    }
+  }
+
+  true
+}
+
+test "just the methods that flush survive a simulated power cut after each step" {
+  method = each(Method.all)
+  expect survives_power_cuts(method) == method.flushes
 }
