@@ -39,11 +39,17 @@ spec fn never_risks_only_copy(steps: [Step]) -> Bool {
   }
 }
 
+// A recovery can't tell which names the killed writer had flushed.
+spec fn begins_by_flushing_names(recovery: [Step]) -> Bool {
+  recovery.first() is none | some(:flush_folder)
+}
+
 pub spec fn flushes_in_time(method: Method) -> Bool {
   (save, recovery) = (method.steps(), method.recovery())
   flushes_data_first(save)
     and flushes_names_before(save, save.size)
     and never_risks_only_copy(save)
+    and begins_by_flushing_names(recovery)
     and flushes_data_first(recovery)
     and flushes_names_before(recovery, recovery.size)
 }

@@ -47,7 +47,10 @@ const make_undo_copy: List<Step> = [
   :flush_folder,
 ]
 
+// The killed writer may not have flushed the undo copy's name. That has to come first, or a power
+// cut could take both the copy and the document.
 const roll_back: List<Step> = [
+  :flush_folder,
   :open(:document),
   :truncate,
   :write_copy(:undo, :first),

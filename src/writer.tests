@@ -105,3 +105,19 @@ test "just the methods that flush survive a simulated power cut after each step"
   method = each(Method.all)
   expect survives_power_cuts(method) == method.flushes
 }
+
+test "a power cut while a killed save is being rolled back leaves the old version" {
+  method = each(Method.all.filter(method => not method.recovery().is_empty()))
+  (save, recovery) = (method.steps(), method.recovery())
+  for killed_after in 1..=save.size {
+    for cut_after in 1..=recovery.size {
+      for seed in 0..power_cut_seeds {
+        save_until_killed(save[..killed_after])
+        if not Fs.files.has(path_of(:undo)) { break }
+        var writer = start_writer()
+        writer.run(recovery[..cut_after])
+        expect document_after_power_cut(method, seed) == :whole(:original)
+      }
+    }
+  }
+}
