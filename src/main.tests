@@ -6,6 +6,7 @@ import tasks
 import server/scenarios {
   CommandResult, main_host, read_file, run_command, start_command, write_file,
 }
+import ./faulty_folder { lacking }
 import ./features { Feature }
 import ./names { Owner, Role, Run }
 import ./samples { Version }
@@ -86,13 +87,6 @@ test "a folder that's missing is reported" with scenarios {
 
 test "a writer refuses to work outside a test subfolder" with scenarios {
   with_share(() => { expect run_command("writer . share").exit_code == 2 })
-}
-
-// Returns the features that a report doesn't say yes to.
-fn lacking(output: Str) -> List<Feature> {
-  Feature.all.filter(feature => {
-    not output.lines().any(line => line.trim().strip_prefix(feature.title)?.trim() == "yes")
-  })
 }
 
 test "check probes in a subfolder, and removes it" with scenarios {

@@ -1,0 +1,182 @@
+// A folder that says yes to a call, and then does something else. It wraps the simulated disk.
+import system { At, FileAccess, OpenFile, OpenMode }
+import unix
+import server/scenarios { run_command }
+import ./features { Feature }
+import ./main
+import ./samples { Version }
+import ./trial { Mode }
+
+pub type Fault =
+  | loses_later_writes  // Only a write at the start of a file is kept.
+  | ignores_exclusive
+  | ignores_emptying
+  | ignores_removal
+  | renames_by_copying  // The old name stays.
+  | renames_to_nowhere
+  | refuses_to_replace
+  | replaces_in_place
+  | has_gap(one_trial_in: Period)  // A reader finds no document just before it's replaced.
+  | ignores_exchange
+  | exchanges_one_way
+  | copies_for_hard_link
+  | copies_for_symbolic_link
+  | forces_mode(Mode)
+
+type Period = Int where it > 0
+
+// The tester couldn't clean up in a folder that ignored its own removals, so just the writers' are.
+data FaultyFolder { fault: Fault, is_writer: Bool }
+
+fn contents(at: At) -> List<u8>? {
+  :ok(file) = Disk.open(at, :read, :private) else return none
+  var buffer = List.filled(samples.max_bytes, u8(0))
+  :ok(size) = Disk.read_at(file, 0, edit buffer) else return none
+  buffer[..size]
+}
+
+fn remove(at: At) {
+  if at is :below(folder, name) { _ = FileControl.remove_in(folder, name) }
+}
+
+fn is_file(at: At) -> Bool { Fs.stat_path(at) is :ok(stat) and stat.kind is :file }
+
+// Overwrites `to` in one go, so that no reader sees a part of it.
+fn copy_file(from: At, to: At) {
+  bytes = contents(from) else return
+  :ok(file) = Disk.open(to, :open_or_create, :private) else panic("the disk works")
+  _ = Disk.resize(file, 0)
+  _ = Disk.write_at(file, 0, bytes)
+}
+
+// A rename can't be made to pause, so a gap lasts from when the draft is whole until it's in place.
+fn is_in_gap(at: At, one_trial_in: Period) -> Bool {
+  :below(folder, name) = at else return false
+  stem = name.strip_suffix("-document") else return false
+  trial = stem.cut('-').1?.to_int() else return false
+  trial % one_trial_in == 0
+    and contents(:below(folder, concat([stem, "-draft"]))) == Version.first.bytes()
+}
+
+FaultyFolder is Fs {
+  fn rename(self, from: At, to: At) -> Fs.rename {
+    match @fault {
+      :renames_by_copying => {
+        remove(to)
+        copy_file(from, to)
+        return :done
+      }
+      :renames_to_nowhere => {
+        remove(from)
+        return :done
+      }
+      :refuses_to_replace if is_file(to) => return :failed(:exists)
+      :replaces_in_place if is_file(to) => {
+        copy_file(from, to)
+        remove(from)
+        return :done
+      }
+      else => {}
+    }
+
+    Fs.rename(from, to)
+  }
+
+  forward begin, read, write, list, list_with_stat, stat_path, prefetch, mkdir, mkdir_above, remove
+}
+
+FaultyFolder is Disk {
+  fn open(self, at: At, mode: OpenMode, access: FileAccess) -> Disk.open {
+    if @fault is :has_gap(period) and not @is_writer and is_in_gap(at, period) {
+      return :failed(:missing)
+    }
+
+    is_ignored = @fault is :ignores_exclusive and mode is :create_new
+    Disk.open(at, if is_ignored { :open_or_create } else { mode }, access)
+  }
+
+  fn write_at(self, file: OpenFile, at: Int, data: [u8]) -> Disk.write_at {
+    if @fault is :loses_later_writes and at > 0 { :done } else { Disk.write_at(file, at, data) }
+  }
+
+  fn resize(self, file: OpenFile, size: Int) -> Disk.resize {
+    if @fault is :ignores_emptying { :done } else { Disk.resize(file, size) }
+  }
+
+  forward open_like, open_to_change, open_above, save_target, draft, draft_in_turn, draft_like
+  forward create_to_replace, publish, copy_range, read_at, read_at_yielding, sync, sync_yielding
+  forward reserve, truncate_and_reopen, size, stat_file, lock, is_locked, sync_parent, unlink
+  forward keep_open, free_space, close, real_path
+}
+
+FaultyFolder is FileControl {
+  fn remove_in(self, folder: OpenFile, name: [u8]) -> FileControl.remove_in {
+    if @is_writer and @fault is :ignores_removal { return :done }
+    FileControl.remove_in(folder, name)
+  }
+
+  fn swap_in(self, folder: OpenFile, from: [u8], other: OpenFile, to: [u8]) -> FileControl.swap_in {
+    match @fault {
+      :ignores_exchange => return :done
+      :exchanges_one_way => {
+        _ = Fs.rename(folder.entry(from), other.entry(to))
+        return :done
+      }
+      else => {}
+    }
+
+    FileControl.swap_in(folder, from, other, to)
+  }
+
+  fn link_in(self, folder: OpenFile, from: [u8], other: OpenFile, to: [u8]) -> FileControl.link_in {
+    if @fault is not :copies_for_hard_link { return FileControl.link_in(folder, from, other, to) }
+    copy_file(folder.entry(from), other.entry(to))
+    :done
+  }
+
+  fn symlink_in(self, target: Path, folder: OpenFile, name: [u8]) -> FileControl.symlink_in {
+    if @fault is not :copies_for_symbolic_link {
+      return FileControl.symlink_in(target, folder, name)
+    }
+
+    copy_file(folder.entry(target.display()), folder.entry(name))
+    :done
+  }
+
+  fn chmod_in(self, at: OpenFile, name: [u8], mode: Int) -> FileControl.chmod_in {
+    FileControl.chmod_in(at, name, if @fault is :forces_mode(forced) { forced } else { mode })
+  }
+
+  forward reopen, check_write_access_in, open_append, append, set_crash_log, set_crash_file
+  forward make_pipe_in, remove_folder_in, rename_new_in, any_link_in, chown_in, set_times_in, flock
+  forward sync_filesystem, send_to_drive, set_attribute, clone_file
+}
+
+fn main_in(folder: FaultyFolder) -> u8 {
+  with Disk, Fs, FileControl = folder { main.main() }
+}
+
+// Checks a folder that has this fault, and returns the report.
+pub fn report_with(fault: Fault) -> Text {
+  var report = ""
+  scenarios.run(
+    () => main_in(FaultyFolder { fault, is_writer: false }),
+    autostart: false,
+    files: [("share/budget", "figures")],
+    other_programs: _ => main_in(FaultyFolder { fault, is_writer: true }),
+    () => {
+      result = run_command("check share")
+      expect result.exit_code == 0 and result.stderr == ""
+      report = result.stdout
+    },
+  )
+
+  report
+}
+
+// Returns the features that a report doesn't say yes to.
+pub fn lacking(report: Str) -> List<Feature> {
+  Feature.all.filter(feature => {
+    not report.lines().any(line => line.trim().strip_prefix(feature.title)?.trim() == "yes")
+  })
+}
