@@ -1,10 +1,11 @@
 // A folder that says yes to a call, and then does something else. It wraps the simulated disk.
-import system { At, FileAccess, OpenFile, OpenMode }
+import system { At, FileAccess, FileTime, OpenFile, OpenMode }
 import unix
 import server/scenarios { run_command }
 import ./features { Feature }
 import ./main
 import ./samples { Version }
+import ./steps { Lock }
 import ./trial { Mode }
 
 pub type Fault =
@@ -22,6 +23,12 @@ pub type Fault =
   | copies_for_hard_link
   | copies_for_symbolic_link
   | forces_mode(Mode)
+  | locks(Lock, LockFault)
+  | refuses_file_flush
+  | ignores_set_times
+  | rounds_times(nanos: Period)
+
+pub type LockFault = grants_everyone | outlives_release | outlives_holder | holds_once
 
 type Period = Int where it > 0
 
@@ -56,6 +63,34 @@ fn is_in_gap(at: At, one_trial_in: Period) -> Bool {
   trial = stem.cut('-').1?.to_int() else return false
   trial % one_trial_in == 0
     and contents(:below(folder, concat([stem, "-draft"]))) == Version.first.bytes()
+}
+
+// A faulty lock is played by an attribute of the file, which has its holder's process id.
+const holder_attribute = "user.holder"
+const released = 0
+
+fn holder(file: OpenFile) -> Int? {
+  if FileInfo.get_attribute(file, holder_attribute) is :ok(pid) { pid.to_int() } else { none }
+}
+
+fn set_holder(file: OpenFile, pid: Int) {
+  expect FileControl.set_attribute(file, holder_attribute, "{pid}") is :done
+}
+
+fn grants_lock(fault: LockFault, file: OpenFile) -> Bool {
+  if fault is :holds_once and holder(file) == released { return true }
+  if holder(file) is some(pid) and pid > released {
+    is_held = match fault {
+      :grants_everyone => false
+      :outlives_holder => true
+      :outlives_release | :holds_once => Machine.process(pid) is :ok(_)
+    }
+
+    if is_held { return false }
+  }
+
+  set_holder(file, Process.pid())
+  true
 }
 
 FaultyFolder is Fs {
@@ -103,10 +138,45 @@ FaultyFolder is Disk {
     if @fault is :ignores_emptying { :done } else { Disk.resize(file, size) }
   }
 
+  fn sync(self, file: OpenFile, whole: Bool) -> Disk.sync {
+    is_regular = Disk.stat_file(file) is :ok(stat) and stat.kind is :file
+    if is_regular and @fault is :refuses_file_flush { return :failed(:unsupported) }
+    Disk.sync(file, whole)
+  }
+
+  fn lock(self, file: OpenFile, at: Int, count: Int, mode: system.Lock) -> Disk.lock {
+    :locks(:range, fault) = @fault else return Disk.lock(file, at, count, mode)
+    if grants_lock(fault, file) { :done } else { :failed(:busy) }
+  }
+
+  fn close(self, file: OpenFile) -> Disk.close {
+    if @fault is :locks(_, fault) and fault is not :outlives_release and holder(file) is not none {
+      set_holder(file, released)
+    }
+
+    Disk.close(file)
+  }
+
   forward open_like, open_to_change, open_above, save_target, draft, draft_in_turn, draft_like
-  forward create_to_replace, publish, copy_range, read_at, read_at_yielding, sync, sync_yielding
-  forward reserve, truncate_and_reopen, size, stat_file, lock, is_locked, sync_parent, unlink
-  forward keep_open, free_space, close, real_path
+  forward create_to_replace, publish, copy_range, read_at, read_at_yielding, sync_yielding
+  forward reserve, truncate_and_reopen, size, stat_file, is_locked, sync_parent, unlink
+  forward keep_open, free_space, real_path
+}
+
+FaultyFolder is FileInfo {
+  fn stat(self, at: At, follow: Bool) -> FileInfo.stat {
+    var result = FileInfo.stat(at, follow)
+    if @fault is :rounds_times(step) and edit result is :ok(stat) {
+      nanos = stat.modified.to_nanos() else panic("the times are recent")
+      stat.modified = FileTime.from_nanos(nanos - nanos % step)
+    }
+
+    result
+  }
+
+  forward stat_of, id_of, open_parent, read_folder, read_names, read_link_in, disk_space
+  forward get_attribute, read_attributes, check_access, has_writer_in, real_path_of, take_cause
+  forward forget_causes, are_new_files_private
 }
 
 FaultyFolder is FileControl {
@@ -116,16 +186,10 @@ FaultyFolder is FileControl {
   }
 
   fn swap_in(self, folder: OpenFile, from: [u8], other: OpenFile, to: [u8]) -> FileControl.swap_in {
-    match @fault {
-      :ignores_exchange => return :done
-      :exchanges_one_way => {
-        _ = Fs.rename(folder.entry(from), other.entry(to))
-        return :done
-      }
-      else => {}
-    }
-
-    FileControl.swap_in(folder, from, other, to)
+    if @fault is :ignores_exchange { return :done }
+    result = FileControl.swap_in(folder, from, other, to)
+    if @fault is :exchanges_one_way { remove(folder.entry(from)) }
+    result
   }
 
   fn link_in(self, folder: OpenFile, from: [u8], other: OpenFile, to: [u8]) -> FileControl.link_in {
@@ -147,13 +211,34 @@ FaultyFolder is FileControl {
     FileControl.chmod_in(at, name, if @fault is :forces_mode(forced) { forced } else { mode })
   }
 
+  fn set_times_in(
+    self,
+    at: OpenFile,
+    name: [u8],
+    modified: FileTime,
+    accessed: FileTime,
+  ) -> FileControl.set_times_in {
+    if @fault is :ignores_set_times { return :done }
+    FileControl.set_times_in(at, name, modified, accessed)
+  }
+
+  fn flock(self, file: OpenFile, mode: system.Lock) -> FileControl.flock {
+    :locks(:flock, fault) = @fault else return FileControl.flock(file, mode)
+    if grants_lock(fault, file) { :done } else { :failed(:busy) }
+  }
+
   forward reopen, check_write_access_in, open_append, append, set_crash_log, set_crash_file
-  forward make_pipe_in, remove_folder_in, rename_new_in, any_link_in, chown_in, set_times_in, flock
+  forward make_pipe_in, remove_folder_in, rename_new_in, any_link_in, chown_in
   forward sync_filesystem, send_to_drive, set_attribute, clone_file
 }
 
+// Disk is provided first and by itself, since its locks are meant to reach the real attributes.
 fn main_in(folder: FaultyFolder) -> u8 {
-  with Disk, Fs, FileControl = folder { main.main() }
+  with Disk = folder { main_with_names_in(folder) }
+}
+
+fn main_with_names_in(folder: FaultyFolder) -> u8 {
+  with FileInfo = folder, FileControl = folder, Fs = folder { main.main() }
 }
 
 // Checks a folder that has this fault, and returns the report.
@@ -180,3 +265,6 @@ pub fn lacking(report: Str) -> List<Feature> {
     not report.lines().any(line => line.trim().strip_prefix(feature.title)?.trim() == "yes")
   })
 }
+
+// Returns a report's lines, each with single spaces between its words.
+pub fn rows(report: Str) -> List<Text> { report.lines().map(line => line.words().list().join(" ")) }

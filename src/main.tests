@@ -6,7 +6,7 @@ import tasks
 import server/scenarios {
   CommandResult, main_host, read_file, run_command, start_command, write_file,
 }
-import ./faulty_folder { lacking }
+import ./faulty_folder { lacking, rows }
 import ./features { Feature }
 import ./names { Owner, Role, Run }
 import ./samples { Version }
@@ -152,8 +152,8 @@ const ordinary_results: List<Text> = [
 
 test "the trials find each method's known weaknesses, and no others" with scenarios {
   with_share(() => {
-    rows = run_command("check share").stdout.lines().map(line => line.words().list().join(" "))
-    for row in ordinary_results { expect rows.has(row) }
+    found = rows(run_command("check share").stdout)
+    for row in ordinary_results { expect found.has(row) }
   })
 }
 

@@ -1,6 +1,6 @@
 // Each thing that a probe looks for has a fault here which only that look would notice.
 import server/scenarios
-import ./faulty_folder { Fault, lacking, report_with }
+import ./faulty_folder { Fault, LockFault, lacking, report_with, rows }
 
 // These are worked out by hand. None of the folders ignores case, so that's left out.
 const broken_by: List<(Fault, List<Feature>)> = [
@@ -32,9 +32,34 @@ const broken_by: List<(Fault, List<Feature>)> = [
   (:copies_for_symbolic_link, [:symbolic_links]),
   (:forces_mode(0o600), [:permissions]),
   (:forces_mode(0o640), [:permissions]),
+  (:refuses_file_flush, [:file_flush]),
+  (:ignores_set_times, [:fine_times]),
 ]
 
 test "the probes find just what a folder only pretends to do" with scenarios {
   (fault, broken) = each(broken_by)
   expect lacking(report_with(fault)) == broken + [:ignored_case]
+}
+
+test "a lock has to keep others out, and end with its release or its holder" with scenarios {
+  (lock, feature) = each((Lock.flock, Feature.whole_file_locks), (Lock.range, Feature.range_locks))
+  expect lacking(report_with(:locks(lock, each(LockFault.all)))) == [feature, :ignored_case]
+}
+
+const broken_by_rounding: List<(Int, Text, List<Feature>)> = [
+  (1, "1 ns", []),
+  (100, "100 ns", []),
+  (1_000, "1 microsecond", []),
+  (1_000_000, "1 ms", []),
+  (10_000_000, "10 ms", [:fine_times]),
+  (1_000_000_000, "1 s", [:fine_times, :write_times]),
+  (2_000_000_000, "2 s", [:fine_times, :write_times]),
+  (60_000_000_000, "none", [:fine_times, :write_times]),
+]
+
+test "the precision of times is measured, and only a millisecond is fine enough" with scenarios {
+  (nanos, finest, broken) = each(broken_by_rounding)
+  report = report_with(:rounds_times(nanos))
+  expect lacking(report) == broken + [:ignored_case]
+  expect rows(report).has("finest time that was kept {finest}")
 }
