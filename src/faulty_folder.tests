@@ -1,5 +1,6 @@
 // A folder that says yes to a call, and then does something else. It wraps the simulated disk.
 import system { At, FileAccess, FileTime, OpenFile, OpenMode }
+import tasks
 import unix
 import server/scenarios { run_command }
 import ./features { Feature }
@@ -242,7 +243,7 @@ fn main_with_names_in(folder: FaultyFolder) -> u8 {
 }
 
 // Checks a folder that has this fault, and returns the report.
-pub fn report_with(fault: Fault) -> Text {
+pub fn report_with(fault: Fault, start_after: Duration = 0s) -> Text {
   var report = ""
   scenarios.run(
     () => main_in(FaultyFolder { fault, is_writer: false }),
@@ -250,6 +251,7 @@ pub fn report_with(fault: Fault) -> Text {
     files: [("share/budget", "figures")],
     other_programs: _ => main_in(FaultyFolder { fault, is_writer: true }),
     () => {
+      _ = tasks.sleep(start_after)
       result = run_command("check share")
       expect result.exit_code == 0 and result.stderr == ""
       report = result.stdout

@@ -10,8 +10,13 @@ import ./reader
 import ./steps { Lock, Step }
 import ./trial { Lab, Trial }
 
-// A gap inside one system call is brief, so the reader gets this many chances to see one.
-const watched_rounds = 40
+// A probe that could pass by luck is repeated. A gap inside one system call is brief, and a coarse
+// clock may tick just between two writes.
+table rounds(feature: Feature) -> Int {
+  :unseen_replacing or :exchanging => 40
+  :write_times                     => 3
+  else                             => 1
+}
 
 // An even second, which even FAT can store.
 const base_time_nanos = 1_700_000_000_000_000_000
@@ -182,8 +187,7 @@ fn probe(edit trial: Trial, feature: Feature, edit precision: Precision?) {
 }
 
 fn examine(edit lab: Lab, feature: Feature, edit precision: Precision?) -> Finding {
-  rounds = if feature is :unseen_replacing | :exchanging { watched_rounds } else { 1 }
-  for _ in 0..rounds {
+  for _ in 0..rounds(feature) {
     failure = lab.attempt(trial => probe(edit trial, feature, edit precision))
     if failure is some(mishap) { return :failed(mishap.sequence) }
   }

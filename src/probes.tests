@@ -63,3 +63,8 @@ test "the precision of times is measured, and only a millisecond is fine enough"
   expect lacking(report) == broken + [:ignored_case]
   expect rows(report).has("finest time that was kept {finest}")
 }
+
+test "a clock that ticks every 100 ms can't pass by ticking between two writes" with scenarios {
+  report = report_with(:rounds_times(100_000_000), start_after: 20ms * each(0..5))
+  expect lacking(report) == [:fine_times, :write_times, :ignored_case]
+}
