@@ -5,6 +5,7 @@ import unix
 import server/scenarios { run_command }
 import ./features { Feature }
 import ./main
+import ./names { Role }
 import ./samples { Version }
 import ./steps { Lock }
 import ./trial { Mode }
@@ -13,7 +14,7 @@ pub type Fault =
   | loses_later_writes  // Only a write at the start of a file is kept.
   | ignores_exclusive
   | ignores_emptying
-  | ignores_removal
+  | ignores_removal(Role)
   | renames_by_copying  // The old name stays.
   | renames_to_nowhere
   | refuses_to_replace
@@ -28,6 +29,11 @@ pub type Fault =
   | refuses_file_flush
   | ignores_set_times
   | rounds_times(nanos: Period)
+  // No probe sees the rest, so they're left to the trials of the methods.
+  | flushes_old_version  // A flush puts the old version in the file.
+  | fails_writers_chmod
+  | refuses_removal(Role)
+  | forgets_flock_beside_draft
 
 pub type LockFault = grants_everyone | outlives_release | outlives_holder | holds_once
 
@@ -94,6 +100,11 @@ fn grants_lock(fault: LockFault, file: OpenFile) -> Bool {
   true
 }
 
+fn is_beside_draft(lock: OpenFile) -> Bool {
+  :ok(path) = FileInfo.real_path_of(lock) else panic("the lock file is open")
+  FileInfo.stat(:path(system.any_path(path.replace("-lock", "-draft"))), false) is :ok(_)
+}
+
 FaultyFolder is Fs {
   fn rename(self, from: At, to: At) -> Fs.rename {
     match @fault {
@@ -142,6 +153,11 @@ FaultyFolder is Disk {
   fn sync(self, file: OpenFile, whole: Bool) -> Disk.sync {
     is_regular = Disk.stat_file(file) is :ok(stat) and stat.kind is :file
     if is_regular and @fault is :refuses_file_flush { return :failed(:unsupported) }
+    if is_regular and @fault is :flushes_old_version {
+      _ = Disk.resize(file, 0)
+      _ = Disk.write_at(file, 0, Version.original.bytes())
+    }
+
     Disk.sync(file, whole)
   }
 
@@ -182,8 +198,11 @@ FaultyFolder is FileInfo {
 
 FaultyFolder is FileControl {
   fn remove_in(self, folder: OpenFile, name: [u8]) -> FileControl.remove_in {
-    if @is_writer and @fault is :ignores_removal { return :done }
-    FileControl.remove_in(folder, name)
+    match @fault {
+      :ignores_removal(role) if @is_writer and name.ends_with(role.suffix) => :done
+      :refuses_removal(role) if @is_writer and name.ends_with(role.suffix) => :failed(:denied)
+      else => FileControl.remove_in(folder, name)
+    }
   }
 
   fn swap_in(self, folder: OpenFile, from: [u8], other: OpenFile, to: [u8]) -> FileControl.swap_in {
@@ -209,6 +228,7 @@ FaultyFolder is FileControl {
   }
 
   fn chmod_in(self, at: OpenFile, name: [u8], mode: Int) -> FileControl.chmod_in {
+    if @fault is :fails_writers_chmod and @is_writer { return :failed(:other) }
     FileControl.chmod_in(at, name, if @fault is :forces_mode(forced) { forced } else { mode })
   }
 
@@ -224,6 +244,7 @@ FaultyFolder is FileControl {
   }
 
   fn flock(self, file: OpenFile, mode: system.Lock) -> FileControl.flock {
+    if @fault is :forgets_flock_beside_draft and is_beside_draft(file) { return :done }
     :locks(:flock, fault) = @fault else return FileControl.flock(file, mode)
     if grants_lock(fault, file) { :done } else { :failed(:busy) }
   }

@@ -19,7 +19,7 @@ const broken_by: List<(Fault, List<Feature>)> = [
   ),
   (:ignores_exclusive, [:exclusive_create]),
   (:ignores_emptying, [:rewriting]),
-  (:ignores_removal, [:removing]),
+  (:ignores_removal(:document), [:removing]),
   (:renames_by_copying, [:renaming, :replacing]),
   (:renames_to_nowhere, [:renaming, :replacing, :unseen_replacing]),
   (:refuses_to_replace, [:replacing, :unseen_replacing]),

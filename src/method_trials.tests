@@ -1,0 +1,45 @@
+// The trials have to find a fault that only shows in the middle of a save.
+import server/scenarios
+import ./faulty_folder { Fault, lacking, report_with, rows }
+
+// Worked out by hand. The columns are saves, readers, kill, resave, writers, backup, mode, link and
+// symlink, and main.tests has the rows for an ordinary folder.
+const rows_with: List<(Fault, List<Text>)> = [
+  (
+    :flushes_old_version,
+    [
+      "rename FAIL ok FAIL FAIL FAIL FAIL ok FAIL FAIL",
+      "flock-undo-copy FAIL FAIL FAIL FAIL ok ok ok FAIL FAIL",
+      "unflushed-rename ok ok ok ok FAIL FAIL ok FAIL FAIL",
+    ],
+  ),
+  (
+    :fails_writers_chmod,
+    [
+      "flock-rename FAIL - - FAIL FAIL - FAIL FAIL FAIL",
+      "flock-undo-copy ok FAIL ok ok ok ok ok ok ok",
+    ],
+  ),
+  (:refuses_removal(:undo), ["flock-undo-copy ok FAIL FAIL FAIL ok ok ok ok ok"]),
+  (:ignores_removal(:lock), ["lock-file-rename ok ok ok FAIL FAIL FAIL ok FAIL FAIL"]),
+  (
+    :forgets_flock_beside_draft,
+    [
+      "flock-rename ok ok ok ok FAIL FAIL ok FAIL FAIL",
+      "range-lock-rename ok ok ok ok ok FAIL ok FAIL FAIL",
+    ],
+  ),
+]
+
+test "the trials find faults that get past every probe" with scenarios {
+  (fault, expected) = each(rows_with)
+  report = report_with(fault)
+  expect lacking(report) == [:ignored_case]
+  for row in expected { expect rows(report).has(row) }
+}
+
+test "a method whose features don't all work isn't tried" with scenarios {
+  found = rows(report_with(:locks(:range, :grants_everyone)))
+  expect found.filter(row => row.ends_with("- - - - - - - - -")).map(row => Text(row.cut(' ').0))
+    == ["range-lock-rename", "range-lock-undo-copy"]
+}
