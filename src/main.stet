@@ -8,6 +8,7 @@ import ./advice
 import ./applications { Application }
 import ./evidence { Evidence }
 import ./method_trials
+import ./methods { Method }
 import ./names { Run }
 import ./probes
 import ./report
@@ -44,14 +45,24 @@ fn complain(exit_code: u8, message: Str) -> u8 {
 
 fn warn(leftover: Leftover) { _ = complain(exit_ok, leftover.text()) }
 
+fn exit_code_for(evidence: Evidence, applications: [Application]) -> u8 {
+  // A script that only reads the exit code is never told that a power cut is safe, either.
+  claim (result == 0) == every application in applications {
+    not application.needs.has(:survives_power_cut)
+      and any method in Method.all { advice.suits(evidence, method, application.needs) }
+  }
+
+  all_served =
+    applications.all(application => advice.advise(evidence, application.needs) is :recommended(_))
+  if all_served { exit_ok } else { exit_unmet }
+}
+
 fn test_and_report(take lab: Lab, applications: [Application]) -> u8 {
   var evidence = Evidence {}
   probes.probe_all(edit lab, edit evidence)
   method_trials.try_all(edit lab, edit evidence)
   io.write_stdout(report.render(evidence, applications))
-  all_served =
-    applications.all(application => advice.advise(evidence, application.needs) is :recommended(_))
-  if all_served { exit_ok } else { exit_unmet }
+  exit_code_for(evidence, applications)
 }
 
 fn check(folder: Path, options: Check) -> u8 {

@@ -1,0 +1,136 @@
+// The proofs stop at the verdict and the sequence. These tests read them back from the report.
+import ./evidence { Check }
+
+type Length = Int where 1 <= it <= 12
+
+type Flaw =
+  | failed_probe(Feature, Length)
+  | missing_probe(Feature)
+  | failed_check(Method, Need, Length)
+  | missing_checks(Method, Need)
+
+// Each flaw has events of its own, so that one sequence can't be taken for another.
+fn events(flaw_number: Int, length: Length) -> List<Text> {
+  List.filled_by(length, at => "event {at} of flaw {flaw_number}")
+}
+
+fn evidence_with(flaws: [Flaw]) -> Evidence {
+  var evidence = Evidence {}
+  for feature in Feature.all { evidence.probes[feature] = :worked }
+  for method in Method.all {
+    for need in Need.all.filter(need => need.is_tried()) {
+      last = method.steps().size
+      for steps_done in (if need.checked is :at_each_step { 1 } else { last })..=last {
+        evidence.checks.push(Check { method, need, steps_done, finding: :worked })
+      }
+    }
+  }
+
+  for number, flaw in flaws {
+    match flaw {
+      :failed_probe(feature, length) => evidence.probes[feature] = :failed(events(number, length))
+      :missing_probe(feature) => _ = evidence.probes.swap_remove(feature)
+      :failed_check(method, need, length) => if need.is_tried() {
+        evidence.checks.push(Check {
+          method,
+          need,
+          steps_done: 1,
+          finding: :failed(events(number, length)),
+        })
+      }
+      :missing_checks(method, need) => {
+        evidence.checks.retain(check => check.method != method or check.need != need)
+      }
+    }
+  }
+
+  evidence
+}
+
+// The report's paragraphs from the application's headline up to the summary.
+fn paragraphs_about(evidence: Evidence, stated: [Need]) -> List<Text> {
+  report = render(evidence, [Application { name: "App", needs: stated }])
+  (_, some(rest)) = report.cut_text("== App: ") else panic("there's a headline")
+  rest.cut_text("\nSUMMARY\n").0.split_text("\n\n").map(paragraph => Text(paragraph))
+}
+
+fn methods_named(text: Str) -> List<Method> {
+  words = text.words().map(word => word.trim_suffix(","))
+  Method.all.filter(method => words.has(method.title))
+}
+
+fn numbered_events(paragraph: Str) -> List<Text> {
+  paragraph.lines().filter_map(line => {
+    (number, event) = line.trim().cut_text(". ")
+    _ = try number.to_int()
+    Text(try event)
+  })
+}
+
+test "a report offers just the methods that suit" (flaws: List<Flaw>, stated: List<Need>) {
+  evidence = evidence_with(flaws)
+  suitable = Method.all.filter(method => advice.suits(evidence, method, stated))
+  (headline_text, details) = paragraphs_about(evidence, stated)[0].cut('\n')
+  expect methods_named(headline_text) == suitable.first_items(1)
+
+  label = if stated.has(:survives_power_cut) { "Other candidates:" } else { "Also fit:" }
+  others = (details else "").cut_text(label).1 else ""
+  expect methods_named(headline_text) + methods_named(others) == suitable
+}
+
+test "a report rejects each other method once, with its shortest sequence" (
+  flaws: List<Flaw>,
+  stated: List<Need>,
+) {
+  evidence = evidence_with(flaws)
+  paragraphs = paragraphs_about(evidence, stated)[1..]
+  for method in Method.all {
+    rejections_of_it = paragraphs.filter(paragraph => { methods_named(paragraph).has(method) })
+
+    if advice.suits(evidence, method, stated) {
+      expect rejections_of_it == []
+    } else {
+      sequence = rejections.shortest_failure(evidence, method, stated)?.sequence else []
+      expect rejections_of_it.map(paragraph => numbered_events(paragraph)) == [sequence]
+    }
+  }
+}
+
+test "no part of a report recommends anything for a power cut" (
+  flaws: List<Flaw>,
+  stated: List<Need>,
+) {
+  application = Application { name: "App", needs: stated + [:survives_power_cut] }
+  report = render(evidence_with(flaws), [application])
+  expect not report.contains("recommended") and not report.contains("Also fit")
+  expect report.count("NOT CONFIRMED: a power cut wasn't tested") == 2
+    or report.count("NO METHOD meets its needs here") == 2
+}
+
+test "every report says that a kill is no power cut" (flaws: List<Flaw>) {
+  words = render(evidence_with(flaws), []).words().list().join(" ")
+  expect words.contains("surviving a kill is no proof of surviving a power cut")
+}
+
+test "what wasn't observed is never shown as working" {
+  evidence = evidence_with([:missing_probe(:hard_links), :missing_checks(:rename, :survives_kill)])
+  expect feature_row(evidence, :hard_links) == ["hard links", "not probed"]
+  expect result_cell(evidence, :rename, :survives_kill) == "-"
+  expect paragraphs_about(evidence, [:survives_kill])[1]
+    == "  Rejected:  rename, link-backup, flock-link-backup\n    Wasn't observed to meet every need.\n"
+}
+
+test "the summary gives each application its own verdict" {
+  report = render(
+    evidence_with([:failed_check(:rename, :survives_kill, 1), :missing_probe(:fine_times)]),
+    [
+      Application { name: "A", needs: [] },
+      Application { name: "B", needs: [:survives_kill] },
+      Application { name: "C", needs: [:millisecond_times] },
+    ],
+  )
+
+  expect report.contains(
+    "SUMMARY\n  A  recommended: rename\n  B  recommended: link-backup\n  C  NO METHOD meets its needs here\n"
+  )
+}
