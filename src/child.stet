@@ -71,6 +71,9 @@ fn Child.exchange(edit self, order: Order) -> Answer? {
 
 // Sends SIGKILL, and returns once the child is dead, even after Ctrl-C.
 pub fn Child.kill(take self) {
+  // With any other signal, the writer could tidy up first.
+  claim before Exec.signal(_, signal, _) { signal is :kill }
+
   if Exec.signal(@process, :kill, false) is :failed(_) { fail ChildError.lost }
   match as_cleanup(() => tasks.limit_waits(patience, () => exec.wait_for_end(@process))) {
     :killed(_) => {}

@@ -34,6 +34,9 @@ Command is cli.Cli
 Check is cli.Cli
 Clean is cli.Cli
 
+// Cleanup is the only way to remove anything, apart from a writer's steps on the run's own names.
+claim never uses Fs.remove except [Scratch.sweep, scratch.remove, writer.serve]
+
 const exit_ok: u8 = 0
 const exit_unmet: u8 = 1
 const exit_usage: u8 = 2
@@ -66,6 +69,13 @@ fn test_and_report(take lab: Lab, applications: [Application]) -> u8 {
 }
 
 fn check(folder: Path, options: Check) -> u8 {
+  // It removes the subfolder that it made, and those of this machine's runs that have ended.
+  claim before scratch.remove_leftovers(_, other_machines) { not other_machines }
+  claim before scratch.remove(_, removed) {
+    (any scratch.create(_) returned made { made == removed })
+      or last scratch.may_be_running(removed.owner) returned false
+  }
+
   var stated = List<Application>()
   if options.needs is some(file) {
     stated = applications.load(file.path()) catch e { return complain(exit_usage, "--needs: {e}") }

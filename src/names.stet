@@ -53,6 +53,11 @@ pub fn Run.file_name(self, trial: Int, role: Role) -> Text { "{@seal}-{trial}-{r
 
 // Returns true if this run could have given a file this name.
 pub fn Run.has_file_name(self, name: Str) -> Bool {
+  claim if result { name.starts_with(@seal) }
+  claim if result {
+    any trial: Int, role: Role { name == @file_name(trial, role) }
+  }
+
   trial = name.split('-').get(1)?.to_int() else return false
   Role.all.any(role => @file_name(trial, role) == name)
 }

@@ -26,6 +26,11 @@ pub fn Version.bytes(self) -> [u8] { samples[Int(self)].bytes }
 // Returns true if the tester could have written every one of these bytes. That includes a part of
 // a version, and the zeros or the mixture of versions that a power cut may leave.
 pub fn is_test_data(bytes: [u8]) -> Bool {
+  claim result
+    == (bytes.size <= max_bytes and every at, byte in bytes {
+      byte == 0 or any sample in samples { at < sample.size and sample.bytes[at] == byte }
+    })
+
   if bytes.size > max_bytes { return false }
   for at, byte in bytes {
     if byte != 0 and not samples.any(sample => sample.get(at) == byte) { return false }

@@ -48,6 +48,16 @@ pub fn create(parent: io.Folder) -> Run {
 
 // Returns true unless that process, on this machine, is known to have ended.
 fn may_be_running(owner: Owner) -> Bool {
+  // Either the system knows of no such process, or its id now belongs to a different one.
+  claim if not result {
+    any Machine.process(pid) returned found {
+      pid == owner.pid and match found {
+        :failed(reason) => reason is :missing
+        :ok(process) => process.start_time is some(started) and started != owner.start_time
+      }
+    }
+  }
+
   match Machine.process(owner.pid) {
     :ok(process) => process.start_time is none or process.start_time == owner.start_time
     :failed(reason) => reason is not :missing
