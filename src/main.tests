@@ -1,10 +1,11 @@
 // These tests run the real main on a simulated machine.
+import file_details
 import json
 import sim
 import system { FakeDisk }
 import tasks
 import server/scenarios {
-  CommandResult, main_host, read_file, run_command, start_command, write_file,
+  CommandResult, HostProcess, main_host, read_file, run_command, start_command, write_file,
 }
 import ./faulty_folder { lacking, rows }
 import ./features { Feature }
@@ -227,8 +228,10 @@ test "the advice follows what the folder can do" with scenarios {
 test "a misspelled need stops the run before it starts" with scenarios {
   with_share(() => {
     write_file("needs.json", `{"applications":[{"name":"App","needs":["one_writter"]}]}`)
+    run = crashed_run("server")
+    leftover = leave_file(run, run.file_name(1, :lock), "")
     result = run_command("check share --needs needs.json")
-    expect result.exit_code == 2 and result.stdout == ""
+    expect result.exit_code == 2 and result.stdout == "" and read_file(leftover) == ""
     expect result.stderr.contains("applications[0].needs[0]")
   })
 }
@@ -348,5 +351,109 @@ test "an application is told to look for an undo copy only while it holds the lo
   with_share(() => {
     expect check_for(["one_writer keeps_hard_links survives_kill"]).stdout
       .contains("Recovery:  before each open or save, holding the lock, if there's an undo copy,")
+  })
+}
+
+fn is_test_subfolder(path: Str) -> Bool { Run.of_folder(path.trim_prefix("share/")) is not none }
+
+// Describes all that's on the disk outside the test subfolders.
+fn describe_outside() -> List<Text> {
+  top = io.Folder.open_to_read(".")
+  var lines = List<Text>()
+  for entry in top.walk("", path => not is_test_subfolder(path)) {
+    if is_test_subfolder(entry.name) { continue }
+    found = file_details.metadata_in(top, entry.name) else panic("it was just listed")
+    lines.push("{entry.name} has mode {found.mode} and inode {found.inode}")
+
+    // Making a test subfolder changes its parent's time, so a folder's isn't compared.
+    if found.kind is :file {
+      lines.push("{found.links} links, at {found.modified}: {top.read_text(entry.name)}")
+    }
+  }
+
+  lines
+}
+
+fn outside() -> List<Text> {
+  main_host().run_function(() => describe_outside() catch e { panic("can't read the disk: {e}") })
+}
+
+test "nothing outside the test subfolder changes, during a check or after it" with scenarios {
+  with_share(() => {
+    own_name = crashed_run("server").file_name(1, :document)
+    for path in ["document", "share/document", "share/{own_name}", "share/will-saves-work-1/lock"] {
+      write_file(path, Version.original.bytes())
+    }
+
+    before = outside()
+    process = start_command("check share")
+    var looks = 0
+    while process.wait_for_exit(5ms) is none {
+      expect outside() == before
+      looks += 1
+    }
+
+    expect looks > 5 and run_command("clean share --other-machines") == CommandResult {}
+    expect outside() == before
+  })
+}
+
+// Starts a check, and returns once it has its subfolder.
+fn start_check() -> (HostProcess, Run) {
+  process = start_command("check share")
+  _ = tasks.sleep(10ms)
+  run = names_in("share").filter_map(name => Run.of_folder(name)).first()
+  (process, run else panic("the check is under way"))
+}
+
+test "a test subfolder is private" with scenarios {
+  with_share(() => {
+    (_, run) = start_check()
+    found = main_host().run_function(() => {
+      file_details.metadata("share/{run.folder_name}", false) catch _ { none }
+    })
+
+    expect found?.mode == 0o700
+  })
+}
+
+test "a file that someone saves in the subfolder during a check stays" with scenarios {
+  with_share(() => {
+    (process, run) = start_check()
+    path = leave_file(run, run.file_name(99_999, :document), "My own notes")
+    expect process.wait_for_exit(1m) == 3
+    expect process.stderr().contains("files that aren't the tester's")
+    expect read_file(path) == "My own notes" and names_in("share/{run.folder_name}").size == 1
+  })
+}
+
+test "a crashed run is cleaned up, even if a live one now has its process id" with scenarios {
+  with_share(() => {
+    (process, live) = start_check()
+    crashed = Run(Owner { ..live.owner, start_time: live.owner.start_time + 1 }, 7)
+    _ = leave_file(crashed, crashed.file_name(1, :lock), "")
+    output = run_command("clean share --other-machines").stdout
+    expect output.contains("removed {crashed.folder_name}\n")
+    expect output.contains("kept {live.folder_name}: that run is still going\n")
+    expect process.wait_for_exit(1m) == 0 and names_in("share") == ["budget"]
+  })
+}
+
+test "check cleans up after this machine's crashes, and not another's" with scenarios {
+  with_share(() => {
+    (here, there) = (crashed_run("server"), crashed_run("laptop"))
+    for run in [here, there] { _ = leave_file(run, run.file_name(1, :lock), "") }
+    expect run_command("check share").exit_code == 0
+    expect names_in("share") == ["budget", there.folder_name]
+  })
+}
+
+test "a cleanup that's refused is reported, and not taken for done" with scenarios {
+  with_share(() => {
+    run = crashed_run("server")
+    path = leave_file(run, run.file_name(1, :lock), "")
+    main_host().edit_disk(disk => disk.denied.push(path))
+    result = run_command("clean share")
+    expect result.exit_code == 1 and result.stdout.starts_with("couldn't remove {run.folder_name}")
   })
 }
