@@ -34,8 +34,10 @@ pub type Fault =
   | fails_writers_chmod
   | refuses_removal(Role)
   | forgets_flock_beside_draft
+  | links_empty_backup
+  | replaces_link_and_target
 
-pub type LockFault = grants_everyone | outlives_release | outlives_holder | holds_once
+pub type LockFault = grants_everyone | outlives_release | outlives_holder | holds_once | fails_once
 
 type Period = Int where it > 0
 
@@ -86,11 +88,16 @@ fn set_holder(file: OpenFile, pid: Int) {
 
 fn grants_lock(fault: LockFault, file: OpenFile) -> Bool {
   if fault is :holds_once and holder(file) == released { return true }
+  if fault is :fails_once and holder(file) is none {
+    set_holder(file, released)
+    return true
+  }
+
   if holder(file) is some(pid) and pid > released {
     is_held = match fault {
       :grants_everyone => false
       :outlives_holder => true
-      :outlives_release | :holds_once => Machine.process(pid) is :ok(_)
+      :outlives_release | :holds_once | :fails_once => Machine.process(pid) is :ok(_)
     }
 
     if is_held { return false }
@@ -122,6 +129,10 @@ FaultyFolder is Fs {
         copy_file(from, to)
         remove(from)
         return :done
+      }
+      :replaces_link_and_target => if to is :below(folder, name)
+          and FileInfo.read_link_in(folder, name) is :ok(target) {
+        copy_file(from, :below(folder, target))
       }
       else => {}
     }
@@ -213,6 +224,11 @@ FaultyFolder is FileControl {
   }
 
   fn link_in(self, folder: OpenFile, from: [u8], other: OpenFile, to: [u8]) -> FileControl.link_in {
+    if @fault is :links_empty_backup and to.ends_with(Role.backup.suffix) {
+      _ = Disk.open(other.entry(to), :create_new, :private)
+      return :done
+    }
+
     if @fault is not :copies_for_hard_link { return FileControl.link_in(folder, from, other, to) }
     copy_file(folder.entry(from), other.entry(to))
     :done

@@ -51,6 +51,37 @@ test "a step that's refused while the reader watches says so" {
     == "writer: rename the draft over the document: fails, in use, while a reader watches"
 }
 
+test "a document that's still wrong after the step is reported as that" {
+  var lab = lab_with_writers([:stdout("\"done\"\n"), :read_to_end])
+  (contents, finding) = each(
+    (List<u8>(), "finds it empty"),
+    (copy Version.second.bytes(), "finds the second new version"),
+  )
+
+  mishap = lab.attempt(trial => {
+    Fs.files["{test_run().folder_name}/{trial.name(:document)}"] = contents
+    if trial.run_watched(replace_step) is some(mishap) { fail mishap }
+  })
+
+  expect mishap?.sequence.last() == "reader: reads the document and {finding}"
+}
+
+test "a document that can't be read is neither whole nor missing" {
+  var lab = lab_with_writers([:stdout("\"done\"\n"), :read_to_end])
+  _ = lab.attempt(trial => {
+    Fs.denied = ["{test_run().folder_name}/{trial.name(:document)}"]
+    expect trial.run_watched(replace_step) is not none
+    expect trial.check(:document, [:missing]) is not none
+    Fs.denied = []
+  })
+}
+
+test "a second writer that fails for another reason wasn't kept out" {
+  var lab = lab_with_writers([:stdout("\{\"failed\":\"not supported\"}\n"), :read_to_end])
+  mishap = lab.attempt(trial => trial.confirm_kept_out(:second, :lock(:flock)))
+  expect mishap?.sequence == ["second writer: take a whole-file lock: fails, not supported"]
+}
+
 test "a step that hangs has failed" {
   var lab = lab_with_writers([:sleep(1h)])
   mishap = lab.attempt(trial => trial.run(:first, [:lock(:flock)]))

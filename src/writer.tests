@@ -67,6 +67,21 @@ test "a link to someone's file isn't followed" {
   expect Fs.files["budget"] == "figures".bytes
 }
 
+test "a link to someone's file in the subfolder isn't followed either" {
+  var writer = new_writer()
+  Fs.files["{test_run().folder_name}/notes"] = "mine"
+  file_details.make_symlink_below(io.Folder.open_to_edit("."), path_of(:backup), "notes")
+  expect writer.ask(:open(:backup)) is :failed(_)
+}
+
+// A network share may only report a lost write when the file is closed.
+test "a close that fails is reported" {
+  var writer = new_writer()
+  writer.run([:create(:draft), :write(:first)])
+  Disk.close.answer_next(:failed(:full))
+  expect writer.ask(:close) is :failed(_)
+}
+
 // The simulated disk honors flushes, and a power cut loses a different part of the rest for each
 // seed. So these show that a candidate's steps are right, and nothing about a real disk.
 const power_cut_seeds = 12
