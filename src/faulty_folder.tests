@@ -1,11 +1,14 @@
 // A folder that says yes to a call, and then does something else. It wraps the simulated disk.
+import json
 import system { At, FileAccess, FileTime, OpenFile, OpenMode }
 import tasks
 import unix
 import server/scenarios { run_command }
+import ./applications { Application }
 import ./features { Feature }
 import ./main
 import ./names { Role }
+import ./needs { Need }
 import ./samples { Version }
 import ./steps { Lock }
 import ./trial { Mode }
@@ -279,18 +282,21 @@ fn main_with_names_in(folder: FaultyFolder) -> u8 {
   with FileInfo = folder, FileControl = folder, Fs = folder { main.main() }
 }
 
-// Checks a folder that has this fault, and returns the report.
-pub fn report_with(fault: Fault, start_after: Duration = 0s) -> Text {
+// Checks a folder that has this fault, with one application for each need, and returns the report.
+pub fn report_with(fault: Fault, start_after: Duration = 0s, needs: [Need] = []) -> Text {
+  applications = needs.map(need => Application { name: "{need.name}", needs: [need] })
+  needs_file = "\{\"applications\":{json.encode(applications)}}"
   var report = ""
   scenarios.run(
     () => main_in(FaultyFolder { fault, is_writer: false }),
     autostart: false,
-    files: [("share/budget", "figures")],
+    files: [("share/budget", "figures"), ("needs.json", needs_file)],
     other_programs: _ => main_in(FaultyFolder { fault, is_writer: true }),
     () => {
       _ = tasks.sleep(start_after)
-      result = run_command("check share")
-      expect result.exit_code == 0 and result.stderr == ""
+      result = run_command("check share --needs needs.json")
+      is_unmet = result.stdout.count(": recommended: ") < needs.size
+      expect result.exit_code == (if is_unmet { 1 } else { 0 }) and result.stderr == ""
       report = result.stdout
     },
   )

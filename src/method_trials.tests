@@ -40,6 +40,23 @@ test "the trials find faults that get past every probe" with scenarios {
   for row in expected { expect rows(report).has(row) }
 }
 
+test "whatever the fault, a rejected method has a sequence" with scenarios {
+  fault =
+    each(rows_with.map(case => case.0) + [:has_gap(1), :ignores_exclusive, :forces_mode(0o600)])
+  report = report_with(fault, needs: Need.all.filter(need => need is not :survives_power_cut))
+  rejections = report.split_text("\n\n").filter(paragraph => paragraph.starts_with("  Rejected:"))
+  expect rejections.size > 0 and rejections.all(paragraph => paragraph.contains("\n      1. "))
+}
+
+test "the writer that recovers takes the lock first, as the report tells applications to"
+    with scenarios {
+  lines = rows(report_with(:refuses_removal(:undo), needs: [:survives_kill]))
+  events = lines.filter_map(line => line.cut_text(". ").1.map(event => Text(event))).join("\n")
+  expect events.contains(
+    "writer: is killed\nsecond writer: take a whole-file lock\nsecond writer: flush the folder\n"
+  )
+}
+
 test "a method whose features don't all work isn't tried" with scenarios {
   found = rows(report_with(:locks(:range, :grants_everyone)))
   expect found.filter(row => row.ends_with("- - - - - - - - -")).map(row => Text(row.cut(' ').0))

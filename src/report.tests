@@ -134,3 +134,65 @@ test "the summary gives each application its own verdict" {
     "SUMMARY\n  A  recommended: rename\n  B  recommended: link-backup\n  C  NO METHOD meets its needs here\n"
   )
 }
+
+// Someone will write an application's save from these words, so each of them matters.
+const instructions: List<(Method, Text)> = [
+  (
+    :link_backup,
+    """
+      Steps: create a draft, try to give it the document's permissions, write the first half,
+        write the second half, flush it, close it, remove the backup,
+        hard-link the document as the backup, rename the draft over the document, flush the folder
+      Relies on: creating and writing files, removing a file, replacing a file by renaming,
+        hard links, accepting a file's flush, accepting the folder's flush
+      """,
+  ),
+  (
+    :exchange,
+    """
+      Steps: create a draft, try to give it the document's permissions, write the first half,
+        write the second half, flush it, close it, exchange the draft with the document,
+        rename the draft over the backup, flush the folder
+      Relies on: creating and writing files, replacing a file by renaming, exchanging two names,
+        accepting a file's flush, accepting the folder's flush
+      """,
+  ),
+  (
+    :range_lock_undo_copy,
+    """
+      Steps: take a byte-range lock, create a draft, copy in the first half of the document,
+        copy in the second half of the document, flush it, close it,
+        rename the draft to the undo copy, flush the folder, open the document, empty it,
+        write the first half, write the second half, flush it, close it,
+        rename the undo copy over the backup, flush the folder, give up the lock
+      Recovery: before each open or save, holding the lock, if there's an undo copy,
+        flush the folder, open the document, empty it, copy in the first half of the undo copy,
+        copy in the second half of the undo copy, flush it, close it, remove the undo copy,
+        flush the folder
+      Relies on: creating and writing files, emptying and rewriting a file, removing a file,
+        renaming to a free name, replacing a file by renaming, byte-range locks (fcntl),
+        accepting a file's flush, accepting the folder's flush
+      """,
+  ),
+]
+
+test "a report spells out each step of the method that it names" {
+  (method, expected) = each(instructions)
+  others = Method.all.filter(other => other != method)
+  evidence = evidence_with(others.map(other => :missing_checks(other, :saving)))
+  details = paragraphs_about(evidence, [])[0].cut('\n').1 else ""
+  expect details.words().list()[2..] == expected.words().list()
+}
+
+test "a rejection names its cause" {
+  evidence = evidence_with([:failed_probe(:exchanging, 1), :failed_check(:rename, :one_writer, 1)])
+
+  stated: List<Need> = [:one_writer, :survives_power_cut]
+  (method, cause) = each(
+    (Method.exchange, "Relies on exchanging two names, which didn't work:"),
+    (Method.rename, "Fails one_writer (a second writer is kept out until the save is over):"),
+    (Method.overwrite, "Never flushes, so it's no candidate for survives_power_cut."),
+  )
+
+  expect why_rejected(evidence, method, stated).lines()[0].trim() == cause
+}
