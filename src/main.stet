@@ -95,6 +95,9 @@ fn check(folder: Path, options: Check) -> u8 {
 }
 
 fn clean(folder: Path, options: Clean) -> u8 {
+  claim before scratch.remove_leftovers(_, others) { others == options.other_machines }
+  claim never uses files except [files.read, io.Folder.open_to_edit, scratch.remove_leftovers]
+
   leftovers = scratch.remove_leftovers(io.Folder.open_to_edit(folder), options.other_machines)
   for leftover in leftovers { Console.print(printf.replace_control_chars(leftover.text())) }
   if leftovers.all(leftover => leftover.outcome is :removed) { exit_ok } else { exit_unmet }
