@@ -18,6 +18,7 @@
 - A method that relies on a feature which didn't work isn't tried. Its failing sequence is the probe's.
 - A probe has to see a call's effect, and not just its success. Flushes are the exception, and are only reported as accepted.
 - Writes 20 ms apart have to get a new time in each of three tries, since a coarse clock may tick between them once.
+- A recovery flushes the folder before it touches the document, since the killed writer may not have flushed the undo copy's name.
 - A sequence's length is its number of events. A method that's rejected only because it never flushes has no sequence.
 - Giving a draft the document's permissions is best effort, so a folder that refuses it only fails `keeps_permissions`.
 - A step that gets no answer in 60 seconds has failed. A writer that dies by itself ends the run with no report, and so does a folder in which the tester can't make or remove its files.

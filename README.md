@@ -50,19 +50,28 @@ A run removes its subfolder when it ends, even after Ctrl-C. After a crash, the 
 
 ## What's proved
 For any evidence that the probes and trials could record:
-- A method is recommended, or named as a candidate, only if the probe of each feature that its steps and the application's needs rely on worked.
-- For each need that's tried, that method has a check at every required step, and none of them failed. If some method meets all this, the application isn't turned away.
-- An application that has to survive a power cut never gets a recommendation, and its candidate is a method that's marked as flushing.
+- A method is recommended, or named as a candidate, only if the probe of each feature that its steps and the application's needs rely on is recorded as having worked. What relies on what is stated for the proofs in src/reliance.stet, apart from the tables that the program uses.
+- For each need that depends on the method, there's a check at every required step, and none of them failed. If some method meets all this, the application isn't turned away.
+- An application that has to survive a power cut never gets a recommendation. The exit code that's chosen is 0 just if every application has one.
+- The candidate for a power cut has its flushes in the right order (src/durability.stet). It flushes a file's new data before it does anything else, and flushes the folder after its last change to a name, apart from a lock file's. It never removes or moves the document, and only writes in it once an undo copy's name is flushed. This is about its list of steps, and says nothing of what a disk does with a flush.
 - The sequence that's chosen for a rejected method was recorded, and none shorter was recorded that counts against it.
 
 For cleanup:
-- It removes a file only after finding that it has one of the run's names and holds sample data, or links to such a name. The only folder that it removes is the run's own, if that's empty.
-- It cleans up after another run on this machine only once that's found to have ended, and after another machine's only if it's told to.
+- It removes a file only after finding that it has one of the run's names, and either links to such a name or holds only zeros and bytes that the samples have at the same positions. The only folder that it removes is the run's own, if that's empty. A file that someone changes between that look and its removal isn't protected.
+- It cleans up after another run on this machine only once the system has said that its process doesn't exist, or that the id now belongs to another. It cleans up after another machine's only for `clean --other-machines`.
+- Nothing else removes a file, apart from the steps of the child writers.
+
+The only signal that's used to kill a writer is SIGKILL.
 
 ## What's only tested
-Gathering the evidence, which feature each step and need relies on, and the report's wording are only tested. So is recognizing a run's names, its sample data and whether its process has ended.
+The proofs begin at the recorded evidence, and end at the verdict, the sequence and the exit code. These are tested:
+- **That the probes and trials see what's there.** The whole program runs on simulated folders that lack links, locks or flushes, or ignore case, and on ones that say yes to a call and then do something else (src/faulty_folder.tests). Each has to give exactly the findings that were worked out by hand.
+- **That a writer does what a step says.** Each method's steps are carried out on a simulated disk whose power is cut after each step, and during a recovery. Just the methods that flush keep the document. That tests the methods, and is no evidence about your folder.
+- **That the report says what was decided,** by reading it back for generated evidence, and that a rejected method has a sequence to print.
+- **That nothing changes outside the test subfolder,** and that a writer only touches the run's own names. At run time, the limits in package.stet also keep the program to the paths on its command line.
+- **That cleanup does remove what the tester made,** after a crash or a power cut partway, and that it tells subfolders and machines apart.
 
-The tests in src/ run the whole program on simulated disks that lack links, locks or flushes, or ignore case, and crash it or cut the power partway. The scripts in test/ use real processes and signals, and strace to make system calls fail or lie. It hasn't been run on a real network share or FAT disk.
+The scripts in test/ use real processes and signals, and strace to make system calls fail or lie. It hasn't been run on a real network share or FAT disk.
 
 ## What a report can't show
 - What a power cut would do, or how a share looks from two desktops at once.
