@@ -62,3 +62,8 @@ test "a method whose features don't all work isn't tried" with scenarios {
   expect found.filter(row => row.ends_with("- - - - - - - - -")).map(row => Text(row.cut(' ').0))
     == ["range-lock-rename", "range-lock-undo-copy"]
 }
+
+test "a replacement that's seen to come in two parts isn't trusted with a kill" with scenarios {
+  report = report_with(each(Fault.replaces_in_place, :has_gap(20)), needs: [:survives_kill])
+  expect not report.contains("== survives_kill: recommended: rename\n")
+}
