@@ -85,6 +85,15 @@ pub fn advise(evidence: Evidence, needs: [Need]) -> Verdict {
     }
   }
 
+  // A crash can come inside a step. So nobody who has to come through one is advised to rename over
+  // the document, unless it was seen to stay whole meanwhile.
+  claim if result is :recommended(method) | :unconfirmed(method) {
+    if needs.any(need => need is :survives_kill | :saves_after_kill | :survives_power_cut)
+        and method.steps().any(step => step is :replace(_, :document)) {
+      probe_worked(evidence, :unseen_replacing)
+    }
+  }
+
   best = Method.all.first_where(method => suits(evidence, method, needs)) else return :nothing_suits
   if needs.has(:survives_power_cut) { :unconfirmed(best) } else { :recommended(best) }
 }
