@@ -16,6 +16,7 @@
 ## Other rules
 - Of the methods that suit an application, the first in the report's table is recommended. Those that flush come first, and among them those with no lock.
 - A method that relies on a feature which didn't work isn't tried. Its failing sequence is the probe's.
+- Unless replacing was seen not to disturb readers, no method that renames over the document is trusted with a kill or a power cut, and no method at all with `whole_for_readers`.
 - A probe has to see a call's effect, and not just its success. Flushes are the exception, and are only reported as accepted.
 - Writes 20 ms apart have to get a new time in each of three tries, since a coarse clock may tick between them once.
 - A recovery flushes the folder before it touches the document, since the killed writer may not have flushed the undo copy's name.

@@ -24,7 +24,7 @@ spec fn rests_on_observation(evidence: Evidence, method: Method) -> Bool {
 
 spec fn was_seen_to_meet(evidence: Evidence, method: Method, need: Need) -> Bool {
   (every feature: Feature {
-    if need_relies_on(need, feature) { probe_worked(evidence, feature) }
+    if need_relies_on(need, method, feature) { probe_worked(evidence, feature) }
   })
     and (if depends_on_method(need) { evidence.was_always_met(method, need) })
     and (if need is :survives_power_cut { flushes_in_time(method) })
@@ -40,7 +40,7 @@ fn meets(evidence: Evidence, method: Method, need: Need) -> Bool {
   claim result == was_seen_to_meet(evidence, method, need)
 
   proof durability.flushing_methods_flush_in_time(method)
-  if need.feature is some(feature) and not evidence.shows(feature) { return false }
+  if need.feature_for(method) is some(feature) and not evidence.shows(feature) { return false }
   match need.checked {
     :at_each_step | :at_the_end => evidence.passed(method, need)
     :by_probe => true

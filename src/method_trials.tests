@@ -64,6 +64,9 @@ test "a method whose features don't all work isn't tried" with scenarios {
 }
 
 test "a replacement that's seen to come in two parts isn't trusted with a kill" with scenarios {
-  report = report_with(each(Fault.replaces_in_place, :has_gap(20)), needs: [:survives_kill])
-  expect not report.contains("== survives_kill: recommended: rename\n")
+  (fault, method) = each((Fault.replaces_in_place, "exchange"), (Fault.has_gap(20), "undo-copy"))
+  report = report_with(fault, needs: [:saving, :survives_kill])
+  expect report.contains("== survives_kill: recommended: {method}\n")
+  expect report.contains("Relies on replacing without disturbing readers, which didn't work:")
+  expect report.contains("== saving: recommended: rename\n")
 }

@@ -96,6 +96,10 @@ pub fn Method.recovery(self) -> List<Step> {
   if @technique is :undo_copy { @with_flushes(roll_back) } else { [] }
 }
 
+pub fn Method.replaces_document(self) -> Bool {
+  @steps().any(step => step is :replace(_, :document))
+}
+
 pub fn Method.features(self) -> List<Feature> {
   claim every feature: Feature { result.has(feature) == method_relies_on(self, feature) }
 

@@ -1,6 +1,8 @@
 // What an application can need of its saves.
 import json { Json }
 import ./features { Feature }
+import ./methods { Method }
+import ./reliance { need_relies_on }
 
 // How a need is checked: after every step of a method, once its save is over, by a probe of the
 // folder alone, or not at all.
@@ -28,6 +30,15 @@ pub table Need         | heading: Str | checked: Checked | feature: Feature? = n
 pub Need is Json
 
 pub fn Need.is_tried(self) -> Bool { @checked is :at_each_step | :at_the_end }
+
+// What has to work for this method to meet the need. No trial kills a writer inside a step, so
+// renaming over the document is only trusted with a crash if no reader could see it happen.
+pub fn Need.feature_for(self, method: Method) -> Feature? {
+  claim every feature: Feature { (result == feature) == need_relies_on(self, method, feature) }
+
+  is_about_crashes = self is :survives_kill | :saves_after_kill | :survives_power_cut
+  if is_about_crashes and method.replaces_document() { :unseen_replacing } else { @feature }
+}
 
 pub table meaning(need: Need) -> Str {
   :saving               => "a save finishes, and leaves the new version"

@@ -11,9 +11,10 @@ pub data Failure { cause: Cause, sequence: Sequence }
 
 fn is_required(feature: Feature, method: Method, needs: [Need]) -> Bool {
   claim result
-    == (method_relies_on(method, feature) or any need in needs { need_relies_on(need, feature) })
+    == (method_relies_on(method, feature)
+      or any need in needs { need_relies_on(need, method, feature) })
 
-  method.features().has(feature) or needs.any(need => need.feature == feature)
+  method.features().has(feature) or needs.any(need => need.feature_for(method) == feature)
 }
 
 spec fn counts_against(check: Check, method: Method, needs: [Need]) -> Bool {

@@ -30,10 +30,12 @@ pub spec fn method_relies_on(method: Method, feature: Feature) -> Bool {
     or (any step in method.recovery() { step_relies_on(step, feature) })
 }
 
-// No method can meet the need in a folder that lacks the feature.
-pub spec fn need_relies_on(need: Need, feature: Feature) -> Bool {
+// The method can't be trusted to meet the need in a folder that lacks the feature.
+pub spec fn need_relies_on(need: Need, method: Method, feature: Feature) -> Bool {
   match feature {
     :unseen_replacing => need is :whole_for_readers
+      or (need is :survives_kill | :saves_after_kill | :survives_power_cut
+        and any step in method.steps() { step is :replace(_, :document) })
     :hard_links => need is :keeps_hard_links
     :symbolic_links => need is :keeps_symbolic_links
     :permissions => need is :keeps_permissions

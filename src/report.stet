@@ -15,6 +15,7 @@ const scope_section = """
   WHAT THIS DOESN'T SHOW
     No power cut was tested. A killed writer's data is still in the system's memory, so surviving a
     kill is no proof of surviving a power cut, and nor is a flush that was accepted.
+    Writers were killed between steps, and never in the middle of one or during a recovery.
     All the writers and the reader ran on this machine, as this user. On a network share, locks and
     replacements may look different from another desktop.
 
