@@ -4,6 +4,7 @@ import json
 import sim
 import system { FakeDisk }
 import tasks
+import unix
 import server/scenarios {
   CommandResult, HostProcess, main_host, read_file, run_command, start_command, write_file,
 }
@@ -455,5 +456,37 @@ test "a cleanup that's refused is reported, and not taken for done" with scenari
     main_host().edit_disk(disk => disk.denied.push(path))
     result = run_command("clean share")
     expect result.exit_code == 1 and result.stdout.starts_with("couldn't remove {run.folder_name}")
+  })
+}
+
+// A container has its host's name, but can't see the host's processes.
+data Container {}
+
+Container is Machine {
+  fn process(self, _pid: Int) -> Machine.process { :failed(:missing) }
+
+  forward memory, system, stay_awake
+}
+
+// Like `with_share`, with some more programs that run main in other places.
+fn with_neighbors(scene: fn()) {
+  scenarios.run(
+    main,
+    autostart: false,
+    files: [("share/budget", "figures")],
+    other_programs: name => match name {
+      "container" => with Machine = Container {} { main() }
+      else => main()
+    },
+    scene,
+  )
+}
+
+test "a run that's still going is left alone by a cleanup that can't see it" with scenarios {
+  with_neighbors(() => {
+    (process, live) = start_check()
+    expect run_command("clean share", program: "container").stdout
+      == "kept {live.folder_name}: that run is still going\n"
+    expect process.wait_for_exit(1m) == 0 and names_in("share") == ["budget"]
   })
 }
