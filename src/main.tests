@@ -490,3 +490,27 @@ test "a run that's still going is left alone by a cleanup that can't see it" wit
     expect process.wait_for_exit(1m) == 0 and names_in("share") == ["budget"]
   })
 }
+
+// Nothing can stop a cleanup on a desktop that has the same host name, and doesn't see our locks.
+test "whenever a run's files are taken away, it gives the right report or none" with scenarios {
+  operation = each(List.filled_by(16, at => 3 + 37 * at * at))
+  with_share(() => {
+    (result, _) = sim.pause_at_file_operation(
+      operation,
+      1m,
+      () => run_command("check share"),
+      _ => {
+        main_host().edit_disk(disk => disk.files.retain((path, _) => path == "share/budget"))
+      },
+    )
+
+    if result.exit_code == 0 {
+      expect lacking(result.stdout) == [:ignored_case]
+      for row in ordinary_results { expect rows(result.stdout).has(row) }
+    } else {
+      expect result.exit_code == 3 and result.stdout == ""
+    }
+
+    expect names_in("share") == ["budget"]
+  })
+}
