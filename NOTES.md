@@ -25,5 +25,6 @@
 - A step that gets no answer in 60 seconds has failed. A writer that dies by itself ends the run with no report, and so does a folder in which the tester can't make or remove its files.
 - An unknown need or field in the needs file stops the run before it touches the folder.
 - The test subfolder is private to the user who ran the check, so that user or root has to clean it up.
-- Machines are told apart by host name, so desktops that test one folder at the same time need different ones.
+- A run locks its subfolder, and no cleanup enters one that's locked, even with `--other-machines`. On a share, only the same machine may see that lock.
+- Machines are told apart by host name, so desktops that test one folder at the same time need different ones. If one's cleanup does take another's files, that check ends with no report.
 - The `writer` command is the tester's own child process, and only works inside a test subfolder.

@@ -84,7 +84,7 @@ fn check(folder: Path, options: Check) -> u8 {
   parent = io.Folder.open_to_edit(folder)
   for leftover in scratch.remove_leftovers(parent, other_machines: false) { warn(leftover) }
   run = scratch.create(parent)
-  exit_code = test_and_report(Lab(folder, Scratch.open(parent, run)), stated) catch e {
+  exit_code = test_and_report(Lab(folder, Scratch.occupy(parent, run)), stated) catch e {
     complain(exit_unfinished, "{e}")
   }
 

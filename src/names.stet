@@ -13,8 +13,9 @@ pub type Pid = Int where it > 0
 // One run of the tester.
 pub type Run { pub readonly owner: Owner, pub readonly folder_name: Text, seal: Text }
 
-// What a file is for, in one trial.
+// What a file is for, in one trial. The witness's name sorts first, so a cleanup removes it first.
 pub table Role | suffix: Str    | title: Str {
+  witness      | "0-witness"    | "the witness"
   document     | "document"     | "the document"
   draft        | "draft"        | "the draft"
   second_draft | "second-draft" | "the draft"

@@ -68,6 +68,21 @@ pub fn Scratch.open(parent: io.Folder, run: Run) -> Scratch {
   Scratch { run, folder: parent.subfolder(run.folder_name) }
 }
 
+// Opens a run's subfolder for the run itself, and locks it for as long as the result lives. A
+// folder that refuses the lock can still be tested.
+pub fn Scratch.occupy(parent: io.Folder, run: Run) -> Scratch {
+  scratch = Scratch.open(parent, run)
+  _ = FileControl.flock(scratch.folder.handle, :exclusive)
+  scratch
+}
+
+// The lock shows a run whose process can't be seen from here, as from inside a container.
+fn is_occupied(parent: io.Folder, run: Run) -> Bool {
+  // If the subfolder won't open, `remove` fails too, and says why.
+  scratch = Scratch.open(parent, run) catch _ { return false }
+  FileControl.flock(scratch.folder.handle, :shared) is :failed(:busy)
+}
+
 // A file is the tester's if it has one of this run's names, and holds nothing that anyone else
 // wrote. So one that somebody has opened and saved their own work in is theirs.
 fn Scratch.is_own(self, name: Str) -> Bool {
@@ -132,14 +147,15 @@ pub fn remove_leftovers(parent: io.Folder, other_machines: Bool) -> List<Leftove
     }
   }
 
-  claim never uses files except [files.read, remove]
+  claim before remove(_, run) { last is_occupied(_, run) returned false }
+  claim never uses files except [files.read, is_occupied, remove]
 
   machine = this_machine()
   var leftovers = List<Leftover>()
   for name in parent.list_names() {
     run = Run.of_folder(name) else continue
     is_local = run.owner.machine == machine
-    outcome: Outcome = if is_local and may_be_running(run.owner) {
+    outcome: Outcome = if (is_local and may_be_running(run.owner)) or is_occupied(parent, run) {
       :running
     } else if is_local or other_machines {
       remove(parent, run)

@@ -16,6 +16,15 @@ import ./writer { Actor, Answer, Order }
 // The failure that ends a trial when the folder or a method doesn't do what it should.
 pub data Mishap { sequence: Sequence }
 
+// Someone else has removed a trial's files, so what it saw is no evidence about the folder.
+pub data Disturbed {}
+
+Disturbed is Shown {
+  fn text(self) -> LogLine {
+    "the test files were removed during the check. Does another desktop have this host name?"
+  }
+}
+
 pub type Mode = Int where 0 <= it <= 0o777
 
 // Where trials take place. `parent` is the folder under test, which child writers open again.
@@ -40,9 +49,11 @@ pub fn mishap_in<E>(script: fn() fails E | Mishap) -> Mishap? {
 pub fn Lab.attempt<E>(edit self, script: fn(edit Trial) fails E | Mishap) -> Mishap? {
   @trial_count += 1
   var trial = Trial { lab: self, number: @trial_count }
-  trial.put(:document, :original)
+  trial.put(:witness, [])
+  trial.put(:document, Version.original.bytes())
   failure = mishap_in(() => script(edit trial))
   for actor in Actor.all { trial.end_writer(actor) }
+  if not trial.folder().exists(trial.name(:witness)) { fail Disturbed {} }
   _ = @scratch.sweep()
   failure
 }
@@ -58,9 +69,9 @@ pub fn Trial.path(self, role: Role) -> Path {
 fn Trial.place(self, role: Role) -> system.At { @folder().handle.below(@name(role)) }
 
 // Makes a file that's there before the trial starts.
-fn Trial.put(self, role: Role, version: Version) {
+fn Trial.put(self, role: Role, contents: [u8]) {
   file = @folder().create_new(@name(role), none, mode: 0o600)
-  file.write_at(0, version.bytes())
+  file.write_at(0, contents)
   file.close()
 }
 

@@ -27,6 +27,19 @@ expect_advice utimensat:retval=0 millisecond_times "$nothing"
 expect_advice fsync:error=EIO survives_kill 'recommended: unflushed-rename'
 expect_advice fsync:error=EIO survives_power_cut "$nothing"
 
+# A cleanup that can't see a live run's process, as in a container, still leaves it alone.
+"$PROGRAM" check share > out &
+pid=$!
+trap 'kill -KILL "$pid"' EXIT
+until ls share/*/*-document > /dev/null 2>&1; do kill -0 "$pid"; done
+kill -STOP "$pid"
+strace -o /dev/null -P "/proc/$pid/stat" -e inject=all:error=ENOENT \
+  "$PROGRAM" clean share > cleaned || [ $? = 1 ]
+grep -q 'still going' cleaned
+kill -CONT "$pid"
+wait "$pid"
+trap - EXIT
+
 # The tester is killed at one of its system calls, and so is the first cleanup after it.
 for call in pwrite64 unlinkat kill; do
   for count in 1 2 30; do
