@@ -178,10 +178,7 @@ const instructions: List<(Method, Text)> = [
 
 test "a report spells out each step of the method that it names" {
   (method, expected) = each(instructions)
-  others = Method.all.filter(other => other != method)
-  evidence = evidence_with(others.map(other => :missing_checks(other, :saving)))
-  details = paragraphs_about(evidence, [])[0].cut('\n').1 else ""
-  expect details.words().list()[2..] == expected.words().list()
+  expect instructions_for(method) == expected.words().list().join(" ")
 }
 
 test "a rejection names its cause" {
@@ -195,4 +192,21 @@ test "a rejection names its cause" {
   )
 
   expect why_rejected(evidence, method, stated).lines()[0].trim() == cause
+}
+
+// Returns what a report tells an application about this method, with single spaces.
+fn instructions_for(method: Method) -> Text {
+  others = Method.all.filter(other => other != method)
+  evidence = evidence_with(others.map(other => :missing_checks(other, :saving)))
+  details = paragraphs_about(evidence, [])[0].cut('\n').1 else ""
+  details.words().list()[2..].join(" ")
+}
+
+test "a report doesn't have a save rolled back while it's under way" {
+  expect instructions_for(:undo_copy)
+    .contains("Recovery: before each open or save, only while no save is under way,")
+}
+
+test "a report says which file to lock" {
+  expect instructions_for(:flock_rename).contains("the lock is on a file of its own")
 }
