@@ -1,5 +1,6 @@
 // The proofs stop at the verdict and the sequence. These tests read them back from the report.
 import ./evidence { Check }
+import ./steps { Step }
 
 type Length = Int where 1 <= it <= 12
 
@@ -209,4 +210,24 @@ test "a report doesn't have a save rolled back while it's under way" {
 
 test "a report says which file to lock" {
   expect instructions_for(:flock_rename).contains("the lock is on a file of its own")
+}
+
+// The trials' writers keep each of these conditions, and a method isn't safe without them.
+table condition_for(step: Step) -> List<Text> {
+  :create(:draft)        => ["each save's draft has a new name"]
+  :lock(:flock | :range) => ["the lock is on a file of its own", "is never removed", "share one lock"]
+  :lock(:file)           => ["share one lock"]
+  :rename(_, :undo)      => ["share one undo copy"]
+  else                   => []
+}
+
+test "every method's instructions say what its steps take for granted" {
+  method = each(Method.all)
+  text = instructions_for(method)
+  for step in method.steps() {
+    for condition in condition_for(step) { expect text.contains(condition) }
+  }
+
+  is_guarded = text.contains("holding the lock") or text.contains("only while no save is under way")
+  expect is_guarded == not method.recovery().is_empty()
 }
