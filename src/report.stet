@@ -8,6 +8,7 @@ import ./features { Feature }
 import ./methods { Method }
 import ./needs { Need }
 import ./rejections { Cause }
+import ./steps { Step }
 
 const page_width = 100
 
@@ -86,14 +87,28 @@ fn headline(verdict: Verdict) -> Text {
   }
 }
 
+// What the trials' writers do as a matter of course, and an application has to do too.
+table provisos(step: Step) -> List<Text> {
+  :create(:draft)   => ["each save's draft has a new name"]
+  :lock(:file)      => ["all the document's names and links share one lock"]
+  :lock(_)          => [
+    "the lock is on a file of its own that is never removed",
+    "all the document's names and links share one lock",
+  ]
+  :rename(_, :undo) => ["all the document's names and links share one undo copy"]
+  else              => []
+}
+
 fn method_details(method: Method) -> Text {
   var text = listing("  Steps:    ", method.steps().map(step => step.title()))
   if not method.recovery().is_empty() {
-    holding = if method.lock is none { "" } else { "holding the lock, " }
-    condition = "before each open or save, {holding}if there's an undo copy"
+    guard = if method.lock is none { "only while no save is under way" } else { "holding the lock" }
+    condition = "before each open or save, {guard}, if there's an undo copy"
     text.add(listing("  Recovery: ", [condition] + method.recovery().map(step => step.title())))
   }
 
+  provided = method.steps().flat_map(step => provisos(step))
+  if not provided.is_empty() { text.add(listing("  Provided: ", provided)) }
   text + listing("  Relies on:", method.features().map(feature => Text(feature.title)))
 }
 

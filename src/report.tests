@@ -1,6 +1,5 @@
 // The proofs stop at the verdict and the sequence. These tests read them back from the report.
 import ./evidence { Check }
-import ./steps { Step }
 
 type Length = Int where 1 <= it <= 12
 
@@ -144,6 +143,7 @@ const instructions: List<(Method, Text)> = [
       Steps: create a draft, try to give it the document's permissions, write the first half,
         write the second half, flush it, close it, remove the backup,
         hard-link the document as the backup, rename the draft over the document, flush the folder
+      Provided: each save's draft has a new name
       Relies on: creating and writing files, removing a file, replacing a file by renaming,
         hard links, accepting a file's flush, accepting the folder's flush
       """,
@@ -154,6 +154,7 @@ const instructions: List<(Method, Text)> = [
       Steps: create a draft, try to give it the document's permissions, write the first half,
         write the second half, flush it, close it, exchange the draft with the document,
         rename the draft over the backup, flush the folder
+      Provided: each save's draft has a new name
       Relies on: creating and writing files, replacing a file by renaming, exchanging two names,
         accepting a file's flush, accepting the folder's flush
       """,
@@ -170,6 +171,9 @@ const instructions: List<(Method, Text)> = [
         flush the folder, open the document, empty it, copy in the first half of the undo copy,
         copy in the second half of the undo copy, flush it, close it, remove the undo copy,
         flush the folder
+      Provided: the lock is on a file of its own that is never removed,
+        all the document's names and links share one lock, each save's draft has a new name,
+        all the document's names and links share one undo copy
       Relies on: creating and writing files, emptying and rewriting a file, removing a file,
         renaming to a free name, replacing a file by renaming, byte-range locks (fcntl),
         accepting a file's flush, accepting the folder's flush
