@@ -70,3 +70,8 @@ test "a replacement that's seen to come in two parts isn't trusted with a kill" 
   expect report.contains("Relies on replacing without disturbing readers, which didn't work:")
   expect report.contains("== saving: recommended: rename\n")
 }
+
+test "a method that only works while there's no backup yet isn't recommended" with scenarios {
+  report = report_with(:ignores_removal(:backup), needs: [:keeps_previous])
+  expect report.contains("== keeps_previous: recommended: exchange\n")
+}
