@@ -3,7 +3,7 @@ import json
 import system { At, FileAccess, FileTime, OpenFile, OpenMode }
 import tasks
 import unix
-import server/scenarios { run_command }
+import server/scenarios { run_command, write_file }
 import ./applications { Application }
 import ./features { Feature }
 import ./main
@@ -38,6 +38,7 @@ pub type Fault =
   | refuses_removal(Role)
   | forgets_flock_beside_draft
   | links_empty_backup
+  | keeps_first_backup  // A rename over the backup only removes the old name.
   | replaces_link_and_target
 
 pub type LockFault = grants_everyone | outlives_release | outlives_holder | holds_once | fails_once
@@ -124,6 +125,10 @@ FaultyFolder is Fs {
         return :done
       }
       :renames_to_nowhere => {
+        remove(from)
+        return :done
+      }
+      :keeps_first_backup if to is :below(_, name) and name.ends_with("backup") and is_file(to) => {
         remove(from)
         return :done
       }
@@ -282,24 +287,29 @@ fn main_with_names_in(folder: FaultyFolder) -> u8 {
   with FileInfo = folder, FileControl = folder, Fs = folder { main.main() }
 }
 
-// Checks a folder that has this fault, with one application for each need, and returns the report.
-pub fn report_with(fault: Fault, start_after: Duration = 0s, needs: [Need] = []) -> Text {
-  applications = needs.map(need => Application { name: "{need.name}", needs: [need] })
-  needs_file = "\{\"applications\":{json.encode(applications)}}"
-  var report = ""
+// Runs a test's commands on a machine whose folder "share" has this fault.
+pub fn with_fault(fault: Fault, scene: fn()) {
   scenarios.run(
     () => main_in(FaultyFolder { fault, is_writer: false }),
     autostart: false,
-    files: [("share/budget", "figures"), ("needs.json", needs_file)],
+    files: [("share/budget", "figures")],
     other_programs: _ => main_in(FaultyFolder { fault, is_writer: true }),
-    () => {
-      _ = tasks.sleep(start_after)
-      result = run_command("check share --needs needs.json")
-      is_unmet = result.stdout.count(": recommended: ") < needs.size
-      expect result.exit_code == (if is_unmet { 1 } else { 0 }) and result.stderr == ""
-      report = result.stdout
-    },
+    scene,
   )
+}
+
+// Checks a folder that has this fault, with one application for each need, and returns the report.
+pub fn report_with(fault: Fault, start_after: Duration = 0s, needs: [Need] = []) -> Text {
+  applications = needs.map(need => Application { name: "{need.name}", needs: [need] })
+  var report = ""
+  with_fault(fault, () => {
+    write_file("needs.json", "\{\"applications\":{json.encode(applications)}}")
+    _ = tasks.sleep(start_after)
+    result = run_command("check share --needs needs.json")
+    is_unmet = result.stdout.count(": recommended: ") < needs.size
+    expect result.exit_code == (if is_unmet { 1 } else { 0 }) and result.stderr == ""
+    report = result.stdout
+  })
 
   report
 }

@@ -1,6 +1,10 @@
 // The trials have to find a fault that only shows in the middle of a save.
-import server/scenarios
-import ./faulty_folder { Fault, lacking, report_with, rows }
+import json
+import server/scenarios { read_file_bytes, run_command, write_file }
+import ./faulty_folder { Fault, lacking, report_with, rows, with_fault }
+import ./names { Owner, Run }
+import ./samples { Version }
+import ./writer { Actor, Order }
 
 // Worked out by hand. The columns are saves, readers, kill, resave, writers, backup, mode, link and
 // symlink, and main.tests has the rows for an ordinary folder.
@@ -74,4 +78,39 @@ test "a replacement that's seen to come in two parts isn't trusted with a kill" 
 test "a method that only works while there's no backup yet isn't recommended" with scenarios {
   report = report_with(:ignores_removal(:backup), needs: [:keeps_previous])
   expect report.contains("== keeps_previous: recommended: exchange\n")
+}
+
+// Saves one document three times as an application would, with none of the trials' code.
+fn expect_lasting_use(method: Method, keeps_previous: Bool) {
+  run = Run(Owner { machine: "desk", pid: 12, start_time: 34 }, u32(Int(method)))
+  document = "share/{run.folder_name}/{run.file_name(1, :document)}"
+  backup = "share/{run.folder_name}/{run.file_name(1, :backup)}"
+  var previous = Version.original
+  write_file(document, previous.bytes())
+  for actor in [Actor.first, :second, :first] {
+    orders = method.steps().map(step => "{json.encode(Order { trial: 1, actor, step })}\n")
+    result = run_command("writer share {run.folder_name}", orders.join(""), program: "writer")
+    expect result.stdout == "\"done\"\n".repeat(orders.size)
+    expect read_file_bytes(document) == actor.version.bytes()
+    if keeps_previous { expect read_file_bytes(backup) == previous.bytes() }
+    previous = actor.version
+  }
+}
+
+test "what a report says of saves and backups holds for one save after another" with scenarios {
+  fault = each(
+    rows_with.map(case => case.0)
+      + [:keeps_first_backup, :ignores_removal(:backup), :ignores_exclusive, :ignores_emptying]
+  )
+
+  with_fault(fault, () => {
+    found = rows(run_command("check share").stdout)
+    saving = Method.all.filter(method => found.any(row => row.starts_with("{method.title} ok ")))
+    expect saving.size > 0
+    for method in saving {
+      keeps_previous =
+        found.any(row => row.starts_with("{method.title} ok ") and row.words().get(6) == "ok")
+      expect_lasting_use(method, keeps_previous)
+    }
+  })
 }
