@@ -31,7 +31,7 @@ Run it from one of the new desktops, as one of the staff. A check takes about a 
 
 | Need | Meaning |
 |-|-|
-| `saving` | A save finishes, and leaves the new version. Every application is taken to need this |
+| `saving` | A save finishes, and leaves the new version, and so does the next. Every application is taken to need this |
 | `whole_for_readers` | A reader, which takes no lock, always finds a whole version, even during a save |
 | `survives_kill` | After a kill and a restart, the document is whole, and a finished save is still there |
 | `saves_after_kill` | After a kill and a restart, the next save works |

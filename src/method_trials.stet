@@ -49,6 +49,16 @@ fn kill_after(edit trial: Trial, steps_done: Size, edit results: Results) {
   }))
 }
 
+// A document that's in use has been saved before, so a save meets whatever the last one left.
+fn save_twice(edit trial: Trial, edit results: Results) {
+  steps = results.method.steps()
+  trial.run(:first, steps)
+  trial.confirm(:document, :whole(:first))
+  trial.run(:second, steps)
+  trial.confirm(:document, :whole(:second))
+  results.add(:keeps_previous, steps.size, trial.check(:backup, [:whole(:first)]))
+}
+
 // After each step a second writer tries to begin a save, which it may only do after the last.
 fn race_writers(edit trial: Trial, edit results: Results) {
   steps = results.method.steps()
@@ -107,6 +117,8 @@ fn try_method(edit lab: Lab, method: Method, evidence: Evidence) -> List<Check> 
       results.add(:saving, last, mishap)
     }
   }
+
+  results.add(:saving, last, lab.attempt(trial => save_twice(edit trial, edit results)))
 
   if lab.attempt(trial => race_writers(edit trial, edit results)) is some(mishap) {
     results.add(:one_writer, last, mishap)

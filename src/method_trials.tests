@@ -27,7 +27,7 @@ const rows_with: List<(Fault, List<Text>)> = [
   (:refuses_removal(:undo), ["flock-undo-copy ok FAIL FAIL FAIL ok ok ok ok ok"]),
   (:links_empty_backup, ["link-backup ok ok ok ok FAIL FAIL ok FAIL FAIL"]),
   (:replaces_link_and_target, ["rename ok ok ok ok FAIL FAIL ok FAIL FAIL"]),
-  (:ignores_removal(:lock), ["lock-file-rename ok ok ok FAIL FAIL FAIL ok FAIL FAIL"]),
+  (:ignores_removal(:lock), ["lock-file-rename FAIL ok ok FAIL FAIL FAIL ok FAIL FAIL"]),
   (
     :forgets_flock_beside_draft,
     [
