@@ -24,6 +24,7 @@ expect_advice linkat:retval=0 keeps_previous 'recommended: exchange'
 expect_advice renameat,renameat2:retval=0 survives_kill "$nothing"
 expect_advice ftruncate:retval=0 keeps_hard_links "$nothing"
 expect_advice utimensat:retval=0 millisecond_times "$nothing"
+expect_advice fchmod,fchmodat:error=ENOSYS whole_for_readers 'recommended: rename'
 expect_advice fsync:error=EIO survives_kill 'recommended: unflushed-rename'
 expect_advice fsync:error=EIO survives_power_cut "$nothing"
 
