@@ -1,6 +1,6 @@
 // A folder that says yes to a call, and then does something else. It wraps the simulated disk.
 import json
-import system { At, FileAccess, FileTime, OpenFile, OpenMode }
+import system { At, FileAccess, FileTime, FsError, OpenFile, OpenMode }
 import tasks
 import unix
 import server/scenarios { run_command, write_file }
@@ -28,13 +28,13 @@ pub type Fault =
   | copies_for_hard_link
   | copies_for_symbolic_link
   | forces_mode(Mode)
+  | refuses_chmod(FsError)
   | locks(Lock, LockFault)
   | refuses_file_flush
   | ignores_set_times
   | rounds_times(nanos: Period)
   // No probe sees the rest, so they're left to the trials of the methods.
   | flushes_old_version  // A flush puts the old version in the file.
-  | fails_writers_chmod
   | refuses_removal(Role)
   | forgets_flock_beside_draft
   | links_empty_backup
@@ -252,7 +252,7 @@ FaultyFolder is FileControl {
   }
 
   fn chmod_in(self, at: OpenFile, name: [u8], mode: Int) -> FileControl.chmod_in {
-    if @fault is :fails_writers_chmod and @is_writer { return :failed(:other) }
+    if @fault is :refuses_chmod(reason) { return :failed(reason) }
     FileControl.chmod_in(at, name, if @fault is :forces_mode(forced) { forced } else { mode })
   }
 

@@ -1,5 +1,6 @@
 // The trials have to find a fault that only shows in the middle of a save.
 import json
+import system { FsError }
 import server/scenarios { read_file_bytes, run_command, write_file }
 import ./faulty_folder { Fault, lacking, report_with, rows, with_fault }
 import ./names { Owner, Run }
@@ -18,9 +19,9 @@ const rows_with: List<(Fault, List<Text>)> = [
     ],
   ),
   (
-    :fails_writers_chmod,
+    :refuses_removal(:backup),
     [
-      "flock-rename FAIL - - FAIL FAIL - FAIL FAIL FAIL",
+      "flock-link-backup FAIL - - FAIL FAIL - FAIL FAIL FAIL",
       "flock-undo-copy ok FAIL ok ok ok ok ok ok ok",
     ],
   ),
@@ -113,4 +114,11 @@ test "what a report says of saves and backups holds for one save after another" 
       expect_lasting_use(method, keeps_previous)
     }
   })
+}
+
+test "however a folder refuses chmod, that only costs keeps_permissions" with scenarios {
+  reason = each(FsError.denied, :unsupported, :other, :invalid, :read_only, :busy, :full)
+  report = report_with(:refuses_chmod(reason))
+  expect lacking(report) == [:permissions, :ignored_case]
+  expect rows(report).has("rename ok ok ok ok FAIL FAIL - FAIL FAIL")
 }
