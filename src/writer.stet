@@ -65,10 +65,9 @@ fn Writer.write(self, bytes: [u8], half: Half) {
 
 fn Writer.adopt_permissions(self, document: Str) {
   metadata = file_details.metadata_in(@scratch.folder, @follow(document)) else return
-  file_details.set_metadata(@open_file(), mode: metadata.mode) catch io.Error {
-    reason: :denied | :unsupported,
-    ..,
-  } {}
+
+  // Folders refuse this with all sorts of errors. The trial of `keeps_permissions` sees the effect.
+  file_details.set_metadata(@open_file(), mode: metadata.mode) catch io.Error(_) {}
 }
 
 fn Writer.take_lock(edit self, name: Str, lock: Lock) {
