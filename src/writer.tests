@@ -48,6 +48,13 @@ test "a lock keeps another writer out until it's given up" {
   rival.run([:lock(lock)])
 }
 
+// POSIX lets fcntl answer with either EAGAIN or EACCES.
+test "a byte-range lock that's denied is held by someone else" {
+  var writer = new_writer()
+  Disk.lock.answer_next(:failed(:denied))
+  expect writer.ask(:lock(:range)) is :held(_)
+}
+
 test "a step that the folder refuses is reported, with no fallback" {
   var writer = new_writer()
   Fs.supports_links = false
