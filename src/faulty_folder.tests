@@ -30,6 +30,8 @@ pub type Fault =
   | forces_mode(Mode)
   | refuses_chmod(FsError)
   | locks(Lock, LockFault)
+  | words_held_locks_as(FsError)
+  | refuses_locks(FsError)
   | refuses_file_flush
   | ignores_set_times
   | rounds_times(nanos: Period)
@@ -116,6 +118,15 @@ fn is_beside_draft(lock: OpenFile) -> Bool {
   FileInfo.stat(:path(system.any_path(path.replace("-lock", "-draft"))), false) is :ok(_)
 }
 
+// Returns the error that this folder has in place of the real answer to a lock, if any.
+fn FaultyFolder.lock_error(self, is_held: Bool) -> FsError? {
+  match @fault {
+    :words_held_locks_as(reason) if is_held => reason
+    :refuses_locks(reason) => reason
+    else => none
+  }
+}
+
 FaultyFolder is Fs {
   fn rename(self, from: At, to: At) -> Fs.rename {
     match @fault {
@@ -181,8 +192,12 @@ FaultyFolder is Disk {
   }
 
   fn lock(self, file: OpenFile, at: Int, count: Int, mode: system.Lock) -> Disk.lock {
-    :locks(:range, fault) = @fault else return Disk.lock(file, at, count, mode)
-    if grants_lock(fault, file) { :done } else { :failed(:busy) }
+    if @fault is :locks(:range, fault) {
+      return if grants_lock(fault, file) { :done } else { :failed(:busy) }
+    }
+
+    result = Disk.lock(file, at, count, mode)
+    if @lock_error(result is :failed(:busy)) is some(reason) { :failed(reason) } else { result }
   }
 
   fn close(self, file: OpenFile) -> Disk.close {
@@ -269,8 +284,12 @@ FaultyFolder is FileControl {
 
   fn flock(self, file: OpenFile, mode: system.Lock) -> FileControl.flock {
     if @fault is :forgets_flock_beside_draft and is_beside_draft(file) { return :done }
-    :locks(:flock, fault) = @fault else return FileControl.flock(file, mode)
-    if grants_lock(fault, file) { :done } else { :failed(:busy) }
+    if @fault is :locks(:flock, fault) {
+      return if grants_lock(fault, file) { :done } else { :failed(:busy) }
+    }
+
+    result = FileControl.flock(file, mode)
+    if @lock_error(result is :failed(:busy)) is some(reason) { :failed(reason) } else { result }
   }
 
   forward reopen, check_write_access_in, open_append, append, set_crash_log, set_crash_file

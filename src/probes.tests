@@ -46,6 +46,18 @@ test "a lock has to keep others out, and end with its release or its holder" wit
   expect lacking(report_with(:locks(lock, each(LockFault.all)))) == [feature, :ignored_case]
 }
 
+test "a lock works if it turns away just the second writer, and not by breaking" with scenarios {
+  (fault, works) = each(
+    (Fault.words_held_locks_as(:denied), true),
+    (Fault.words_held_locks_as(:other), false),
+    (Fault.refuses_locks(:denied), false),
+    (Fault.refuses_locks(:busy), false),
+  )
+
+  broken: List<Feature> = if works { [] } else { [:whole_file_locks, :range_locks] }
+  expect lacking(report_with(fault)) == broken + [:ignored_case]
+}
+
 const broken_by_rounding: List<(Int, Text, List<Feature>)> = [
   (1, "1 ns", []),
   (100, "100 ns", []),
