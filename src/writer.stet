@@ -134,6 +134,11 @@ fn Writer.carry_out(edit self, order: Order) {
   }
 }
 
+// POSIX lets a lock that's held be reported as EACCES, and SMB shares do so.
+fn means_held(step: Step, reason: FsError) -> Bool {
+  reason is :busy | :exists or (reason is :denied and step is :lock(:flock | :range))
+}
+
 fn Writer.answer(edit self, order: Order) -> Answer {
   FileInfo.forget_causes()
   @carry_out(order) catch e {
@@ -144,7 +149,7 @@ fn Writer.answer(edit self, order: Order) -> Answer {
 
     code = FileInfo.take_cause(reason)?.name()
     text = if code is some(name) { "{reason} ({name})" } else { "{reason}" }
-    return if reason is :busy | :exists { :held(text) } else { :failed(text) }
+    return if means_held(order.step, reason) { :held(text) } else { :failed(text) }
   }
 
   :done
