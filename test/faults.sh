@@ -23,6 +23,8 @@ expect_advice flock:retval=0 one_writer 'recommended: range-lock-rename'
 expect_advice linkat:retval=0 keeps_previous 'recommended: exchange'
 expect_advice renameat,renameat2:retval=0 survives_kill "$nothing"
 expect_advice ftruncate:retval=0 keeps_hard_links "$nothing"
+expect_advice ftruncate:error=EOPNOTSUPP times_show_changes 'recommended: rename'
+expect_advice ftruncate:error=EOPNOTSUPP keeps_previous 'recommended: link-backup'
 expect_advice utimensat:retval=0 millisecond_times "$nothing"
 expect_advice fchmod,fchmodat:error=ENOSYS whole_for_readers 'recommended: rename'
 expect_advice fsync:error=EIO survives_kill 'recommended: unflushed-rename'
