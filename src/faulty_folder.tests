@@ -17,6 +17,8 @@ pub type Fault =
   | loses_later_writes  // Only a write at the start of a file is kept.
   | ignores_exclusive
   | ignores_emptying
+  | refuses_emptying
+  | refuses_reopening  // A file can only be written by whoever creates it.
   | ignores_removal(Role)
   | renames_by_copying  // The old name stays.
   | renames_to_nowhere
@@ -168,6 +170,7 @@ FaultyFolder is Disk {
       return :failed(:missing)
     }
 
+    if @fault is :refuses_reopening and mode is :write { return :failed(:unsupported) }
     is_ignored = @fault is :ignores_exclusive and mode is :create_new
     Disk.open(at, if is_ignored { :open_or_create } else { mode }, access)
   }
@@ -177,6 +180,7 @@ FaultyFolder is Disk {
   }
 
   fn resize(self, file: OpenFile, size: Int) -> Disk.resize {
+    if @fault is :refuses_emptying { return :failed(:unsupported) }
     if @fault is :ignores_emptying { :done } else { Disk.resize(file, size) }
   }
 

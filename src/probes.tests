@@ -41,6 +41,11 @@ test "the probes find just what a folder only pretends to do" with scenarios {
   expect lacking(report_with(fault)) == broken + [:ignored_case]
 }
 
+test "a folder that can't rewrite a file lacks nothing else for that" with scenarios {
+  fault = each(Fault.refuses_emptying, :refuses_reopening)
+  expect lacking(report_with(fault)) == [:rewriting, :ignored_case]
+}
+
 test "a lock has to keep others out, and end with its release or its holder" with scenarios {
   (lock, feature) = each((Lock.flock, Feature.whole_file_locks), (Lock.range, Feature.range_locks))
   expect lacking(report_with(:locks(lock, each(LockFault.all)))) == [feature, :ignored_case]
