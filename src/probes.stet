@@ -25,6 +25,18 @@ fn write_new(role: Role) -> List<Step> { [:create(role), :write(:first), :write(
 
 const rewrite: List<Step> = [:open(:document), :truncate, :write(:first), :write(:second), :close]
 
+// Some probes have to change the document's contents. Where it can't be rewritten, they `prepare` a
+// new one and `write` that, so that they don't fail for want of another feature.
+data Change { prepare: List<Step>, write: List<Step> }
+
+fn way_to_change(evidence: Evidence) -> Change {
+  if evidence.shows(:rewriting) { return Change { prepare: [], write: rewrite } }
+  Change {
+    prepare: [:remove(:document), :create(:document)],
+    write: [:write(:first), :write(:second), :close],
+  }
+}
+
 fn probe_writing(edit trial: Trial) {
   trial.run(:first, write_new(:draft))
   trial.confirm(:draft, :whole(:first))
@@ -77,14 +89,14 @@ fn probe_exchanging(edit trial: Trial) {
 }
 
 // A folder that copies the file in place of linking it fails this.
-fn probe_hard_links(edit trial: Trial) {
-  trial.run(:first, [:link(:document, :other_name)] + rewrite)
+fn probe_hard_links(edit trial: Trial, change: Change) {
+  trial.run(:first, change.prepare + [:link(:document, :other_name)] + change.write)
   trial.confirm(:other_name, :whole(:first))
 }
 
-fn probe_symbolic_links(edit trial: Trial) {
+fn probe_symbolic_links(edit trial: Trial, change: Change) {
   trial.make_symlink(:other_name, to: :document)
-  trial.run(:first, rewrite)
+  trial.run(:first, change.prepare + change.write)
   seen = reader.look(:path(trial.path(:other_name)))
   if seen != :whole(:first) {
     fail trial.ending_in("reader: follows the link and {seen.title()}")
@@ -139,12 +151,13 @@ fn probe_fine_times(edit trial: Trial, edit precision: Precision?) {
 }
 
 // The fractions are compared, so that a clock of whole seconds can't pass by ticking just then.
-fn probe_write_times(edit trial: Trial) {
-  trial.run(:first, rewrite)
+fn probe_write_times(edit trial: Trial, change: Change) {
+  save = change.prepare + change.write
+  trial.run(:first, save)
   before = modified_time(trial)
   _ = tasks.sleep(20ms)
   trial.note("20 ms pass")
-  trial.run(:first, rewrite)
+  trial.run(:first, save)
   if modified_time(trial).subsecond_nanos == before.subsecond_nanos {
     fail trial.ending_in("reader: finds that the fraction of a second in its time hasn't changed")
   }
@@ -162,7 +175,7 @@ fn probe_ignored_case(edit trial: Trial) {
   trial.confirm(:upper_case, :whole(:first))
 }
 
-fn probe(edit trial: Trial, feature: Feature, edit precision: Precision?) {
+fn probe(edit trial: Trial, feature: Feature, edit evidence: Evidence) {
   match feature {
     :writing => probe_writing(edit trial)
     :exclusive_create => probe_exclusive_create(edit trial)
@@ -172,23 +185,23 @@ fn probe(edit trial: Trial, feature: Feature, edit precision: Precision?) {
     :replacing => probe_replacing(edit trial)
     :unseen_replacing => swap_in_unseen(edit trial, :replace(:draft, :document))
     :exchanging => probe_exchanging(edit trial)
-    :hard_links => probe_hard_links(edit trial)
-    :symbolic_links => probe_symbolic_links(edit trial)
+    :hard_links => probe_hard_links(edit trial, way_to_change(evidence))
+    :symbolic_links => probe_symbolic_links(edit trial, way_to_change(evidence))
     :permissions => probe_permissions(edit trial)
     :whole_file_locks => probe_lock(edit trial, :flock)
     :range_locks => probe_lock(edit trial, :range)
     :file_flush => trial.run(:first, [:create(:draft), :write(:first), :flush])
     :folder_flush => trial.run(:first, [:create(:draft), :flush_folder])
-    :fine_times => probe_fine_times(edit trial, edit precision)
-    :write_times => probe_write_times(edit trial)
+    :fine_times => probe_fine_times(edit trial, edit evidence.precision)
+    :write_times => probe_write_times(edit trial, way_to_change(evidence))
     :distinct_case => probe_distinct_case(edit trial)
     :ignored_case => probe_ignored_case(edit trial)
   }
 }
 
-fn examine(edit lab: Lab, feature: Feature, edit precision: Precision?) -> Finding {
+fn examine(edit lab: Lab, feature: Feature, edit evidence: Evidence) -> Finding {
   for _ in 0..rounds(feature) {
-    failure = lab.attempt(trial => probe(edit trial, feature, edit precision))
+    failure = lab.attempt(trial => probe(edit trial, feature, edit evidence))
     if failure is some(mishap) { return :failed(mishap.sequence) }
   }
 
@@ -197,6 +210,7 @@ fn examine(edit lab: Lab, feature: Feature, edit precision: Precision?) -> Findi
 
 pub fn probe_all(edit lab: Lab, edit evidence: Evidence) {
   for feature in Feature.all {
-    evidence.probes[feature] = examine(edit lab, feature, edit evidence.precision)
+    finding = examine(edit lab, feature, edit evidence)
+    evidence.probes[feature] = finding
   }
 }
