@@ -85,3 +85,8 @@ test "a clock that ticks every 100 ms can't pass by ticking between two writes" 
   report = report_with(:rounds_times(100_000_000), start_after: 20ms * each(0..5))
   expect lacking(report) == [:fine_times, :write_times, :ignored_case]
 }
+
+test "a clock that ticks every 25 ms doesn't give writes 20 ms apart new times" with scenarios {
+  report = report_with(:rounds_times(25_000_000), start_after: 5ms * each(0..5))
+  expect lacking(report) == [:fine_times, :write_times, :ignored_case]
+}
