@@ -37,8 +37,9 @@ pub type Fault =
   | refuses_file_flush
   | ignores_set_times
   | rounds_times(nanos: Period)
+  | slow_and_rounds_times(nanos: Period)  // By its clock, everything takes seven times as long.
   // No probe sees the rest, so they're left to the trials of the methods.
-  | flushes_old_version  // A flush puts the old version in the file.
+  | flushes_old_version                   // A flush puts the old version in the file.
   | refuses_removal(Role)
   | forgets_flock_beside_draft
   | links_empty_backup
@@ -223,6 +224,12 @@ FaultyFolder is FileInfo {
     var result = FileInfo.stat(at, follow)
     if @fault is :rounds_times(step) and edit result is :ok(stat) {
       nanos = stat.modified.to_nanos() else panic("the times are recent")
+      stat.modified = FileTime.from_nanos(nanos - nanos % step)
+    }
+
+    if @fault is :slow_and_rounds_times(step) and edit result is :ok(stat) {
+      nanos =
+        (stat.modified.seconds % 1_000_000 * 1_000_000_000 + stat.modified.subsecond_nanos) * 7
       stat.modified = FileTime.from_nanos(nanos - nanos % step)
     }
 

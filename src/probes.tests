@@ -90,3 +90,9 @@ test "a clock that ticks every 25 ms doesn't give writes 20 ms apart new times" 
   report = report_with(:rounds_times(25_000_000), start_after: 5ms * each(0..5))
   expect lacking(report) == [:fine_times, :write_times, :ignored_case]
 }
+
+test "however slow a folder is, just a tick of 20 ms or less shows each change" with scenarios {
+  tick_ms = each(1, 10, 16, 20, 21, 30, 50, 100)
+  report = report_with(:slow_and_rounds_times(tick_ms * 1_000_000))
+  expect lacking(report).has(:write_times) == (tick_ms > 20)
+}
