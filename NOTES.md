@@ -18,7 +18,7 @@
 - A method that relies on a feature which didn't work isn't tried. Its failing sequence is the probe's.
 - Unless replacing was seen not to disturb readers, no method that renames over the document is trusted with a kill or a power cut, and no method at all with `whole_for_readers`.
 - A probe has to see a call's effect, and not just its success. Flushes are the exception, and are only reported as accepted.
-- Writes 20 ms apart have to get a new time in each of three tries, since a coarse clock may tick between them once.
+- Writes 20 ms apart have to get a new time in each of three tries, and the times mustn't all be whole ticks of a clock that's coarser than that.
 - A recovery flushes the folder before it touches the document, since the killed writer may not have flushed the undo copy's name.
 - A sequence's length is its number of events. A method that's rejected only because it never flushes has no sequence.
 - Giving a draft the document's permissions is best effort, so a folder that refuses it only fails `keeps_permissions`.

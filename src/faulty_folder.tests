@@ -227,9 +227,9 @@ FaultyFolder is FileInfo {
       stat.modified = FileTime.from_nanos(nanos - nanos % step)
     }
 
+    // The simulated disk's own times move in 10 ms steps, so these come from the clock.
     if @fault is :slow_and_rounds_times(step) and edit result is :ok(stat) {
-      nanos =
-        (stat.modified.seconds % 1_000_000 * 1_000_000_000 + stat.modified.subsecond_nanos) * 7
+      nanos = Clock.now().micros() % 1_000_000_000_000 * 7_000
       stat.modified = FileTime.from_nanos(nanos - nanos % step)
     }
 

@@ -150,17 +150,51 @@ fn probe_fine_times(edit trial: Trial, edit precision: Precision?) {
   }
 }
 
+// Returns how far the document's time is from an earlier one.
+fn nanos_since(trial: Trial, earlier: FileTime) -> Int {
+  time = modified_time(trial)
+  seconds = i128(time.seconds) - i128(earlier.seconds)
+  nanos = seconds * 1_000_000_000 + i128(time.subsecond_nanos) - i128(earlier.subsecond_nanos)
+  Int.of(max(nanos, -nanos)) else fail trial.ending_in("reader: finds that its time is {time}")
+}
+
+fn save_after(edit trial: Trial, pause_ms: Int, save: [Step]) {
+  _ = tasks.sleep(Duration.from_ms(pause_ms))
+  trial.note("{pause_ms} ms pass")
+  trial.run(:first, save)
+}
+
+const write_gap_ms = 20
+
+// They're uneven, so that a fine clock's times aren't all some longer step apart by chance.
+const pauses_ms: List<Int> = [3, 7, 12, 18, 25, 33]
+
+// A coarse clock may tick between two writes by luck, and always does in a slow folder. But its
+// times are whole ticks apart, so this saves until no tick longer than the gap fits them all.
+fn rule_out_coarse_ticks(edit trial: Trial, save: [Step], first: FileTime) {
+  var tick_nanos = nanos_since(trial, first), tries = 0
+  while tick_nanos > write_gap_ms * 1_000_000 {
+    pause_ms = pauses_ms.get(tries) else fail trial.ending_in(
+      "reader: finds that its time moves in {tick_nanos / 1_000_000} ms steps"
+    )
+
+    save_after(edit trial, pause_ms, save)
+    tick_nanos = tick_nanos.gcd(nanos_since(trial, first))
+    tries += 1
+  }
+}
+
 // The fractions are compared, so that a clock of whole seconds can't pass by ticking just then.
 fn probe_write_times(edit trial: Trial, change: Change) {
   save = change.prepare + change.write
   trial.run(:first, save)
   before = modified_time(trial)
-  _ = tasks.sleep(20ms)
-  trial.note("20 ms pass")
-  trial.run(:first, save)
+  save_after(edit trial, write_gap_ms, save)
   if modified_time(trial).subsecond_nanos == before.subsecond_nanos {
     fail trial.ending_in("reader: finds that the fraction of a second in its time hasn't changed")
   }
+
+  rule_out_coarse_ticks(edit trial, save, before)
 }
 
 fn probe_distinct_case(edit trial: Trial) {
