@@ -45,6 +45,8 @@ pub type Fault =
   | links_empty_backup
   | keeps_first_backup  // A rename over the backup only removes the old name.
   | replaces_link_and_target
+  // This one is for cleanup.
+  | delays_removal
 
 pub type LockFault = grants_everyone | outlives_release | outlives_holder | holds_once | fails_once
 
@@ -245,6 +247,7 @@ FaultyFolder is FileControl {
   fn remove_in(self, folder: OpenFile, name: [u8]) -> FileControl.remove_in {
     match @fault {
       :ignores_removal(role) if @is_writer and name.ends_with(role.suffix) => :done
+      :delays_removal if name.ends_with(Role.lock.suffix) => :done
       :refuses_removal(role) if @is_writer and name.ends_with(role.suffix) => :failed(:denied)
       else => FileControl.remove_in(folder, name)
     }

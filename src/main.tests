@@ -514,3 +514,13 @@ test "whenever a run's files are taken away, it gives the right report or none" 
     expect names_in("share") == ["budget"]
   })
 }
+
+// A share may keep a removed file's name for as long as someone has it open.
+test "a subfolder that won't empty isn't blamed on other people's files" with scenarios {
+  faulty_folder.with_fault(:delays_removal, () => {
+    run = crashed_run("server")
+    _ = leave_file(run, run.file_name(1, :lock), "")
+    result = run_command("clean share")
+    expect result.exit_code == 1 and result.stdout.starts_with("couldn't remove {run.folder_name}")
+  })
+}
