@@ -130,7 +130,8 @@ pub fn remove(parent: io.Folder, run: Run) -> Outcome {
   {
     kept = Scratch.open(parent, run).sweep()
     _ = parent.remove_folder_if_empty(run.folder_name, durable: false)
-    if parent.exists(run.folder_name) { :kept(kept) } else { :removed }
+    if not parent.exists(run.folder_name) { return :removed }
+    if kept.is_empty() { :failed(parent.error(run.folder_name, :not_empty)) } else { :kept(kept) }
   } catch e {
     if e.reason is :missing { :removed } else { :failed(e) }
   }
