@@ -143,3 +143,21 @@ test "a power cut while a killed save is being rolled back leaves the old versio
     }
   }
 }
+
+test "a recovery that's killed partway is finished by the next one" {
+  method = each(Method.all.filter(method => not method.recovery().is_empty()))
+  (save, recovery) = (method.steps(), method.recovery())
+  for killed_after in 1..=save.size {
+    for stopped_after in 1..=recovery.size {
+      save_until_killed(save[..killed_after])
+      if not Fs.files.has(path_of(:undo)) { break }
+      for steps in [recovery[..stopped_after], recovery[..]] {
+        var writer = start_writer()
+        if Fs.files.has(path_of(:undo)) { writer.run(steps) }
+      }
+
+      expect Fs.files[path_of(:document)] == Version.original.bytes()
+      expect not Fs.files.has(path_of(:undo))
+    }
+  }
+}
