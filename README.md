@@ -19,6 +19,8 @@ Run it from one of the new desktops, as one of the staff. A check takes about a 
           2. writer: is killed
           3. second writer: take a lock file: fails, it already exists (EEXIST)
 
+An application has to keep the conditions under `Provided:` and `Recovery:`, as well as the steps.
+
 | Exit code | `check` | `clean` |
 |-|-|-|
 | 0 | Every application has a recommendation | No test subfolder is left |
@@ -51,6 +53,7 @@ A run removes its subfolder when it ends, even after Ctrl-C. After a crash, the 
 ## What's proved
 For any evidence that the probes and trials could record:
 - A method is recommended, or named as a candidate, only if the probe of each feature that its steps and the application's needs rely on is recorded as having worked. What relies on what is stated for the proofs in src/reliance.stet, apart from the tables that the program uses.
+- An application that has to come through a kill or a power cut is only advised to rename over its document if replacing is recorded as not having disturbed readers.
 - For each need that depends on the method, there's a check at every required step, and none of them failed. If some method meets all this, the application isn't turned away.
 - An application that has to survive a power cut never gets a recommendation. The exit code that's chosen is 0 just if every application has one.
 - The candidate for a power cut has its flushes in the right order (src/durability.stet). It flushes a file's new data before it does anything else, and flushes the folder after its last change to a name, apart from a lock file's. It never removes or moves the document, and only writes in it once an undo copy's name is flushed. This is about its list of steps, and says nothing of what a disk does with a flush.
@@ -59,21 +62,23 @@ For any evidence that the probes and trials could record:
 For cleanup:
 - It removes a file only after finding that it has one of the run's names, and either links to such a name or holds only zeros and bytes that the samples have at the same positions. The only folder that it removes is the run's own, if that's empty. A file that someone changes between that look and its removal isn't protected.
 - It cleans up after another run on this machine only once the system has said that its process doesn't exist, or that the id now belongs to another. It cleans up after another machine's only for `clean --other-machines`.
-- Nothing else removes a file, apart from the steps of the child writers.
+- Nothing else calls for a file's removal, apart from the steps of the child writers. That no rename or write lands on someone else's file is only tested.
 
 The only signal that's used to kill a writer is SIGKILL.
 
 ## What's only tested
 The proofs begin at the recorded evidence, and end at the verdict, the sequence and the exit code. These are tested:
 - **That the probes and trials see what's there.** The whole program runs on simulated folders that lack links, locks or flushes, or ignore case, and on ones that say yes to a call and then do something else (src/faulty_folder.tests). Each has to give exactly the findings that were worked out by hand.
-- **That a writer does what a step says.** Each method's steps are carried out on a simulated disk whose power is cut after each step, and during a recovery. Just the methods that flush keep the document. That tests the methods, and is no evidence about your folder.
-- **That the report says what was decided,** by reading it back for generated evidence, and that a rejected method has a sequence to print.
+- **That a writer does what a step says.** Each method's steps are carried out on a simulated disk whose power is cut after each step, and during a recovery. Just the methods that flush keep the document. A recovery is also killed after each step. That tests the methods, and is no evidence about your folder.
+- **That the report says what was decided,** by reading it back for generated evidence, that it gives each method's conditions, and that a rejected method has a sequence to print.
 - **That nothing changes outside the test subfolder,** and that a writer only touches the run's own names. At run time, the limits in package.stet also keep the program to the paths on its command line.
 - **That cleanup does remove what the tester made,** after a crash or a power cut partway, and that it tells subfolders and machines apart.
+- **That a live run is safe from a cleanup that can't see its process,** as in a container, since it locks its subfolder. If its files are taken all the same, it ends with no report.
 
 The scripts in test/ use real processes and signals, and strace to make system calls fail or lie. It hasn't been run on a real network share or FAT disk.
 
 ## What a report can't show
 - What a power cut would do, or how a share looks from two desktops at once.
 - A kill in the middle of a system call, or during a method's recovery.
-- A gap in a replacement that's too brief for the reader to catch.
+- A gap in a replacement that's too brief for the reader to catch. On one processor, it can miss a gap of a few microseconds. The replacement is then trusted with a kill, too.
+- A clock that ticks less often than every 20 ms, if its ticks are uneven and it's only a little coarser than that, or the folder is slow.
