@@ -1,14 +1,8 @@
 # Notes
 
 ## Open questions about the spec
-- **How does an application state its needs?** The spec doesn't say. Here it's a JSON file that picks from a fixed list of needs (README.md).
-- **What should an application that has to survive a power cut be told?** Killing processes can't show that. It gets no recommendation, just a candidate that's marked as unconfirmed, and the run exits with 1.
-- **Do the folders have to be tested from two desktops at once?** The spec speaks of child writers, so all processes run on one machine. The report says so, since a network share may treat two machines differently.
-- **May two desktops with the same host name test one folder at once?** Cloned ones might. Each takes the other's run for a crashed one, unless the share passes a folder's lock between machines, and the run that loses its files ends with no report. Telling them apart by /etc/machine-id would need that file to differ, and the tester to be allowed to read it.
-- **Should several users' access be tested?** The subfolder is private and one user does everything. So a colleague who can't replace the document, as in a sticky folder, or can't open its lock file or undo copy, goes unnoticed. Testing that would take a second account.
-- **Do needs have to be tried together?** Each is tried alone. With `keeps_hard_links` or `keeps_symbolic_links`, a lock or an undo copy only protects the document if all its names share it. The report says so, but doesn't say how to arrange that. The alternative is to recommend nothing for those combinations.
-- **Does `millisecond_times` mean the times that saves get?** Here it means that a time which is set is kept. The times that saves get are only covered by `times_show_changes`, which is probed once for the folder and not for each method.
-- **Does cleanup have to protect a file that's changed at the instant it's removed?** It looks and then removes, so a user's save to one of the tester's own names in between is lost. Only the same user or root can get into the subfolder. The alternative is never to remove a crashed run's files unasked.
+- **May a save take a lock again after giving one up?** The ticket rules out "a second lock", and has a recovery hold the save's lock. Here a save takes at most one in all.
+- **Should a recovery also be tried between two ordinary saves?** A report says to run it before each open or save, but the trials, which are the same as a method's, only run it after a kill. So a way that finishes with its undo copy still there, and whose recovery then rolls the save back, fails `survives_kill` and not `saving`.
 
 ## Rules that must always hold
 1. A method is recommended only if every feature it relies on was observed to work.
@@ -17,8 +11,18 @@
 4. Cleanup removes only the tester's own files, even after its own crash.
 5. The tester changes nothing outside its test subfolders, and leaves a run that's still going alone.
 6. A rejected method comes with the shortest failing sequence that was observed.
+7. A stated way fits only if those very steps were seen to meet every need, and every feature that they rely on was seen to work.
+8. A method that's written out as steps is judged just as it is by name, whatever other applications are listed.
+9. Whatever the steps, only the tester's own files are touched, and cleanup removes them all.
 
 ## Other rules
+- An application states its needs in a JSON file, from a fixed list.
+- An application that has to survive a power cut is never given a recommendation or told that its way fits. At best it's told "NOT CONFIRMED", and the run exits with 1.
+- All the writers and the reader run on one machine, so how a share treats two desktops at once isn't tested.
+- One user does everything. A colleague who can't replace the document, as in a sticky folder, or can't open its lock file or undo copy, goes unnoticed.
+- Each need is tried alone. With `keeps_hard_links` or `keeps_symbolic_links`, a lock or an undo copy only protects the document if all its names share it. The report says so, but not how to arrange that.
+- `millisecond_times` is about times that are set. The times that saves get are only covered by `times_show_changes`, which is probed once for the folder and not for each way of saving.
+- Cleanup looks at a file and then removes it, so a save to one of the tester's own names in between is lost. Only the same user or root can get into the subfolder.
 - Of the methods that suit an application, the first in the report's table is recommended. Those that flush come first, and among them those with no lock.
 - A method that relies on a feature which didn't work isn't tried. Its failing sequence is the probe's.
 - Unless replacing was seen not to disturb readers, no method that renames over the document is trusted with a kill or a power cut, and no method at all with `whole_for_readers`.
@@ -29,9 +33,20 @@
 - A lock that's denied (EACCES) counts as held by someone else.
 - Giving a draft the document's permissions is best effort, so a folder that refuses it only fails `keeps_permissions`.
 - A step that gets no answer in 60 seconds has failed. A writer that dies by itself ends the run with no report, and so does a folder in which the tester can't make or remove its files.
-- If `--needs` is given twice, only the last file is used.
+- Giving `--needs` twice is a mistake in the command line.
 - An unknown need or field in the needs file stops the run before it touches the folder.
 - The test subfolder is private to the user who ran the check, so that user or root has to clean it up.
 - A run locks its subfolder, and no cleanup enters one that's locked, even with `--other-machines`. On a share, only the same machine may see that lock.
-- Machines are told apart by host name, so desktops that test one folder at the same time need different ones. If one's cleanup does take another's files, that check ends with no report.
+- Machines are told apart by host name, so desktops that test one folder at the same time need different ones, even if they're clones. If one's cleanup does take another's files, that check ends with no report.
 - The `writer` command is the tester's own child process, and only works inside a test subfolder.
+
+## Rules for stated ways
+- `check` refuses the same mistakes in a stated way as `judge` does, and otherwise ignores it. It never recommends an application's own steps.
+- Only the first mistake is reported. If a list ends with a file open or a lock held, the step at fault is the one that opened or took it.
+- A recovery's lock is taken and given up for it, so it may do neither. An empty recovery is the same as none, but still needs steps.
+- A rename is a replacement if it says "over", or if its new name may be taken, even if only in a later save, after a kill or in the recovery. It then relies on replacing, and onto the document it needs replacing not to disturb readers before it's trusted with a kill or a power cut. Sequences keep the stated wording.
+- Each save and each recovery has a draft of its own, so a recovery can't reach the killed save's.
+- `one_writer` is only met if the very first step keeps a second writer out, until the last step is done.
+- `survives_power_cut` is unmet if `survives_kill` would be, if the steps flush neither a file nor the folder, or if they or the recovery break the order that README.md promises of a candidate.
+- In that order, opening the document counts as writing in it, and so does writing in a file that's the document under another name or has become it. Only a rename makes an undo copy that counts, and a recovery has to begin by flushing the folder.
+- Each condition under `Provided:` is given once, whichever step of the save or the recovery makes the draft or the undo copy.
