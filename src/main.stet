@@ -120,7 +120,9 @@ fn dispatch(command: Command) -> u8 {
 }
 
 fn main() -> u8 {
-  command = cli.read<Command>("will-saves-work") catch e { return cli.report(e) }
+  command = cli.read<Command>("will-saves-work", reject_repeats: true) catch e {
+    return cli.report(e)
+  }
 
   // A signal cancels the work, which then cleans up. Shells expect to see that signal end it.
   (exit_code, received) = sockets.until_signal([:int, :term, :hup], 10s, () => dispatch(command))

@@ -237,6 +237,15 @@ test "a misspelled need stops the run before it starts" with scenarios {
   })
 }
 
+test "a second --needs is refused, though a flag may be repeated" with scenarios {
+  with_share(() => {
+    write_file("needs.json", `{"applications": [{"name": "Letters", "needs": []}]}`)
+    result = run_command("check share --needs needs.json --needs needs.json")
+    expect result.exit_code == 2 and result.stdout == "" and result.stderr.contains("--needs")
+    expect run_command("clean share --other-machines --other-machines") == CommandResult {}
+  })
+}
+
 const rejected_for_kills = """
     Rejected:  move-aside
       Fails survives_kill (after a kill and a restart, the document is whole):
