@@ -7,7 +7,8 @@ fn flawless() -> Evidence {
   for method in Method.all {
     for need in Need.all {
       for steps_done in 1..=method.steps().size {
-        evidence.checks.push(Check { method, need, steps_done, finding: :worked })
+        evidence.checks.get_or_insert(method.way(), [])
+          .push(Check { need, steps_done, finding: :worked })
       }
     }
   }
@@ -58,8 +59,8 @@ test "a need is unmet without its feature, however well the methods did" {
 test "a step at which no writer was killed isn't a pass" {
   var evidence = flawless()
   skipped = each(1..=Method.rename.steps().size)
-  evidence.checks.retain(check => {
-    not (check.method is :rename and check.need is :survives_kill and check.steps_done == skipped)
+  evidence.checks.get_or_insert(Method.rename.way(), []).retain(check => {
+    not (check.need is :survives_kill and check.steps_done == skipped)
   })
 
   expect advise(evidence, [:survives_kill]) == :recommended(:link_backup)
@@ -67,12 +68,8 @@ test "a step at which no writer was killed isn't a pass" {
 
 test "one failure outweighs a pass at the same step" {
   var evidence = flawless()
-  evidence.checks.push(Check {
-    method: :rename,
-    need: :saving,
-    steps_done: 8,
-    finding: :failed(["lost"]),
-  })
+  evidence.checks.get_or_insert(Method.rename.way(), [])
+    .push(Check { need: :saving, steps_done: 8, finding: :failed(["lost"]) })
 
   expect advise(evidence, []) == :recommended(:link_backup)
 }

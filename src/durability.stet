@@ -1,7 +1,8 @@
-// What a method has to do to be a candidate for surviving a power cut, for the claims alone. It's
+// What a way has to do to be a candidate for surviving a power cut, for the claims alone. It's
 // about the order of its flushes. Whether a disk honors them is something that no run can show.
 import ./methods { Method }
 import ./steps { Step }
+import ./ways { Way }
 
 spec fn changes_data(step: Step) -> Bool { step is :truncate | :write(_) | :write_copy(_, _) }
 
@@ -44,8 +45,8 @@ spec fn begins_by_flushing_names(recovery: [Step]) -> Bool {
   recovery.first() is none | some(:flush_folder)
 }
 
-pub spec fn flushes_in_time(method: Method) -> Bool {
-  (save, recovery) = (method.steps(), method.recovery())
+pub spec fn flushes_in_time(way: Way) -> Bool {
+  (save, recovery) = (way.steps, way.recovery)
   flushes_data_first(save)
     and flushes_names_before(save, save.size)
     and never_risks_only_copy(save)
@@ -55,5 +56,5 @@ pub spec fn flushes_in_time(method: Method) -> Bool {
 }
 
 pub proof fn flushing_methods_flush_in_time(method: Method) {
-  claim method.flushes == flushes_in_time(method)
+  claim method.flushes == flushes_in_time(method.way())
 }

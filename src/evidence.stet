@@ -1,6 +1,6 @@
 // What was observed in a folder. Anything that isn't recorded here wasn't observed.
 import ./features { Feature }
-import ./methods { Method }
+import ./ways { Way }
 import ./needs { Need }
 
 // What happened, in order. The last event is the one that went wrong.
@@ -19,25 +19,25 @@ pub table Precision | nanos: Int    | title: Str {
   fat_tick          | 2_000_000_000 | "2 s"
 }
 
-// What was seen of one need, once a method had carried out this many of its steps.
-pub data Check { method: Method, need: Need, steps_done: Int, finding: Finding }
+// What was seen of one need, once a way had carried out this many of its steps.
+pub data Check { need: Need, steps_done: Int, finding: Finding }
 
 pub data Evidence {
   probes: Map<Feature, Finding> = Map(),
   precision: Precision? = none,
-  checks: List<Check> = [],
+  checks: Map<Way, List<Check>> = Map(),
 }
 
 pub fn Evidence.shows(self, feature: Feature) -> Bool { @probes.get(feature) is some(:worked) }
 
-pub fn Evidence.has_failure(self, method: Method, need: Need) -> Bool {
-  @checks.any(
-    check => check.method == method and check.need == need and check.finding is :failed(_)
-  )
+pub fn Evidence.checks_of(self, way: Way) -> [Check] { @checks.get(way) else [] }
+
+pub fn Evidence.has_failure(self, way: Way, need: Need) -> Bool {
+  @checks_of(way).any(check => check.need == need and check.finding is :failed(_))
 }
 
-fn Evidence.has_pass(self, method: Method, need: Need, steps_done: Int) -> Bool {
-  @checks.has(Check { method, need, steps_done, finding: :worked })
+fn Evidence.has_pass(self, way: Way, need: Need, steps_done: Int) -> Bool {
+  @checks_of(way).has(Check { need, steps_done, finding: :worked })
 }
 
 // These two are for the claims. They don't read Need's table, so a slip there fails a proof.
@@ -50,30 +50,28 @@ spec fn can_break_midway(need: Need) -> Bool {
   need is :whole_for_readers | :survives_kill | :saves_after_kill | :one_writer
 }
 
-pub spec fn Evidence.was_always_met(self, method: Method, need: Need) -> Bool {
-  last = method.steps().size
+pub spec fn Evidence.was_always_met(self, way: Way, need: Need) -> Bool {
+  last = way.steps.size
   (every steps_done in 1..last + 1 {
     if can_break_midway(need) or steps_done == last {
-      any check in @checks {
-        check.method == method and check.need == need and check.steps_done == steps_done
-      }
+      any check in @checks_of(way) { check.need == need and check.steps_done == steps_done }
     }
   })
-    and (every check in @checks {
-      if check.method == method and check.need == need { check.finding is :worked }
+    and (every check in @checks_of(way) {
+      if check.need == need { check.finding is :worked }
     })
 }
 
 // Returns true if the need was checked wherever it has to be, and never failed. A trial that's
 // missing, as after a step that failed, leaves the need unmet.
-pub fn Evidence.passed(self, method: Method, need: Need) -> Bool {
-  claim result == @was_always_met(method, need)
+pub fn Evidence.passed(self, way: Way, need: Need) -> Bool {
+  claim result == @was_always_met(way, need)
 
-  last = method.steps().size
+  last = way.steps.size
   first = if need.checked is :at_each_step { 1 } else { last }
   for steps_done in first..last + 1 {
-    if not @has_pass(method, need, steps_done) { return false }
+    if not @has_pass(way, need, steps_done) { return false }
   }
 
-  not @has_failure(method, need)
+  not @has_failure(way, need)
 }

@@ -52,7 +52,7 @@ fn exit_code_for(evidence: Evidence, applications: [Application]) -> u8 {
   // A script that only reads the exit code is never told that a power cut is safe, either.
   claim (result == 0) == every application in applications {
     not application.needs.has(:survives_power_cut)
-      and any method in Method.all { advice.suits(evidence, method, application.needs) }
+      and any method in Method.all { advice.suits(evidence, method.way(), application.needs) }
   }
 
   all_served =
@@ -63,7 +63,7 @@ fn exit_code_for(evidence: Evidence, applications: [Application]) -> u8 {
 fn test_and_report(take lab: Lab, applications: [Application]) -> u8 {
   var evidence = Evidence {}
   probes.probe_all(edit lab, edit evidence)
-  method_trials.try_all(edit lab, edit evidence)
+  method_trials.try_all(edit lab, edit evidence, Method.all.map(method => method.way()))
   io.write_stdout(report.render(evidence, applications))
   exit_code_for(evidence, applications)
 }

@@ -1,32 +1,32 @@
-// Puts the saving methods through their trials, and records a check for each need at each step.
+// Puts ways of saving through their trials, and records a check for each need at each step.
 import file_details
 import ./evidence { Check, Evidence, Finding }
-import ./methods { Method }
 import ./needs { Need }
 import ./reader { Sighting }
 import ./trial { Lab, Mishap, Trial, mishap_in }
+import ./ways { Way }
 
 // The writers' new files start as 0o600, so this can only come from the old document.
 const unusual_mode = 0o640
 
-// The checks of one method so far.
-type Results { method: Method, checks: List<Check> = [] }
+// The checks of one way so far.
+type Results { way: Way, checks: List<Check> = [] }
 
 fn Results.add(edit self, need: Need, steps_done: Int, take mishap: Mishap?) {
   finding: Finding = if mishap is some(found) { :failed(found.sequence) } else { :worked }
-  @checks.push(Check { method: @method, need, steps_done, finding })
+  @checks.push(Check { need, steps_done, finding })
 }
 
-fn recover(edit trial: Trial, method: Method) {
-  if method.recovery().is_empty() { return }
-  if method.lock is some(lock) { trial.run(:second, [:lock(lock)]) }
-  if trial.folder().exists(trial.name(:undo)) { trial.run(:second, method.recovery()) }
-  if method.lock is some(lock) { trial.run(:second, [:unlock(lock)]) }
+fn recover(edit trial: Trial, way: Way) {
+  if way.recovery.is_empty() { return }
+  if way.lock() is some(lock) { trial.run(:second, [:lock(lock)]) }
+  if trial.folder().exists(trial.name(:undo)) { trial.run(:second, way.recovery) }
+  if way.lock() is some(lock) { trial.run(:second, [:unlock(lock)]) }
 }
 
 // Saves as far as one step while the reader watches, kills the writer there and starts another.
 fn kill_after(edit trial: Trial, steps_done: Size, edit results: Results) {
-  steps = results.method.steps()
+  steps = results.way.steps
   for at, step in steps[..steps_done] {
     results.add(:whole_for_readers, at + 1, trial.run_watched(step))
   }
@@ -41,7 +41,7 @@ fn kill_after(edit trial: Trial, steps_done: Size, edit results: Results) {
   }
 
   trial.kill(:first)
-  recovery_mishap = mishap_in(() => recover(edit trial, results.method))
+  recovery_mishap = mishap_in(() => recover(edit trial, results.way))
   results.add(:survives_kill, steps_done, recovery_mishap else trial.check(:document, allowed))
   results.add(:saves_after_kill, steps_done, recovery_mishap else mishap_in(() => {
     trial.run(:second, steps)
@@ -51,7 +51,7 @@ fn kill_after(edit trial: Trial, steps_done: Size, edit results: Results) {
 
 // A document that's in use has been saved before, so a save meets whatever the last one left.
 fn save_twice(edit trial: Trial, edit results: Results) {
-  steps = results.method.steps()
+  steps = results.way.steps
   trial.run(:first, steps)
   trial.confirm(:document, :whole(:first))
   trial.run(:second, steps)
@@ -61,7 +61,7 @@ fn save_twice(edit trial: Trial, edit results: Results) {
 
 // After each step a second writer tries to begin a save, which it may only do after the last.
 fn race_writers(edit trial: Trial, edit results: Results) {
-  steps = results.method.steps()
+  steps = results.way.steps
   for at, step in steps {
     trial.run(:first, [step])
     mishap = mishap_in(() => {
@@ -77,39 +77,39 @@ fn race_writers(edit trial: Trial, edit results: Results) {
   }
 }
 
-fn save_with_permissions(edit trial: Trial, method: Method) {
+fn save_with_permissions(edit trial: Trial, way: Way) {
   trial.set_mode(unusual_mode)
-  trial.run(:first, method.steps())
+  trial.run(:first, way.steps)
   if trial.check_mode(unusual_mode) is some(mishap) { fail mishap }
 }
 
-fn save_with_hard_link(edit trial: Trial, method: Method) {
+fn save_with_hard_link(edit trial: Trial, way: Way) {
   (document, other) = (trial.name(:document), trial.name(:other_name))
   trial.set_up("give the document another name, by a hard link", folder => {
     file_details.make_hard_link_in(folder, document, other)
   })
 
-  trial.run(:first, method.steps())
+  trial.run(:first, way.steps)
   trial.confirm(:other_name, :whole(:first))
 }
 
-fn save_through_symlink(edit trial: Trial, method: Method) {
+fn save_through_symlink(edit trial: Trial, way: Way) {
   (document, other) = (trial.name(:document), trial.name(:other_name))
   trial.set_up(
     "move the document to another name",
     folder => folder.rename(document, other, durable: false),
   )
   trial.make_symlink(:document, to: :other_name)
-  trial.run(:first, method.steps())
+  trial.run(:first, way.steps)
   trial.confirm(:other_name, :whole(:first))
   if trial.folder().stat(document)?.kind is not some(:link) {
     fail trial.ending_in("reader: finds that the link is gone")
   }
 }
 
-fn try_method(edit lab: Lab, method: Method, evidence: Evidence) -> List<Check> {
-  var results = Results { method }
-  last = method.steps().size
+fn try_way(edit lab: Lab, way: Way, evidence: Evidence) -> List<Check> {
+  var results = Results { way }
+  last = way.steps.size
 
   // A Mishap that ends one of these trials is a step that failed, so the save itself is at fault.
   for steps_done in 1..=last {
@@ -128,34 +128,30 @@ fn try_method(edit lab: Lab, method: Method, evidence: Evidence) -> List<Check> 
     results.add(
       :keeps_permissions,
       last,
-      lab.attempt(trial => save_with_permissions(edit trial, method)),
+      lab.attempt(trial => save_with_permissions(edit trial, way)),
     )
   }
 
   if evidence.shows(:hard_links) {
-    results.add(
-      :keeps_hard_links,
-      last,
-      lab.attempt(trial => save_with_hard_link(edit trial, method)),
-    )
+    results.add(:keeps_hard_links, last, lab.attempt(trial => save_with_hard_link(edit trial, way)))
   }
 
   if evidence.shows(:symbolic_links) {
     results.add(
       :keeps_symbolic_links,
       last,
-      lab.attempt(trial => save_through_symlink(edit trial, method)),
+      lab.attempt(trial => save_through_symlink(edit trial, way)),
     )
   }
 
   results.checks
 }
 
-// Tries each method whose features the probes have shown to work. The rest are rejected anyway.
-pub fn try_all(edit lab: Lab, edit evidence: Evidence) {
-  for method in Method.all {
-    if method.features().all(feature => evidence.shows(feature)) {
-      evidence.checks += try_method(edit lab, method, evidence)
+// Tries each way once, if the probes have shown its features to work. The rest are rejected anyway.
+pub fn try_all(edit lab: Lab, edit evidence: Evidence, ways: [Way]) {
+  for way in ways {
+    if not evidence.checks.has(way) and way.features().all(feature => evidence.shows(feature)) {
+      evidence.checks[way] = try_way(edit lab, way, evidence)
     }
   }
 }

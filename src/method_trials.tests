@@ -3,6 +3,7 @@ import json
 import system { FsError }
 import server/scenarios { read_file_bytes, run_command, write_file }
 import ./faulty_folder { Fault, lacking, report_with, rows, with_fault }
+import ./methods { Method }
 import ./names { Owner, Run }
 import ./samples { Version }
 import ./writer { Actor, Order }

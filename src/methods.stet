@@ -1,8 +1,6 @@
-// The saving methods. Each is a list of steps, and the features that it relies on are worked out
-// from that same list, so the two can't disagree.
-import ./features { Feature }
-import ./reliance { method_relies_on }
+// The saving methods: the ways of saving that have names, and that `check` may recommend.
 import ./steps { Lock, Step }
+import ./ways { Way }
 
 pub type Technique =
   | rename
@@ -90,33 +88,23 @@ pub fn Method.steps(self) -> List<Step> {
   [:lock(lock)] + inner + [:unlock(lock)]
 }
 
-// What the application does if it finds an undo copy, which most methods don't make. It has to
-// take the method's lock before it looks, or it could roll back a save that's still under way.
+// Most methods make no undo copy, and so have nothing to recover from.
 pub fn Method.recovery(self) -> List<Step> {
   if @technique is :undo_copy { @with_flushes(roll_back) } else { [] }
 }
 
-pub fn Method.replaces_document(self) -> Bool {
-  @steps().any(step => step is :replace(_, :document))
-}
-
-pub fn Method.features(self) -> List<Feature> {
-  claim every feature: Feature { result.has(feature) == method_relies_on(self, feature) }
-
-  steps = @steps() + @recovery()
-  Feature.all.filter(feature => steps.any(step => step.feature() == feature))
-}
+pub fn Method.way(self) -> Way { Way { steps: @steps(), recovery: @recovery() } }
 
 expect Method.overwrite.steps()
   == [:open(:document), :truncate, :write(:first), :write(:second), :close]
 
-expect Method.unflushed_rename.features() == [:writing, :replacing]
+expect Method.unflushed_rename.way().features() == [:writing, :replacing]
 
-expect Method.flock_link_backup.features()
+expect Method.flock_link_backup.way().features()
   == [:writing, :removing, :replacing, :hard_links, :whole_file_locks, :file_flush, :folder_flush]
 
-expect Method.lock_file_rename.features()
+expect Method.lock_file_rename.way().features()
   == [:writing, :exclusive_create, :removing, :replacing, :file_flush, :folder_flush]
 
-expect Method.undo_copy.features()
+expect Method.undo_copy.way().features()
   == [:writing, :rewriting, :removing, :renaming, :replacing, :file_flush, :folder_flush]

@@ -1,7 +1,7 @@
 // What an application can need of its saves.
 import json { Json }
 import ./features { Feature }
-import ./methods { Method }
+import ./ways { Way }
 import ./reliance { need_relies_on }
 
 // How a need is checked: after every step of a method, once its save is over, by a probe of the
@@ -31,13 +31,13 @@ pub Need is Json
 
 pub fn Need.is_tried(self) -> Bool { @checked is :at_each_step | :at_the_end }
 
-// What has to work for this method to meet the need. No trial kills a writer inside a step, so
+// What has to work for this way to meet the need. No trial kills a writer inside a step, so
 // renaming over the document is only trusted with a crash if no reader could see it happen.
-pub fn Need.feature_for(self, method: Method) -> Feature? {
-  claim every feature: Feature { (result == feature) == need_relies_on(self, method, feature) }
+pub fn Need.feature_for(self, way: Way) -> Feature? {
+  claim every feature: Feature { (result == feature) == need_relies_on(self, way, feature) }
 
   is_about_crashes = self is :survives_kill | :saves_after_kill | :survives_power_cut
-  if is_about_crashes and method.replaces_document() { :unseen_replacing } else { @feature }
+  if is_about_crashes and way.replaces_document() { :unseen_replacing } else { @feature }
 }
 
 pub table meaning(need: Need) -> Str {

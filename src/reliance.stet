@@ -1,7 +1,7 @@
 // What relies on each feature, for the claims alone. The code has tables of the same facts in
 // steps.stet and needs.stet. These don't read those, so a slip in a table fails a proof.
 import ./features { Feature }
-import ./methods { Method }
+import ./ways { Way }
 import ./needs { Need }
 import ./steps { Step }
 
@@ -24,18 +24,18 @@ pub spec fn step_relies_on(step: Step, feature: Feature) -> Bool {
   }
 }
 
-// A method relies on all that its steps do, in a save or after a kill.
-pub spec fn method_relies_on(method: Method, feature: Feature) -> Bool {
-  (any step in method.steps() { step_relies_on(step, feature) })
-    or (any step in method.recovery() { step_relies_on(step, feature) })
+// A way relies on all that its steps do, in a save or after a kill.
+pub spec fn way_relies_on(way: Way, feature: Feature) -> Bool {
+  (any step in way.steps { step_relies_on(step, feature) })
+    or (any step in way.recovery { step_relies_on(step, feature) })
 }
 
-// The method can't be trusted to meet the need in a folder that lacks the feature.
-pub spec fn need_relies_on(need: Need, method: Method, feature: Feature) -> Bool {
+// The way can't be trusted to meet the need in a folder that lacks the feature.
+pub spec fn need_relies_on(need: Need, way: Way, feature: Feature) -> Bool {
   match feature {
     :unseen_replacing => need is :whole_for_readers
       or (need is :survives_kill | :saves_after_kill | :survives_power_cut
-        and any step in method.steps() { step is :replace(_, :document) })
+        and any step in way.steps { step is :replace(_, :document) })
     :hard_links => need is :keeps_hard_links
     :symbolic_links => need is :keeps_symbolic_links
     :permissions => need is :keeps_permissions

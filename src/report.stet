@@ -9,6 +9,7 @@ import ./methods { Method }
 import ./needs { Need }
 import ./rejections { Cause }
 import ./steps { Step }
+import ./ways { Way }
 
 const page_width = 100
 
@@ -39,9 +40,9 @@ fn features_section(evidence: Evidence) -> Text {
 }
 
 fn result_cell(evidence: Evidence, method: Method, need: Need) -> Text {
-  if evidence.passed(method, need) {
+  if evidence.passed(method.way(), need) {
     "ok"
-  } else if evidence.has_failure(method, need) {
+  } else if evidence.has_failure(method.way(), need) {
     "FAIL"
   } else {
     "-"
@@ -57,7 +58,10 @@ fn methods_section(evidence: Evidence) -> Text {
 
   var key: List<List<Text>> = tried.map(need => [need.heading, need.name, needs.meaning(need)])
   key.push(["-", "not tried", "something that it relies on doesn't work here"])
-  kills = evidence.checks.count(check => check.need is :survives_kill)
+  kills = Method.all.sum(method => {
+    evidence.checks_of(method.way()).count(check => check.need is :survives_kill)
+  })
+
   "HOW THE METHODS DID ({kills.with_noun("writer", "writers")} killed, one after each step)\n"
     + "{indented(unicode.format_table(rows, []))}\n{indented(unicode.format_table(key, []))}"
 }
@@ -109,7 +113,7 @@ fn method_details(method: Method) -> Text {
 
   provided = method.steps().flat_map(step => provisos(step))
   if not provided.is_empty() { text.add(listing("  Provided: ", provided)) }
-  text + listing("  Relies on:", method.features().map(feature => Text(feature.title)))
+  text + listing("  Relies on:", method.way().features().map(feature => Text(feature.title)))
 }
 
 fn cause_line(cause: Cause) -> Text {
@@ -119,9 +123,9 @@ fn cause_line(cause: Cause) -> Text {
   }
 }
 
-fn why_rejected(evidence: Evidence, method: Method, stated: [Need]) -> Text {
-  failure = rejections.shortest_failure(evidence, method, stated) else {
-    if stated.has(:survives_power_cut) and not method.flushes {
+fn why_rejected(evidence: Evidence, way: Way, stated: [Need]) -> Text {
+  failure = rejections.shortest_failure(evidence, way, stated) else {
+    if stated.has(:survives_power_cut) and not way.flushes() {
       return "    Never flushes, so it's no candidate for survives_power_cut.\n"
     }
 
@@ -137,8 +141,8 @@ fn why_rejected(evidence: Evidence, method: Method, stated: [Need]) -> Text {
 fn rejected_methods(evidence: Evidence, stated: [Need]) -> Text {
   var by_reason = Map<Text, List<Text>>()
   for method in Method.all {
-    if advice.suits(evidence, method, stated) { continue }
-    by_reason.get_or_insert(why_rejected(evidence, method, stated), []).push(method.title)
+    if advice.suits(evidence, method.way(), stated) { continue }
+    by_reason.get_or_insert(why_rejected(evidence, method.way(), stated), []).push(method.title)
   }
 
   var text = ""
@@ -159,7 +163,7 @@ fn application_section(evidence: Evidence, application: Application) -> Text {
   if verdict is :recommended(best) | :unconfirmed(best) {
     text.add(method_details(best))
     others = Method.all.filter(
-      method => method != best and advice.suits(evidence, method, application.needs)
+      method => method != best and advice.suits(evidence, method.way(), application.needs)
     )
     label = if verdict is :recommended(_) { "  Also fit: " } else { "  Other candidates:" }
     if not others.is_empty() {

@@ -21,7 +21,8 @@ fn evidence_with(flaws: [Flaw]) -> Evidence {
     for need in Need.all.filter(need => need.is_tried()) {
       last = method.steps().size
       for steps_done in (if need.checked is :at_each_step { 1 } else { last })..=last {
-        evidence.checks.push(Check { method, need, steps_done, finding: :worked })
+        evidence.checks.get_or_insert(method.way(), [])
+          .push(Check { need, steps_done, finding: :worked })
       }
     }
   }
@@ -31,15 +32,11 @@ fn evidence_with(flaws: [Flaw]) -> Evidence {
       :failed_probe(feature, length) => evidence.probes[feature] = :failed(events(number, length))
       :missing_probe(feature) => _ = evidence.probes.swap_remove(feature)
       :failed_check(method, need, length) => if need.is_tried() {
-        evidence.checks.push(Check {
-          method,
-          need,
-          steps_done: 1,
-          finding: :failed(events(number, length)),
-        })
+        evidence.checks.get_or_insert(method.way(), [])
+          .push(Check { need, steps_done: 1, finding: :failed(events(number, length)) })
       }
       :missing_checks(method, need) => {
-        evidence.checks.retain(check => check.method != method or check.need != need)
+        evidence.checks.get_or_insert(method.way(), []).retain(check => check.need != need)
       }
     }
   }
@@ -69,7 +66,7 @@ fn numbered_events(paragraph: Str) -> List<Text> {
 
 test "a report offers just the methods that suit" (flaws: List<Flaw>, stated: List<Need>) {
   evidence = evidence_with(flaws)
-  suitable = Method.all.filter(method => advice.suits(evidence, method, stated))
+  suitable = Method.all.filter(method => advice.suits(evidence, method.way(), stated))
   (headline_text, details) = paragraphs_about(evidence, stated)[0].cut('\n')
   expect methods_named(headline_text) == suitable.first_items(1)
 
@@ -87,10 +84,10 @@ test "a report rejects each other method once, with its shortest sequence" (
   for method in Method.all {
     rejections_of_it = paragraphs.filter(paragraph => { methods_named(paragraph).has(method) })
 
-    if advice.suits(evidence, method, stated) {
+    if advice.suits(evidence, method.way(), stated) {
       expect rejections_of_it == []
     } else {
-      sequence = rejections.shortest_failure(evidence, method, stated)?.sequence else []
+      sequence = rejections.shortest_failure(evidence, method.way(), stated)?.sequence else []
       expect rejections_of_it.map(paragraph => numbered_events(paragraph)) == [sequence]
     }
   }
@@ -196,7 +193,7 @@ test "a rejection names its cause" {
     (Method.overwrite, "Never flushes, so it's no candidate for survives_power_cut."),
   )
 
-  expect why_rejected(evidence, method, stated).lines()[0].trim() == cause
+  expect why_rejected(evidence, method.way(), stated).lines()[0].trim() == cause
 }
 
 // Returns what a report tells an application about this method, with single spaces.
