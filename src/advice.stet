@@ -2,6 +2,7 @@
 import ./durability { flushes_in_time }
 import ./evidence { Evidence, depends_on_method }
 import ./features { Feature }
+import ./flush_order
 import ./methods { Method }
 import ./needs { Need }
 import ./reliance { need_relies_on, way_relies_on }
@@ -44,8 +45,8 @@ fn meets(evidence: Evidence, way: Way, need: Need) -> Bool {
   match need.checked {
     :at_each_step | :at_the_end => evidence.passed(way, need)
     :by_probe => true
-    // A power cut isn't tested, but a way that doesn't flush is ruled out without one.
-    :not_at_all => way.flushes()
+    // A power cut isn't tested, but a way that doesn't flush in time is ruled out without one.
+    :not_at_all => flush_order.is_right(way)
   }
 }
 

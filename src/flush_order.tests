@@ -1,0 +1,59 @@
+import ./methods { Method }
+
+const fill: List<Step> = [:write(:first), :write(:second), :flush, :close]
+
+const copy_to_draft: List<Step> = [
+  :create(:draft),
+  :write_copy(:document, :first),
+  :write_copy(:document, :second),
+  :flush,
+  :close,
+]
+
+test "just the methods that flush are in order" {
+  method = each(Method.all)
+  expect is_right(method.way()) == method.flushes
+}
+
+test "a candidate can't do without any one of its flushes" {
+  way = each(Method.all.filter(method => method.flushes)).way()
+  for at, step in way.steps {
+    if step is :flush | :flush_folder {
+      expect not is_right(Way { ..way, steps: way.steps[..at] + way.steps[at + 1..] })
+    }
+  }
+
+  for at, step in way.recovery {
+    if step is :flush | :flush_folder {
+      expect not is_right(Way { ..way, recovery: way.recovery[..at] + way.recovery[at + 1..] })
+    }
+  }
+}
+
+test "flushes don't make up for taking the document away" {
+  away = each(Step.remove(:document), :rename(:document, :backup), :replace(:document, :backup))
+  steps: List<Step> = [:create(:draft)] + fill + [away, :rename(:draft, :document), :flush_folder]
+  expect not is_right(Way { steps })
+}
+
+test "however the document comes to be written in, an undo copy's name is flushed first" {
+  make_undo_copy = copy_to_draft + [each(Step.rename(:draft, :undo), :replace(:draft, :undo))]
+  openings: List<List<Step>> = [
+    [:open(:document)],
+    [:link(:document, :draft), :open(:draft)],
+    [:create(:draft), :replace(:draft, :document)],
+  ]
+
+  opening = each(openings)
+  rewrite = [:truncate] + fill + [:remove(:undo), :flush_folder]
+  expect not is_right(Way { steps: make_undo_copy + opening + rewrite })
+  expect not is_right(Way { steps: opening + [:flush_folder] + rewrite })
+  expect is_right(Way {
+    steps: make_undo_copy + [:flush_folder] + opening + [:flush_folder] + rewrite,
+  })
+}
+
+test "a draft may be opened again without an undo copy" {
+  reopen: List<Step> = [:create(:draft), :close, :link(:document, :backup), :open(:draft)]
+  expect is_right(Way { steps: reopen + fill + [:replace(:draft, :document), :flush_folder] })
+}
