@@ -95,6 +95,16 @@ pub fn Method.recovery(self) -> List<Step> {
 
 pub fn Method.way(self) -> Way { Way { steps: @steps(), recovery: @recovery() } }
 
+fn does_as_worded(way: Way) -> Bool {
+  (steps, actions) = (way.steps + way.recovery, way.actions())
+  steps.all(step => actions.has(step)) and actions.all(action => steps.has(action))
+}
+
+const are_all_as_worded = Method.all.all(method => does_as_worded(method.way()))
+
+// So a method relies on just what its steps say: none of its renames is a replacement in disguise.
+pub proof fn methods_do_as_worded() { claim are_all_as_worded }
+
 expect Method.overwrite.steps()
   == [:open(:document), :truncate, :write(:first), :write(:second), :close]
 

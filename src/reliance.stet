@@ -26,8 +26,7 @@ pub spec fn step_relies_on(step: Step, feature: Feature) -> Bool {
 
 // A way relies on all that its steps do, in a save or after a kill.
 pub spec fn way_relies_on(way: Way, feature: Feature) -> Bool {
-  (any step in way.steps { step_relies_on(step, feature) })
-    or (any step in way.recovery { step_relies_on(step, feature) })
+  any action in way.actions() { step_relies_on(action, feature) }
 }
 
 // The way can't be trusted to meet the need in a folder that lacks the feature.
@@ -35,7 +34,7 @@ pub spec fn need_relies_on(need: Need, way: Way, feature: Feature) -> Bool {
   match feature {
     :unseen_replacing => need is :whole_for_readers
       or (need is :survives_kill | :saves_after_kill | :survives_power_cut
-        and any step in way.steps { step is :replace(_, :document) })
+        and any action in way.actions() { action is :replace(_, :document) })
     :hard_links => need is :keeps_hard_links
     :symbolic_links => need is :keeps_symbolic_links
     :permissions => need is :keeps_permissions

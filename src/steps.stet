@@ -49,6 +49,11 @@ pub fn Step.feature(self) -> Feature {
   }
 }
 
+// Returns the name that this step gives to a file, if any.
+pub fn Step.new_name(self) -> Role? {
+  if self is :create(to) | :rename(_, to) | :replace(_, to) | :link(_, to) { to } else { none }
+}
+
 pub fn Step.title(self) -> Text {
   match self {
     :create(:draft) => "create a draft"

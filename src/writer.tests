@@ -2,6 +2,7 @@ import system { FakeDisk }
 import ./methods { Method }
 import ./names { Owner, Run }
 import ./reader { Sighting }
+import ./ways { Way }
 
 with Fs, Disk, FileInfo, FileControl = FakeDisk.new()
 
@@ -158,6 +159,61 @@ test "a recovery that's killed partway is finished by the next one" {
 
       expect Fs.files[path_of(:document)] == Version.original.bytes()
       expect not Fs.files.has(path_of(:undo))
+    }
+  }
+}
+
+// The files that an application's steps may name.
+table Named | role: Role {
+  document  | :document
+  draft     | :draft
+  backup    | :backup
+  undo      | :undo
+}
+
+type NameChange = create(Named) | remove(Named) | rename(Named, Named) | link(Named, Named)
+
+fn steps_for(changes: [NameChange]) -> List<Step> {
+  changes.flat_map(change => {
+    steps: List<Step> = match change {
+      :create(file) => [:remove(file.role), :create(file.role), :close]
+      :remove(file) => [:remove(file.role)]
+      :rename(from, to) if from != to => [:rename(from.role, to.role)]
+      :link(from, to) if from != to => [:link(from.role, to.role)]
+      else => []
+    }
+
+    steps
+  })
+}
+
+// Carries out steps with a new draft until one fails, and returns true if none did.
+fn run_as_foreseen(way: Way, steps: [Step]) -> Bool {
+  var writer = start_writer()
+  writer.run([:remove(:draft)])
+  for step in steps {
+    if step is :rename(from, to) and Fs.files.has(path_of(to)) {
+      expect way.actions().has(:replace(from, to))
+    }
+
+    if writer.ask(step) is not :done { return false }
+  }
+
+  true
+}
+
+test "every rename that lands on a taken name was foreseen as a replacement" (
+  save: List<NameChange>,
+  recovery: List<NameChange>,
+  kills: List<u8>,
+) {
+  way = Way { steps: [:flush_folder] + steps_for(save), recovery: steps_for(recovery) }
+  _ = new_writer()
+  for kill in kills + [255, 255] {
+    steps = way.steps.first_items(kill)
+    is_finished = run_as_foreseen(way, steps) and steps.size == way.steps.size
+    if not is_finished and Fs.files.has(path_of(:undo)) and not run_as_foreseen(way, way.recovery) {
+      return
     }
   }
 }
