@@ -4,7 +4,7 @@ import system { At, FileAccess, FileTime, FsError, OpenFile, OpenMode }
 import tasks
 import unix
 import server/scenarios { run_command, write_file }
-import ./applications { Application }
+import ./applications { Entry }
 import ./features { Feature }
 import ./main
 import ./names { Role }
@@ -333,7 +333,7 @@ pub fn with_fault(fault: Fault, scene: fn()) {
 
 // Checks a folder that has this fault, with one application for each need, and returns the report.
 pub fn report_with(fault: Fault, start_after: Duration = 0s, needs: [Need] = []) -> Text {
-  applications = needs.map(need => Application { name: "{need.name}", needs: [need] })
+  applications = needs.map(need => Entry { name: "{need.name}", needs: [need] })
   var report = ""
   with_fault(fault, () => {
     write_file("needs.json", "\{\"applications\":{json.encode(applications)}}")

@@ -237,6 +237,49 @@ test "a misspelled need stops the run before it starts" with scenarios {
   })
 }
 
+test "a misstated way stops the run before it starts" with scenarios {
+  (entry, message) = each(
+    (`"name": "Letters", "steps": ["remove ../budget"]`, "Letters: step 1 isn't a known step"),
+    (
+      `"name": "Payroll", "steps": ["create a draft", "write the first half", "write the second half", `
+        + `"close it", "flush it", "rename the draft over the document"]`,
+      "Payroll: step 5 uses the open file, but none is open",
+    ),
+  )
+
+  with_share(() => {
+    write_file("needs.json", "\{\"applications\": [\{\"needs\": [], {entry}}]}")
+    run = crashed_run("server")
+    leftover = leave_file(run, run.file_name(1, :lock), "")
+    result = run_command("check share --needs needs.json")
+    expect result.exit_code == 2 and result.stdout == "" and read_file(leftover) == ""
+    expect result.stderr.starts_with("will-saves-work: --needs: {message}")
+  })
+}
+
+test "check says the same whatever way an application states" with scenarios {
+  entry = `"name": "App", "needs": ["one_writer", "keeps_previous", "saves_after_kill"]`
+  steps: List<Text> = [
+    "take a byte-range lock",
+    "create a draft",
+    "write the first half",
+    "write the second half",
+    "close it",
+    "exchange the draft with the document",
+    "rename the draft to the backup",
+    "give up the lock",
+  ]
+
+  with_share(() => {
+    results = ["", `, "method": "overwrite"`, ", \"steps\": {json.encode(steps)}"].map(way => {
+      write_file("needs.json", "\{\"applications\": [\{{entry}{way}}]}")
+      run_command("check share --needs needs.json")
+    })
+
+    expect results[0].exit_code == 0 and results.all(result => result == results[0])
+  })
+}
+
 test "a second --needs is refused, though a flag may be repeated" with scenarios {
   with_share(() => {
     write_file("needs.json", `{"applications": [{"name": "Letters", "needs": []}]}`)
