@@ -32,7 +32,7 @@ spec fn was_seen_to_meet(evidence: Evidence, way: Way, need: Need) -> Bool {
     and (if need is :survives_power_cut { flushes_in_time(way) })
 }
 
-spec fn has_earned_it(evidence: Evidence, way: Way, needs: [Need]) -> Bool {
+pub spec fn has_earned_it(evidence: Evidence, way: Way, needs: [Need]) -> Bool {
   rests_on_observation(evidence, way)
     and was_seen_to_meet(evidence, way, :saving)
     and (every need in needs { was_seen_to_meet(evidence, way, need) })
