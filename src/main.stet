@@ -7,6 +7,7 @@ import system
 import ./advice
 import ./applications { Application }
 import ./evidence { Evidence }
+import ./judging
 import ./method_trials
 import ./methods { Method }
 import ./names { Run }
@@ -19,11 +20,16 @@ import ./writer
 // Tests how a folder treats saved files.
 type Command =
   | check(folder: cli.File, Check)       // test a folder, and recommend ways to save there
+  | judge(folder: cli.File, Judge)       // test a folder with the ways that applications save
   | clean(folder: cli.File, Clean)       // remove what crashed runs have left in a folder
   | writer(folder: cli.File, run: Text)  // (internal) be one of a run's child writers
 
 data Check {
   needs: cli.File?,  // a JSON file of applications and their needs
+}
+
+data Judge {
+  needs: cli.File,  // a JSON file of applications, their needs and their ways of saving
 }
 
 data Clean {
@@ -32,6 +38,7 @@ data Clean {
 
 Command is cli.Cli
 Check is cli.Cli
+Judge is cli.Cli
 Clean is cli.Cli
 
 // Cleanup is the only way to remove anything, apart from a writer's steps on the run's own names.
@@ -60,15 +67,40 @@ fn exit_code_for(evidence: Evidence, applications: [Application]) -> u8 {
   if all_served { exit_ok } else { exit_unmet }
 }
 
-fn test_and_report(take lab: Lab, applications: [Application]) -> u8 {
+fn exit_code_for_ways(evidence: Evidence, applications: [Application]) -> u8 {
+  claim result <= 1
+  claim (result == 0) == every application in applications {
+    not application.needs.has(:survives_power_cut)
+      and application.way is some(way)
+      and advice.has_earned_it(evidence, way, application.needs)
+  }
+
+  all_fit = applications.all(application => judging.judge(evidence, application) is :fits)
+  if all_fit { exit_ok } else { exit_unmet }
+}
+
+// What a folder is tested for: to recommend methods, or to judge the applications' own ways.
+type Purpose = recommend | judge
+
+fn test_and_report(take lab: Lab, purpose: Purpose, applications: [Application]) -> u8 {
   var evidence = Evidence {}
   probes.probe_all(edit lab, edit evidence)
   method_trials.try_all(edit lab, edit evidence, Method.all.map(method => method.way()))
-  io.write_stdout(report.render(evidence, applications))
-  exit_code_for(evidence, applications)
+  match purpose {
+    :recommend => {
+      io.write_stdout(report.render(evidence, applications))
+      exit_code_for(evidence, applications)
+    }
+    :judge => {
+      stated_ways = applications.filter_map(application => application.way)
+      method_trials.try_all(edit lab, edit evidence, stated_ways)
+      io.write_stdout(report.render_judgements(evidence, applications))
+      exit_code_for_ways(evidence, applications)
+    }
+  }
 }
 
-fn check(folder: Path, options: Check) -> u8 {
+fn test_folder(folder: Path, purpose: Purpose, needs: Path?) -> u8 {
   // It removes the subfolder that it made, and those of this machine's runs that have ended.
   claim before scratch.remove_leftovers(_, other_machines) { not other_machines }
   claim before scratch.remove(_, removed) {
@@ -77,14 +109,14 @@ fn check(folder: Path, options: Check) -> u8 {
   }
 
   var stated = List<Application>()
-  if options.needs is some(file) {
-    stated = applications.load(file.path()) catch e { return complain(exit_usage, "--needs: {e}") }
+  if needs is some(file) {
+    stated = applications.load(file) catch e { return complain(exit_usage, "--needs: {e}") }
   }
 
   parent = io.Folder.open_to_edit(folder)
   for leftover in scratch.remove_leftovers(parent, other_machines: false) { warn(leftover) }
   run = scratch.create(parent)
-  exit_code = test_and_report(Lab(folder, Scratch.occupy(parent, run)), stated) catch e {
+  exit_code = test_and_report(Lab(folder, Scratch.occupy(parent, run)), purpose, stated) catch e {
     complain(exit_unfinished, "{e}")
   }
 
@@ -111,7 +143,8 @@ fn be_writer(folder: Path, subfolder: Str) -> u8 {
 
 fn dispatch(command: Command) -> u8 {
   match command {
-    :check(folder, options) => check(folder.path(), options)
+    :check(folder, options) => test_folder(folder.path(), :recommend, options.needs?.path())
+    :judge(folder, options) => test_folder(folder.path(), :judge, options.needs.path())
     :clean(folder, options) => clean(folder.path(), options)
     :writer(folder, run) => be_writer(folder.path(), run)
   } catch e {

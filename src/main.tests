@@ -251,7 +251,7 @@ test "a misstated way stops the run before it starts" with scenarios {
     write_file("needs.json", "\{\"applications\": [\{\"needs\": [], {entry}}]}")
     run = crashed_run("server")
     leftover = leave_file(run, run.file_name(1, :lock), "")
-    result = run_command("check share --needs needs.json")
+    result = run_command("{each("check", "judge")} share --needs needs.json")
     expect result.exit_code == 2 and result.stdout == "" and read_file(leftover) == ""
     expect result.stderr.starts_with("will-saves-work: --needs: {message}")
   })
@@ -280,10 +280,18 @@ test "check says the same whatever way an application states" with scenarios {
   })
 }
 
+test "judge has to be given a needs file" with scenarios {
+  with_share(() => {
+    result = run_command("judge share")
+    expect result.exit_code == 2 and result.stdout == "" and result.stderr.contains("--needs")
+  })
+}
+
 test "a second --needs is refused, though a flag may be repeated" with scenarios {
+  command = each("check", "judge")
   with_share(() => {
     write_file("needs.json", `{"applications": [{"name": "Letters", "needs": []}]}`)
-    result = run_command("check share --needs needs.json --needs needs.json")
+    result = run_command("{command} share --needs needs.json --needs needs.json")
     expect result.exit_code == 2 and result.stdout == "" and result.stderr.contains("--needs")
     expect run_command("clean share --other-machines --other-machines") == CommandResult {}
   })

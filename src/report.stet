@@ -5,6 +5,8 @@ import ./advice { Verdict }
 import ./applications { Application }
 import ./evidence { Evidence }
 import ./features { Feature }
+import ./flush_order
+import ./judging { Judgement }
 import ./methods { Method }
 import ./needs { Need }
 import ./rejections { Cause }
@@ -22,6 +24,8 @@ const scope_section = """
     replacements may look different from another desktop.
 
   """
+
+const stated_scope_line = "  The stated steps were tried, and not the applications themselves.\n"
 
 fn indented(text: Str) -> Text { text.lines().map(line => "  {line}\n").join("") }
 
@@ -92,28 +96,40 @@ fn headline(verdict: Verdict) -> Text {
 }
 
 // What the trials' writers do as a matter of course, and an application has to do too.
-table provisos(step: Step) -> List<Text> {
-  :create(:draft)   => ["each save's draft has a new name"]
-  :lock(:file)      => ["all the document's names and links share one lock"]
-  :lock(_)          => [
-    "the lock is on a file of its own that is never removed",
-    "all the document's names and links share one lock",
-  ]
-  :rename(_, :undo) => ["all the document's names and links share one undo copy"]
-  else              => []
+fn provisos(step: Step) -> List<Text> {
+  match step {
+    :lock(:file) => ["all the document's names and links share one lock"]
+    :lock(_) => [
+      "the lock is on a file of its own that is never removed",
+      "all the document's names and links share one lock",
+    ]
+    else => match step.new_name() {
+      some(:draft) => ["each save's draft has a new name"]
+      some(:undo) => ["all the document's names and links share one undo copy"]
+      else => []
+    }
+  }
+}
+
+// What an application has to keep to, apart from the steps of a save.
+fn conditions(way: Way) -> Text {
+  var text = ""
+  if not way.recovery.is_empty() {
+    guard = if way.lock() is none { "only while no save is under way" } else { "holding the lock" }
+    condition = "before each open or save, {guard}, if there's an undo copy"
+    text.add(listing("  Recovery: ", [condition] + way.recovery.map(step => step.title())))
+  }
+
+  provided = Set.of((way.steps + way.recovery).flat_map(step => provisos(step))).keys()
+  if not provided.is_empty() { text.add(listing("  Provided: ", provided)) }
+  text
 }
 
 fn method_details(method: Method) -> Text {
-  var text = listing("  Steps:    ", method.steps().map(step => step.title()))
-  if not method.recovery().is_empty() {
-    guard = if method.lock is none { "only while no save is under way" } else { "holding the lock" }
-    condition = "before each open or save, {guard}, if there's an undo copy"
-    text.add(listing("  Recovery: ", [condition] + method.recovery().map(step => step.title())))
-  }
-
-  provided = method.steps().flat_map(step => provisos(step))
-  if not provided.is_empty() { text.add(listing("  Provided: ", provided)) }
-  text + listing("  Relies on:", method.way().features().map(feature => Text(feature.title)))
+  way = method.way()
+  listing("  Steps:    ", way.steps.map(step => step.title()))
+    + conditions(way)
+    + listing("  Relies on:", way.features().map(feature => Text(feature.title)))
 }
 
 fn cause_line(cause: Cause) -> Text {
@@ -127,6 +143,10 @@ fn why_rejected(evidence: Evidence, way: Way, stated: [Need]) -> Text {
   failure = rejections.shortest_failure(evidence, way, stated) else {
     if stated.has(:survives_power_cut) and not way.flushes() {
       return "    Never flushes, so it's no candidate for survives_power_cut.\n"
+    }
+
+    if stated.has(:survives_power_cut) and not flush_order.is_right(way) {
+      return "    Flushes too little or too late, so it's no candidate for survives_power_cut.\n"
     }
 
     return "    Wasn't observed to meet every need.\n"
@@ -150,9 +170,13 @@ fn rejected_methods(evidence: Evidence, stated: [Need]) -> Text {
   text
 }
 
+fn heading(application: Application, verdict: Str) -> Text {
+  "== {printf.replace_control_chars(application.name)}: {verdict}\n"
+}
+
 fn application_section(evidence: Evidence, application: Application) -> Text {
   verdict = advice.advise(evidence, application.needs)
-  var text = "== {printf.replace_control_chars(application.name)}: {headline(verdict)}\n"
+  var text = heading(application, headline(verdict))
   text.add(
     listing(
       "  Needs:    ",
@@ -174,18 +198,56 @@ fn application_section(evidence: Evidence, application: Application) -> Text {
   text + rejected_methods(evidence, application.needs)
 }
 
-fn summary_section(evidence: Evidence, applications: [Application]) -> Text {
-  rows: List<List<Text>> = applications.map(application => {
-    [application.name, headline(advice.advise(evidence, application.needs))]
-  })
-
-  "SUMMARY\n{indented(unicode.format_table(rows, []))}"
+// Returns no section if there are no applications.
+fn summary(applications: [Application], verdict: fn(Application) -> Text) -> List<Text> {
+  if applications.is_empty() { return [] }
+  rows: List<List<Text>> = applications.map(application => [application.name, verdict(application)])
+  ["SUMMARY\n{indented(unicode.format_table(rows, []))}"]
 }
 
 pub fn render(evidence: Evidence, applications: [Application]) -> Text {
   var sections: List<Text> = [features_section(evidence), methods_section(evidence)]
   for application in applications { sections.push(application_section(evidence, application)) }
-  if not applications.is_empty() { sections.push(summary_section(evidence, applications)) }
+  sections += summary(
+    applications,
+    application => headline(advice.advise(evidence, application.needs)),
+  )
   sections.push(scope_section)
+  sections.join("\n")
+}
+
+table judgement_headline(judgement: Judgement) -> Str {
+  :fits        => "fits"
+  :unconfirmed => "NOT CONFIRMED: a power cut wasn't tested"
+  :misfit(_)   => "DOESN'T FIT"
+  :not_judged  => "NOT JUDGED: no way of saving is stated"
+}
+
+fn why_unmet(evidence: Evidence, way: Way, unmet: [Need]) -> Text {
+  var reasons = List<Text>()
+  for need in unmet {
+    at_fault = judging.need_at_fault(evidence, way, need) else panic("the need is unmet")
+    reasons.push_unique(why_rejected(evidence, way, [at_fault]))
+  }
+
+  listing("  Unmet:    ", unmet.map(need => Text(need.name))) + reasons.join("")
+}
+
+fn judgement_section(evidence: Evidence, application: Application) -> Text {
+  judgement = judging.judge(evidence, application)
+  text = heading(application, judgement_headline(judgement))
+  way = application.way else return text
+  :misfit(unmet) = judgement else return text + conditions(way)
+  instead = headline(advice.advise(evidence, application.needs))
+  text + why_unmet(evidence, way, unmet) + listing("  Instead:  ", [instead])
+}
+
+pub fn render_judgements(evidence: Evidence, applications: [Application]) -> Text {
+  var sections = applications.map(application => judgement_section(evidence, application))
+  sections += summary(applications, application => {
+    Text(judgement_headline(judging.judge(evidence, application)))
+  })
+
+  sections.push(scope_section + stated_scope_line)
   sections.join("\n")
 }

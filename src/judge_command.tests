@@ -1,0 +1,253 @@
+// These tests run `judge` on a simulated machine.
+import io
+import server/scenarios { CommandResult, main_host, read_file, run_command, write_file }
+import ./main
+
+const scope = """
+  WHAT THIS DOESN'T SHOW
+    No power cut was tested. A killed writer's data is still in the system's memory, so surviving a
+    kill is no proof of surviving a power cut, and nor is a flush that was accepted.
+    Writers were killed between steps, and never in the middle of one or during a recovery.
+    All the writers and the reader ran on this machine, as this user. On a network share, locks and
+    replacements may look different from another desktop.
+    The stated steps were tried, and not the applications themselves.
+
+  """
+
+fn run_judge(entries: Str) -> CommandResult {
+  write_file("needs.json", "\{\"applications\": [{entries}]}")
+  run_command("judge share --needs needs.json")
+}
+
+// Judges some applications in an ordinary folder, which has to be left as it was.
+fn judged(entries: Str) -> CommandResult {
+  var result = CommandResult {}
+  scenarios.run(
+    main.main,
+    autostart: false,
+    files: [("share/budget", "figures")],
+    other_programs: _ => main.main(),
+    () => {
+      result = run_judge(entries)
+      names = main_host().run_function(() => io.list_names("share") catch _ { panic("it exists") })
+      expect names == ["budget"] and read_file("share/budget") == "figures"
+    },
+  )
+
+  result
+}
+
+fn report(exit_code: u8, sections: Str) -> CommandResult {
+  CommandResult { exit_code, stdout: "{sections}\n\n{scope}" }
+}
+
+test "ways that meet their needs fit, by name or as steps" with scenarios {
+  entries = """
+    \{"name": "Letters", "needs": ["whole_for_readers", "survives_kill", "keeps_previous"],
+     "method": "link-backup"},
+    \{"name": "Notes", "needs": ["keeps_hard_links"],
+     "steps": ["open the document", "empty it", "write the first half", "write the second half",
+       "close it"]},
+    \{"name": "Mail", "needs": ["whole_for_readers", "survives_kill"],
+     "steps": ["create a draft", "write the first half", "write the second half",
+       "rename the draft to the document", "close it"]}
+    """
+
+  expected = """
+    == Letters: fits
+      Provided:  each save's draft has a new name
+
+    == Notes: fits
+
+    == Mail: fits
+      Provided:  each save's draft has a new name
+
+    SUMMARY
+      Letters  fits
+      Notes    fits
+      Mail     fits
+    """
+
+  expect judged(entries) == report(0, expected)
+}
+
+test "each unmet need comes with its own reason" with scenarios {
+  entries = """
+    \{"name": "Editor", "needs": ["survives_kill", "keeps_previous", "one_writer", "keeps_hard_links"],
+     "steps": ["remove the backup", "create the backup",
+       "copy in the first half of the document", "copy in the second half of the document",
+       "close it", "open the document", "empty it", "write the first half",
+       "write the second half", "close it"]},
+    \{"name": "Forms", "needs": ["one_writer", "case_insensitive", "saves_after_kill"],
+     "method": "lock-file-rename"}
+    """
+
+  expected = """
+    == Editor: DOESN'T FIT
+      Unmet:     survives_kill, one_writer
+        Fails survives_kill (after a kill and a restart, the document is whole):
+          1. writer: remove the backup
+          2. writer: create the backup
+          3. writer: copy in the first half of the document
+          4. writer: copy in the second half of the document
+          5. writer: close it
+          6. writer: open the document
+          7. writer: empty it
+          8. writer: is killed
+          9. reader: reads the document and finds it empty
+        Fails one_writer (a second writer is kept out until the save is over):
+          1. writer: remove the backup
+          2. second writer: remove the backup: isn't kept out
+      Instead:   recommended: flock-undo-copy
+
+    == Forms: DOESN'T FIT
+      Unmet:     case_insensitive, saves_after_kill
+        Relies on finding a name in any case, which didn't work:
+          1. writer: create "case"
+          2. writer: write the first half
+          3. writer: write the second half
+          4. writer: close it
+          5. reader: reads "CASE" and finds it missing
+        Fails saves_after_kill (after a kill and a restart, the next save works):
+          1. writer: take a lock file
+          2. writer: is killed
+          3. second writer: take a lock file: fails, it already exists (EEXIST)
+      Instead:   NO METHOD meets its needs here
+
+    SUMMARY
+      Editor  DOESN'T FIT
+      Forms   DOESN'T FIT
+    """
+
+  expect judged(entries) == report(1, expected)
+}
+
+test "a power cut is never confirmed, and the flushes have to be in order" with scenarios {
+  entries = """
+    \{"name": "Payroll", "needs": ["survives_power_cut"],
+     "steps": ["create a draft", "write the first half", "write the second half", "flush it",
+       "close it", "rename the draft over the document", "flush the folder"]},
+    \{"name": "Ledger", "needs": ["survives_power_cut"],
+     "steps": ["create a draft", "write the first half", "write the second half",
+       "rename the draft over the document", "flush it", "close it", "flush the folder"]},
+    \{"name": "Rota", "needs": ["survives_power_cut"],
+     "method": "unflushed-rename"},
+    \{"name": "Stock", "needs": ["survives_power_cut", "survives_kill"],
+     "steps": ["open the document", "empty it", "write the first half", "write the second half",
+       "flush it", "close it"]}
+    """
+
+  expected = """
+    == Payroll: NOT CONFIRMED: a power cut wasn't tested
+      Provided:  each save's draft has a new name
+
+    == Ledger: DOESN'T FIT
+      Unmet:     survives_power_cut
+        Flushes too little or too late, so it's no candidate for survives_power_cut.
+      Instead:   NOT CONFIRMED: a power cut wasn't tested. The candidate is rename
+
+    == Rota: DOESN'T FIT
+      Unmet:     survives_power_cut
+        Never flushes, so it's no candidate for survives_power_cut.
+      Instead:   NOT CONFIRMED: a power cut wasn't tested. The candidate is rename
+
+    == Stock: DOESN'T FIT
+      Unmet:     survives_power_cut, survives_kill
+        Fails survives_kill (after a kill and a restart, the document is whole):
+          1. writer: open the document
+          2. writer: empty it
+          3. writer: is killed
+          4. reader: reads the document and finds it empty
+      Instead:   NOT CONFIRMED: a power cut wasn't tested. The candidate is rename
+
+    SUMMARY
+      Payroll  NOT CONFIRMED: a power cut wasn't tested
+      Ledger   DOESN'T FIT
+      Rota     DOESN'T FIT
+      Stock    DOESN'T FIT
+    """
+
+  expect judged(entries) == report(1, expected)
+}
+
+test "a way that doesn't save is told just that, and a missing one isn't judged" with scenarios {
+  entries = """
+    \{"name": "Scanner", "needs": ["survives_kill", "one_writer"],
+     "steps": ["open the document", "write the first half", "write the second half", "close it"]},
+    \{"name": "Viewer", "needs": ["case_sensitive"]}
+    """
+
+  expected = """
+    == Scanner: DOESN'T FIT
+      Unmet:     saving
+        Fails saving (a save finishes, and leaves the new version):
+          1. writer: open the document
+          2. writer: write the first half
+          3. writer: write the second half
+          4. writer: close it
+          5. second writer: open the document
+          6. second writer: write the first half
+          7. second writer: write the second half
+          8. second writer: close it
+          9. reader: reads the document and finds 17,490 bytes, not a whole version
+      Instead:   recommended: flock-rename
+
+    == Viewer: NOT JUDGED: no way of saving is stated
+
+    SUMMARY
+      Scanner  DOESN'T FIT
+      Viewer   NOT JUDGED: no way of saving is stated
+    """
+
+  expect judged(entries) == report(1, expected)
+}
+
+test "a stated recovery runs after each kill" with scenarios {
+  entries = """
+    \{"name": "Register", "needs": ["one_writer", "survives_kill", "saves_after_kill"],
+     "steps": ["take a byte-range lock", "create a draft",
+       "copy in the first half of the document", "copy in the second half of the document",
+       "close it", "rename the draft to the undo copy", "open the document", "empty it",
+       "write the first half", "write the second half", "close it", "remove the undo copy",
+       "give up the lock"],
+     "recovery": ["open the document", "empty it", "copy in the first half of the undo copy",
+       "copy in the second half of the undo copy", "close it", "remove the undo copy"]},
+    \{"name": "Old register", "needs": ["one_writer", "survives_kill"],
+     "steps": ["take a byte-range lock", "create a draft",
+       "copy in the first half of the document", "copy in the second half of the document",
+       "close it", "rename the draft to the undo copy", "open the document", "empty it",
+       "write the first half", "write the second half", "close it", "remove the undo copy",
+       "give up the lock"]}
+    """
+
+  expected = """
+    == Register: fits
+      Recovery:  before each open or save, holding the lock, if there's an undo copy, open the document,
+                 empty it, copy in the first half of the undo copy,
+                 copy in the second half of the undo copy, close it, remove the undo copy
+      Provided:  the lock is on a file of its own that is never removed,
+                 all the document's names and links share one lock, each save's draft has a new name,
+                 all the document's names and links share one undo copy
+
+    == Old register: DOESN'T FIT
+      Unmet:     survives_kill
+        Fails survives_kill (after a kill and a restart, the document is whole):
+          1. writer: take a byte-range lock
+          2. writer: create a draft
+          3. writer: copy in the first half of the document
+          4. writer: copy in the second half of the document
+          5. writer: close it
+          6. writer: rename the draft to the undo copy
+          7. writer: open the document
+          8. writer: empty it
+          9. writer: is killed
+         10. reader: reads the document and finds it empty
+      Instead:   recommended: flock-rename
+
+    SUMMARY
+      Register      fits
+      Old register  DOESN'T FIT
+    """
+
+  expect judged(entries) == report(1, expected)
+}
