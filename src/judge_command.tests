@@ -1,7 +1,10 @@
 // These tests run `judge` on a simulated machine.
 import io
+import json
 import server/scenarios { CommandResult, main_host, read_file, run_command, write_file }
+import ./applications { Entry }
 import ./main
+import ./needs { Need }
 
 const scope = """
   WHAT THIS DOESN'T SHOW
@@ -250,4 +253,33 @@ test "a stated recovery runs after each kill" with scenarios {
     """
 
   expect judged(entries) == report(1, expected)
+}
+
+// An entry for the needs file. Its steps have commas between them.
+fn stating(take needs: List<Need>, steps: Str, recovery: Str? = none) -> Text {
+  json.encode(Entry {
+    name: "App",
+    needs,
+    steps: steps.split_text(", ").map(words => Text(words)),
+    recovery: recovery.map(list => list.split_text(", ").map(words => Text(words))),
+  })
+}
+
+// The report's paragraphs, one for each application.
+fn sections(result: CommandResult) -> List<Text> {
+  expect result.exit_code <= 1 and result.stderr == ""
+  result.stdout.cut_text("\n\nSUMMARY\n").0.split_text("\n\n").map(section => Text(section))
+}
+
+const write_draft = "create a draft, write the first half, write the second half, close it"
+
+test "a draft that a recovery leaves isn't in the way of the next save" with scenarios {
+  entry = stating(
+    [:survives_kill, :saves_after_kill],
+    "hard-link the document as the undo copy, {write_draft}, rename the draft over the document, "
+      + "remove the undo copy",
+    recovery: "rename the undo copy to the draft",
+  )
+
+  expect sections(judged(entry))[0].starts_with("== App: fits\n")
 }

@@ -22,6 +22,10 @@ fn recover(edit trial: Trial, way: Way) {
   if way.lock() is some(lock) { trial.run(:second, [:lock(lock)]) }
   if trial.folder().exists(trial.name(:undo)) { trial.run(:second, way.recovery) }
   if way.lock() is some(lock) { trial.run(:second, [:unlock(lock)]) }
+
+  // An application's next draft has a new name, but this writer's doesn't. So a draft that the
+  // recovery left has to go. If it won't, the next save runs into it.
+  if trial.folder().exists(trial.name(:second_draft)) { _ = trial.ask(:second, :remove(:draft)) }
 }
 
 // Saves as far as one step while the reader watches, kills the writer there and starts another.
