@@ -3,7 +3,9 @@ import io
 import json
 import server/scenarios { CommandResult, main_host, read_file, run_command, write_file }
 import ./applications { Entry }
+import ./faulty_folder { Fault, with_fault }
 import ./main
+import ./methods { Method }
 import ./needs { Need }
 
 const scope = """
@@ -282,4 +284,127 @@ test "a draft that a recovery leaves isn't in the way of the next save" with sce
   )
 
   expect sections(judged(entry))[0].starts_with("== App: fits\n")
+}
+
+fn judged_with(fault: Fault, entries: [Text]) -> List<Text> {
+  var found = List<Text>()
+  with_fault(fault, () => { found = sections(run_judge(entries.join(","))) })
+  found
+}
+
+fn written_out(method: Method, take needs: List<Need>) -> Text {
+  json.encode(Entry {
+    name: "App",
+    needs,
+    steps: method.steps().map(step => step.title()),
+    recovery: method.recovery().map(step => step.title()),
+  })
+}
+
+// Returns what check says against a method for the one need of its one application, if anything.
+fn rejection_of(method: Method, check_section: Str) -> Text? {
+  for paragraph in check_section.split_text("\n\n") {
+    lines = (paragraph.strip_prefix("  Rejected:") else continue).lines()
+    reason_at = lines.find_where(line => line.starts_with("    ") and line[4] != ' ') else continue
+    titles = lines[..reason_at].join(" ").replace(",", "")
+    if titles.words().has(method.title) { return lines[reason_at..].join("\n") }
+  }
+
+  none
+}
+
+test "a method is judged as check judges it, by name or written out" with scenarios {
+  fault = each(Fault.links_empty_backup, :refuses_removal(:backup), :refuses_to_replace)
+  needs = Need.all.filter(need => need is not :survives_power_cut)
+  with_fault(fault, () => {
+    entries = needs.map(need => Entry { name: "App", needs: [need] })
+    write_file("needs.json", "\{\"applications\": {json.encode(entries)}}")
+    checked = run_command("check share --needs needs.json").stdout
+      .split_text("\n== ")[1..]
+      .map(part => Text(part))
+
+    cases = needs.flat_map(need => Method.all.map(method => (need, method)))
+    named = cases.map(((need, method)) => {
+      json.encode(Entry { name: "App", needs: [need], method: Text(method.title) })
+    })
+
+    by_name = sections(run_judge(named.join(",")))
+    as_steps = cases.map(((need, method)) => written_out(method, [need]))
+    expect sections(run_judge(as_steps.reversed().join(","))).reversed() == by_name
+
+    for at, (need, method) in cases {
+      // A way that doesn't save at all is told only that.
+      reason = rejection_of(method, checked[0]) else rejection_of(method, checked[Int(need)])
+      expect by_name[at].starts_with("== App: fits") == (reason is none)
+      if reason is some(text) { expect by_name[at].contains("\n{text}\n  Instead:") }
+    }
+  })
+}
+
+test "a rename to the document isn't trusted with a kill where replacing has a gap" with scenarios {
+  needs: List<Need> = [:survives_kill, :whole_for_readers, :survives_power_cut]
+  found = judged_with(:replaces_in_place, [
+    stating(needs, "{write_draft}, rename the draft to the document"),
+    stating(needs, "{write_draft}, rename the draft over the document"),
+    stating([], "{write_draft}, rename the draft to the document"),
+  ])
+
+  expect found[0] == found[1] and found[2].starts_with("== App: fits\n")
+  expect found[0].contains(
+    "  Unmet:     survives_kill, whole_for_readers, survives_power_cut\n"
+      + "    Relies on replacing without disturbing readers, which didn't work:\n"
+  )
+
+  expect found[0].count("Relies on") == 1
+}
+
+test "where replacing is refused, only renames onto free names save" with scenarios {
+  swap_in = "rename the document to the backup, rename the draft to the document"
+  found = judged_with(:refuses_to_replace, [
+    stating([:keeps_previous], "{write_draft}, remove the backup, {swap_in}"),
+    stating([:keeps_previous], "{write_draft}, {swap_in}"),
+  ])
+
+  expect found[0].starts_with("== App: fits\n")
+  expect found[1].starts_with(
+    "== App: DOESN'T FIT\n  Unmet:     saving\n    Relies on replacing a file by renaming,"
+  )
+}
+
+test "a lock that isn't the first step doesn't keep a second writer out" with scenarios {
+  commit = "take a whole-file lock, rename the draft over the document, give up the lock"
+  expect sections(judged(stating([:one_writer], "{write_draft}, {commit}")))[0]
+    .contains("      2. second writer: create a draft: isn't kept out\n")
+}
+
+test "a recovery holds the save's lock, wherever the save takes it" with scenarios {
+  entry = stating(
+    [:survives_kill],
+    "{write_draft}, take a lock file, rename the draft over the document, give up the lock",
+    recovery: "remove the undo copy",
+  )
+
+  expect sections(judged(entry))[0]
+    .contains("6. writer: is killed\n      7. second writer: take a lock file: fails, ")
+}
+
+test "each condition is given once, whichever step calls for it" with scenarios {
+  entry = stating(
+    [],
+    "{write_draft}, rename the draft over the undo copy, {write_draft}, "
+      + "rename the draft over the document, remove the undo copy",
+    recovery: "remove the undo copy",
+  )
+
+  expect sections(judged(entry))[0] == """
+    == App: fits
+      Recovery:  before each open or save, only while no save is under way, if there's an undo copy,
+                 remove the undo copy
+      Provided:  each save's draft has a new name,
+                 all the document's names and links share one undo copy
+    """
+}
+
+test "with no applications, nothing fails to fit" with scenarios {
+  expect judged("") == CommandResult { stdout: scope }
 }

@@ -378,6 +378,48 @@ test "Ctrl-C ends a check with no report, and leaves nothing behind" with scenar
   })
 }
 
+// Starts judging a way that leaves every file it may name, and returns once it has a subfolder.
+fn start_judge() -> HostProcess {
+  steps: List<Text> = [
+    "create a draft",
+    "write the second half",
+    "close it",
+    "remove the backup",
+    "hard-link the document as the backup",
+    "create the undo copy",
+    "close it",
+  ]
+
+  entry = json.object().put("name", "App").put("needs", List<Text>()).put("steps", steps).finish()
+  write_file("needs.json", "\{\"applications\":[{entry}]}")
+  process = start_command("judge share --needs needs.json")
+  _ = tasks.sleep(10ms)
+  process
+}
+
+test "Ctrl-C ends judge with no report, and leaves nothing behind" with scenarios {
+  with_share(() => {
+    process = start_judge()
+    expect names_in("share").size == 2
+    process.signal(:int)
+    _ = process.wait_for_exit(1m)
+    expect process.stdout() == "" and process.stderr() == "will-saves-work: interrupted\n"
+    expect names_in("share") == ["budget"]
+  })
+}
+
+test "two judges and a check at once leave each other alone, and clear up a crash" with scenarios {
+  with_share(() => {
+    run = crashed_run("server")
+    _ = leave_file(run, run.file_name(1, :lock), "")
+    (first, second) = (start_judge(), start_judge())
+    expect run_command("check share").exit_code == 0
+    expect first.wait_for_exit(1m) == 1 and second.wait_for_exit(1m) == 1
+    expect first.stdout() == second.stdout() and first.stdout().contains("Unmet:     saving\n")
+    expect names_in("share") == ["budget"]
+  })
+}
+
 test "two checks and a clean at once leave each other alone" with scenarios {
   with_share(() => {
     (first, second) = (start_command("check share"), start_command("check share"))

@@ -33,7 +33,7 @@ pub fn Mistake.text(self) -> Text {
 
 const named_files: List<Role> = [:document, :draft, :backup, :undo]
 
-fn list_statable() -> List<Step> {
+pub fn list_statable() -> List<Step> {
   var steps: List<Step> = [
     :truncate,
     :write(:first),

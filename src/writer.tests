@@ -3,6 +3,7 @@ import ./methods { Method }
 import ./names { Owner, Run }
 import ./reader { Sighting }
 import ./ways { Way }
+import ./wording
 
 with Fs, Disk, FileInfo, FileControl = FakeDisk.new()
 
@@ -216,4 +217,31 @@ test "every rename that lands on a taken name was foreseen as a replacement" (
       return
     }
   }
+}
+
+test "whatever the steps, cleanup removes all that they made and nothing else changes" (
+  picks: List<(Actor, u8)>,
+  is_link: Bool,
+) {
+  var first = new_writer(), second = start_writer()
+  others: List<Text> = ["document", "{test_run().folder_name}/notes"]
+  for path in others { Fs.files[path] = Version.original.bytes() }
+  if is_link {
+    (document, other) = (test_run().file_name(1, :document), test_run().file_name(1, :other_name))
+    first.scratch.folder.rename(document, other)
+    file_details.make_symlink_below(first.scratch.folder, document, other)
+  }
+
+  steps = wording.list_statable()
+  for (actor, pick) in picks {
+    edit writer = if actor is :first { first } else { second }
+    _ = writer.answer(Order { trial: 1, actor, step: steps[Int(pick) % steps.size] })
+  }
+
+  // As in a trial, the writers end first. The disk would keep a file that's still open.
+  drop(first)
+  drop(second)
+  expect start_writer().scratch.sweep() == ["notes"]
+  expect Fs.files.keys().sorted() == others
+  for path in others { expect Fs.files[path] == Version.original.bytes() }
 }
