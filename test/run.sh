@@ -42,6 +42,32 @@ expect_exit 1 "$PROGRAM" check --needs many.json -- "$share"
 [ "$(grep -c '^== App .*: recommended: rename$' out)" = 999 ]
 expect_line '^== Payroll: NOT CONFIRMED'
 
+# The longest save and recovery, in ways that differ only in where they flush the folder.
+flushes() { for _ in $(seq "$1"); do printf '"flush the folder", '; done; }
+{
+  echo '{"applications": ['
+  for n in $(seq 10); do
+    cat <<END
+{"name": "App $n", "needs": ["one_writer", "survives_kill", "saves_after_kill", "keeps_hard_links"],
+ "steps": ["take a whole-file lock", $(flushes "$n") "create a draft",
+  "copy in the first half of the document", "copy in the second half of the document", "close it",
+  "rename the draft to the undo copy", "open the document", "empty it", "write the first half",
+  "write the second half", "close it", "remove the undo copy", $(flushes $((27 - n)))
+  "give up the lock"],
+ "recovery": [$(flushes 34) "open the document", "empty it",
+  "copy in the first half of the undo copy", "copy in the second half of the undo copy",
+  "close it", "remove the undo copy"]},
+END
+  done
+  echo '{"name": "Notes", "needs": ["survives_kill"], "method": "overwrite"}]}'
+} > longest.json
+expect_exit 1 "$PROGRAM" judge --needs longest.json -- "$share"
+[ "$(grep -c '^== App .*: fits$' out)" = 10 ]
+expect_line "^== Notes: DOESN'T FIT$"
+[ ! -s err ]
+[ "$(ls -A -- "$share")" = budget ]
+
+expect_exit 3 "$PROGRAM" judge missing --needs needs.json
 expect_exit 2 "$PROGRAM" check . --needs missing.json
 expect_exit 3 "$PROGRAM" check missing
 expect_exit 3 "$PROGRAM" check needs.json
