@@ -1,12 +1,13 @@
 # Will Saves Work Here
 Tells you how a folder treats saved files, and which way of saving suits each of your applications there. It runs on Linux.
 
-In a test subfolder, it probes replacement, links, locks, flushing, time precision and names that differ only by case. It then runs 15 saving methods in child processes, and kills the writer after each step while a reader watches. For each application it recommends a method, and prints the shortest failing sequence that it saw for each one that it rejects.
+In a test subfolder, it probes replacement, links, locks, flushing, time precision and names that differ only by case. It then runs 15 saving methods in child processes, and kills the writer after each step while a reader watches. For each application it recommends a method, and prints the shortest failing sequence that it saw for each one that it rejects. It can also judge the way that each application already saves.
 
 ## Running it
     stet release -o out/will-saves-work
     mkdir -p /tmp/new-folder
     out/will-saves-work check /tmp/new-folder --needs examples/office.json
+    out/will-saves-work judge /tmp/new-folder --needs examples/ways.json
     out/will-saves-work clean /tmp/new-folder
 
 Run it from one of the new desktops, as one of the staff. A check takes about a second on a local disk. Without `--needs`, it prints just the evidence. Part of a report:
@@ -21,12 +22,12 @@ Run it from one of the new desktops, as one of the staff. A check takes about a 
 
 An application has to keep the conditions under `Provided:` and `Recovery:`, as well as the steps.
 
-| Exit code | `check` | `clean` |
-|-|-|-|
-| 0 | Every application has a recommendation | No test subfolder is left |
-| 1 | Some application has none | One was kept, and it says why |
-| 2 | The command line or the needs file is wrong | The command line is wrong |
-| 3 | It couldn't finish, or couldn't remove its subfolder | It couldn't open the folder |
+| Exit code | `check` | `judge` | `clean` |
+|-|-|-|-|
+| 0 | Every application has a recommendation | Every application fits | No test subfolder is left |
+| 1 | Some application has none | Some application isn't said to fit | One was kept, and it says why |
+| 2 | The command line or the needs file is wrong | As for `check` | The command line is wrong |
+| 3 | It couldn't finish, or couldn't remove its subfolder | As for `check` | It couldn't open the folder |
 
 ## Stating needs
     { "applications": [ { "name": "Letters", "needs": ["whole_for_readers", "survives_kill"] } ] }
@@ -42,13 +43,59 @@ An application has to keep the conditions under `Provided:` and `Recovery:`, as 
 | `keeps_permissions` | The document keeps its permission bits. Owners and ACLs aren't checked |
 | `keeps_hard_links` | A hard link to the document shows the new version |
 | `keeps_symbolic_links` | Saving to a symbolic link updates the file that it leads to |
-| `millisecond_times` | File times are kept to a millisecond or better |
+| `millisecond_times` | A time that's set on a file is kept to a millisecond or better. It says nothing of the times that saves get |
 | `times_show_changes` | Saves 20 ms apart have different times |
 | `case_sensitive`, `case_insensitive` | Names that differ only by case are different files, or the same one |
 | `survives_power_cut` | **Never confirmed.** The report names a candidate that flushes, and says that it's untested |
 
+## Judging the way that an application saves
+Give the application a `"method"`, which is a name from `check`'s report, or 1 to 40 `"steps"`:
+
+    { "name": "Notes", "needs": ["survives_kill", "keeps_hard_links"],
+      "steps": ["open the document", "empty it", "write the first half", "write the second half", "close it"] }
+
+With steps it may have a `"recovery"` of up to 40 more. Those run after a kill if there's an undo copy, holding any lock that the save takes.
+
+In these wordings, FILE and OTHER are two different ones of `the document`, `the draft`, `the backup` and `the undo copy`.
+
+| Wording | What it does |
+|-|-|
+| `create a draft`, `create the document`, `create the backup`, `create the undo copy` | Makes a file and opens it. The name has to be free |
+| `open FILE` | Opens a file that exists, for writing |
+| `empty it` | Cuts the open file to nothing |
+| `write the first half`, `write the second half` | Writes half of the new version in the open file |
+| `copy in the first half of FILE`, `copy in the second half of FILE` | Writes half of that file in the open file |
+| `try to give it the document's permissions` | Sets the open file's permissions, if the folder lets it |
+| `flush it`, `close it` | Flushes or closes the open file |
+| `flush the folder` | Flushes the folder's names |
+| `rename FILE to OTHER`, `rename FILE over OTHER` | Renames it. Onto a name that may be taken, it's a replacement in either wording |
+| `exchange FILE with OTHER` | Swaps two names in one go |
+| `hard-link FILE as OTHER` | Gives it a second name, which has to be free |
+| `remove FILE` | Removes it, if it's there |
+| `take a whole-file lock`, `take a byte-range lock`, `take a lock file`, `give up the lock` | Takes or gives up the save's lock |
+
+Only one file may be open at a time. A save may take one lock, and a recovery none. Each list has to end with no file open and no lock held. A mistake stops `check` and `judge` before they touch the folder, and they name the application and the step.
+
+`judge` probes the folder, and puts each stated way through the same trials and kills as a method. It tries the steps, and not the application itself.
+
+| Verdict | Meaning |
+|-|-|
+| `fits` | `saving` and every stated need were seen to be met, given any `Recovery:` and `Provided:` lines below it |
+| `NOT CONFIRMED` | Nothing is unmet, but it needs `survives_power_cut`. It survived the kills, and flushes in the order that a candidate does (see "What's proved") |
+| `DOESN'T FIT` | The unmet needs follow, with their reasons and `check`'s verdict. If `saving` is unmet, it's listed alone |
+| `NOT JUDGED` | No way of saving is stated |
+
+    == Notes: DOESN'T FIT
+      Unmet:     survives_kill
+        Fails survives_kill (after a kill and a restart, the document is whole):
+          1. writer: open the document
+          2. writer: empty it
+          3. writer: is killed
+          4. reader: reads the document and finds it empty
+      Instead:   recommended: undo-copy
+
 ## Cleanup
-A run removes its subfolder when it ends, even after Ctrl-C. After a crash, the next `check` or `clean` on that machine does. A file is removed only if its name has that run's checksum, and it holds nothing but the tester's sample data or is a link to another such name. Anything else stays, along with the subfolder, and is reported. If another desktop crashed, and no check is running elsewhere, use `clean --other-machines`.
+A run removes its subfolder when it ends, even after Ctrl-C. After a crash, the next `check`, `judge` or `clean` on that machine does. A file is removed only if its name has that run's checksum, and it holds nothing but the tester's sample data or is a link to another such name. Anything else stays, along with the subfolder, and is reported. If another desktop crashed, and no check is running elsewhere, use `clean --other-machines`.
 
 ## What's proved
 For any evidence that the probes and trials could record:
@@ -56,8 +103,10 @@ For any evidence that the probes and trials could record:
 - An application that has to come through a kill or a power cut is only advised to rename over its document if replacing is recorded as not having disturbed readers.
 - For each need that depends on the method, there's a check at every required step, and none of them failed. If some method meets all this, the application isn't turned away.
 - An application that has to survive a power cut never gets a recommendation. The exit code that's chosen is 0 just if every application has one.
-- The candidate for a power cut has its flushes in the right order (src/durability.stet). It flushes a file's new data before it does anything else, and flushes the folder after its last change to a name, apart from a lock file's. It never removes or moves the document, and only writes in it once an undo copy's name is flushed. This is about its list of steps, and says nothing of what a disk does with a flush.
-- The sequence that's chosen for a rejected method was recorded, and none shorter was recorded that counts against it.
+- The candidate for a power cut has its flushes in the right order (src/durability.stet). It flushes a file's new data before it does anything else, and flushes the folder after its last change to a name, apart from a lock file's. Its save never removes or moves the document, and only opens or writes in it once an undo copy has been renamed into place and that name is flushed. Its recovery begins by flushing the folder. This is about its list of steps, and says nothing of what a disk does with a flush.
+- A stated way fits just if all that's said above of a recommended method's probes and checks is true of those very steps and that recovery, and it doesn't have to survive a power cut. If it does, it's "not confirmed" just if it also meets `survives_kill` and has its flushes in a candidate's order. `judge`'s exit code is 0 just if every application fits.
+- A save's rename onto the document counts as a replacement in either wording, if no earlier step has removed or moved the document. Finding the other renames that land on a taken name is only tested, and so is finding the writes that reach the document under another name.
+- The sequence that's chosen for a rejected method or an unmet need was recorded, and none shorter was recorded that counts against it.
 
 For cleanup:
 - It removes a file only after finding that it has one of the run's names, and either links to such a name or holds only zeros and bytes that the samples have at the same positions. The only folder that it removes is the run's own, if that's empty. A file that someone changes between that look and its removal isn't protected.
@@ -70,15 +119,19 @@ The only signal that's used to kill a writer is SIGKILL.
 The proofs begin at the recorded evidence, and end at the verdict, the sequence and the exit code. These are tested:
 - **That the probes and trials see what's there.** The whole program runs on simulated folders that lack links, locks or flushes, or ignore case, and on ones that say yes to a call and then do something else (src/faulty_folder.tests). Each has to give exactly the findings that were worked out by hand.
 - **That a writer does what a step says.** Each method's steps are carried out on a simulated disk whose power is cut after each step, and during a recovery. Just the methods that flush keep the document. A recovery is also killed after each step. That tests the methods, and is no evidence about your folder.
-- **That the report says what was decided,** by reading it back for generated evidence, that it gives each method's conditions, and that a rejected method has a sequence to print.
-- **That nothing changes outside the test subfolder,** and that a writer only touches the run's own names. At run time, the limits in package.stet also keep the program to the paths on its command line.
-- **That cleanup does remove what the tester made,** after a crash or a power cut partway, and that it tells subfolders and machines apart.
+- **That stated steps are read as they're worded,** that each kind of mistake is refused, and that each method is the same way by name and written out. In three faulty folders, `judge` has to say of each method and each need that can be observed just what `check` does.
+- **That every rename onto a taken name is foreseen,** by carrying out generated saves, kills and recoveries on a simulated disk.
+- **That the report says what was decided,** by reading it back for generated evidence, that it gives each method's conditions, and that a rejected method has a sequence to print. `judge`'s report is compared with examples.
+- **That nothing changes outside the test subfolder,** and that a writer only touches the run's own names, whatever steps are generated for it. At run time, the limits in package.stet also keep the program to the paths on its command line.
+- **That cleanup does remove what the tester made,** after any generated steps, and after a crash or a power cut partway, and that it tells subfolders and machines apart.
 - **That a live run is safe from a cleanup that can't see its process,** as in a container, since it locks its subfolder. If its files are taken all the same, it ends with no report.
 
 The scripts in test/ use real processes and signals, and strace to make system calls fail or lie. It hasn't been run on a real network share or FAT disk.
 
 ## What a report can't show
 - What a power cut would do, or how a share looks from two desktops at once.
-- A kill in the middle of a system call, or during a method's recovery.
+- A kill in the middle of a system call, or during a recovery.
+- Whether an application really takes the steps that are stated for it.
+- What a stated recovery does after a save that wasn't killed. If a save leaves its undo copy behind, ask for `survives_kill`, which does check that a finished save isn't rolled back.
 - A gap in a replacement that's too brief for the reader to catch. On one processor, it can miss a gap of a few microseconds. The replacement is then trusted with a kill, too.
 - A clock that ticks less often than every 20 ms, if its ticks are uneven and it's only a little coarser than that, or the folder is slow.
