@@ -39,14 +39,12 @@
 - A run locks its subfolder, and no cleanup enters one that's locked, even with `--other-machines`. On a share, only the same machine may see that lock.
 - Machines are told apart by host name, so desktops that test one folder at the same time need different ones, even if they're clones. If one's cleanup does take another's files, that check ends with no report.
 - The `writer` command is the tester's own child process, and only works inside a test subfolder.
-
-## Rules for stated ways
 - `check` refuses the same mistakes in a stated way as `judge` does, and otherwise ignores it. It never recommends an application's own steps.
-- Only the first mistake is reported. If a list ends with a file open or a lock held, the step at fault is the one that opened or took it.
+- Only the first mistake in the stated ways is reported. If a list ends with a file open or a lock held, the step at fault is the one that opened or took it.
 - A recovery's lock is taken and given up for it, so it may do neither. An empty recovery is the same as none, but still needs steps.
 - A rename is a replacement if it says "over", or if its new name may be taken, even if only in a later save, after a kill or in the recovery. It then relies on replacing, and onto the document it needs replacing not to disturb readers before it's trusted with a kill or a power cut. Sequences keep the stated wording.
 - Each save and each recovery has a draft of its own, so a recovery can't reach the killed save's.
 - `one_writer` is only met if the very first step keeps a second writer out, until the last step is done.
-- `survives_power_cut` is unmet if `survives_kill` would be, if the steps flush neither a file nor the folder, or if they or the recovery break the order that README.md promises of a candidate.
+- For a stated way, `survives_power_cut` is unmet if `survives_kill` would be, if the steps flush neither a file nor the folder, or if they or the recovery break the order that README.md promises of a candidate.
 - In that order, opening the document counts as writing in it, and so does writing in a file that's the document under another name or has become it. Only a rename makes an undo copy that counts, and a recovery has to begin by flushing the folder.
 - Each condition under `Provided:` is given once, whichever step of the save or the recovery makes the draft or the undo copy.
