@@ -1,8 +1,9 @@
 # Notes
 
 ## Open questions about the spec
-- **May a save take a lock again after giving one up?** The ticket rules out "a second lock", and has a recovery hold the save's lock. Here a save takes at most one in all.
-- **Should a recovery also be tried between two ordinary saves?** A report says to run it before each open or save, but the trials, which are the same as a method's, only run it after a kill. So a way that finishes with its undo copy still there, and whose recovery then rolls the save back, fails `survives_kill` and not `saving`.
+- **What should `--brief` say of an application that has to survive a power cut?** By the ticket's words it could get `yes`, since the report names a candidate, or lists no need as unmet. That would break rules 3 and 11. So where the report says "NOT CONFIRMED", the line says `no` and `not confirmed`.
+- **May a recovery finish a save's work?** The ticket runs it before the document is read, but only says what follows if it fails or undoes the save. Here the save still has to meet each need by itself too. So one that leaves the new version in the undo copy, for the recovery to move into place, fails `saving` as it did before.
+- **Should `check` ignore a recovery that undoes one of its own methods' saves?** The ticket says that its report doesn't change, and it doesn't, unless a folder passes the probes and then leaves a method's undo copy behind. There the method now fails `saving`, since it would lose every save (rules 2 and 8).
 
 ## Rules that must always hold
 1. A method is recommended only if every feature it relies on was observed to work.
@@ -14,6 +15,8 @@
 7. A stated way fits only if those very steps were seen to meet every need, and every feature that they rely on was seen to work.
 8. A method that's written out as steps is judged just as it is by name, whatever other applications are listed.
 9. Whatever the steps, only the tester's own files are touched, and cleanup removes them all.
+10. With `--brief`, there's exactly one line of three fields for each application, whatever its name.
+11. A brief line says nothing that the full report wouldn't.
 
 ## Other rules
 - An application states its needs in a JSON file, from a fixed list.
@@ -41,9 +44,11 @@
 - The `writer` command is the tester's own child process, and only works inside a test subfolder.
 - `check` refuses the same mistakes in a stated way as `judge` does, and otherwise ignores it. It never recommends an application's own steps.
 - Only the first mistake in the stated ways is reported. If a list ends with a file open or a lock held, the step at fault is the one that opened or took it.
+- A save takes at most one lock in all, even if it has given the first up.
+- A recovery also runs after each finished save that leaves an undo copy, before the next save. If it then fails or undoes the save, `saving` is unmet. If it only spoils the backup, the permissions, a link or a save that follows a kill, just that need is.
 - A recovery's lock is taken and given up for it, so it may do neither. An empty recovery is the same as none, but still needs steps.
-- A rename is a replacement if it says "over", or if its new name may be taken, even if only in a later save, after a kill or in the recovery. It then relies on replacing, and onto the document it needs replacing not to disturb readers before it's trusted with a kill or a power cut. Sequences keep the stated wording.
-- Each save and each recovery has a draft of its own, so a recovery can't reach the killed save's.
+- A rename is a replacement if it says "over", or if its new name may be taken, even if only in a later save, after a kill or in the recovery. The undo copy's name is free at the start of a save if the recovery leaves it so. A replacement relies on replacing, and onto the document it needs replacing not to disturb readers before it's trusted with a kill or a power cut. Sequences keep the stated wording.
+- Each save and each recovery has a draft of its own, so a recovery can't reach a save's, whether that was killed or finished.
 - `one_writer` is only met if the very first step keeps a second writer out, until the last step is done.
 - For a stated way, `survives_power_cut` is unmet if `survives_kill` would be, if the steps flush neither a file nor the folder, or if they or the recovery break the order that README.md promises of a candidate.
 - In that order, opening the document counts as writing in it, and so does writing in a file that's the document under another name or has become it. Only a rename makes an undo copy that counts, and a recovery has to begin by flushing the folder.
