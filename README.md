@@ -54,7 +54,7 @@ Give the application a `"method"`, which is a name from `check`'s report, or 1 t
     { "name": "Notes", "needs": ["survives_kill", "keeps_hard_links"],
       "steps": ["open the document", "empty it", "write the first half", "write the second half", "close it"] }
 
-With steps it may have a `"recovery"` of up to 40 more. Those run after a kill if there's an undo copy, holding any lock that the save takes.
+With steps it may have a `"recovery"` of up to 40 more. Those run after a kill and after each finished save, if there's an undo copy, holding any lock that the save takes. If they fail after a finished save, or undo it, `saving` is unmet.
 
 In these wordings, FILE and OTHER are two different ones of `the document`, `the draft`, `the backup` and `the undo copy`.
 
@@ -120,6 +120,7 @@ The proofs begin at the recorded evidence, and end at the verdict, the sequence 
 - **That the probes and trials see what's there.** The whole program runs on simulated folders that lack links, locks or flushes, or ignore case, and on ones that say yes to a call and then do something else (src/faulty_folder.tests). Each has to give exactly the findings that were worked out by hand.
 - **That a writer does what a step says.** Each method's steps are carried out on a simulated disk whose power is cut after each step, and during a recovery. Just the methods that flush keep the document. A recovery is also killed after each step. That tests the methods, and is no evidence about your folder.
 - **That stated steps are read as they're worded,** that each kind of mistake is refused, and that each method is the same way by name and written out. In three faulty folders, `judge` has to say of each method and each need that can be observed just what `check` does.
+- **That a recovery is run after a finished save,** with ways whose recoveries undo the save, fail, tidy up or spoil something else.
 - **That every rename onto a taken name is foreseen,** by carrying out generated saves, kills and recoveries on a simulated disk.
 - **That the report says what was decided,** by reading it back for generated evidence, that it gives each method's conditions, and that a rejected method has a sequence to print. `judge`'s report is compared with examples.
 - **That nothing changes outside the test subfolder,** and that a writer only touches the run's own names, whatever steps are generated for it. At run time, the limits in package.stet also keep the program to the paths on its command line.
@@ -132,6 +133,6 @@ The scripts in test/ use real processes and signals, and strace to make system c
 - What a power cut would do, or how a share looks from two desktops at once.
 - A kill in the middle of a system call, or during a recovery.
 - Whether an application really takes the steps that are stated for it.
-- What a stated recovery does after a save that wasn't killed. If a save leaves its undo copy behind, ask for `survives_kill`, which does check that a finished save isn't rolled back.
+- What a recovery that leaves the undo copy in place does when it's run again, with no save in between.
 - A gap in a replacement that's too brief for the reader to catch. On one processor, it can miss a gap of a few microseconds. The replacement is then trusted with a kill, too.
 - A clock that ticks less often than every 20 ms, if its ticks are uneven and it's only a little coarser than that, or the folder is slow.

@@ -44,6 +44,7 @@ pub type Fault =
   | forgets_flock_beside_draft
   | links_empty_backup
   | keeps_first_backup  // A rename over the backup only removes the old name.
+  | keeps_undo_copy     // Renaming the undo copy only copies it.
   | replaces_link_and_target
   // This one is for cleanup.
   | delays_removal
@@ -146,6 +147,10 @@ FaultyFolder is Fs {
       }
       :keeps_first_backup if to is :below(_, name) and name.ends_with("backup") and is_file(to) => {
         remove(from)
+        return :done
+      }
+      :keeps_undo_copy if from is :below(_, name) and name.ends_with(Role.undo.suffix) => {
+        copy_file(from, to)
         return :done
       }
       :refuses_to_replace if is_file(to) => return :failed(:exists)

@@ -286,6 +286,106 @@ test "a draft that a recovery leaves isn't in the way of the next save" with sce
   expect sections(judged(entry))[0].starts_with("== App: fits\n")
 }
 
+const copy_document =
+  "copy in the first half of the document, copy in the second half of the document, close it"
+
+const overwrite =
+  "open the document, empty it, write the first half, write the second half, close it"
+
+// This save finishes with its undo copy still there.
+const leave_undo_copy = "create the undo copy, {copy_document}, {overwrite}"
+
+test "a recovery that undoes a finished save fails saving" with scenarios {
+  entry = stating(
+    [:keeps_hard_links, :survives_kill],
+    "take a lock file, {leave_undo_copy}, give up the lock",
+    recovery: "rename the undo copy over the document",
+  )
+
+  expect sections(judged(entry))[0] == """
+    == App: DOESN'T FIT
+      Unmet:     saving
+        Fails saving (a save finishes, and leaves the new version):
+          1. writer: take a lock file
+          2. writer: create the undo copy
+          3. writer: copy in the first half of the document
+          4. writer: copy in the second half of the document
+          5. writer: close it
+          6. writer: open the document
+          7. writer: empty it
+          8. writer: write the first half
+          9. writer: write the second half
+         10. writer: close it
+         11. writer: give up the lock
+         12. second writer: take a lock file
+         13. second writer: rename the undo copy over the document
+         14. second writer: give up the lock
+         15. reader: reads the document and finds the old version
+      Instead:   recommended: undo-copy
+    """
+}
+
+test "a recovery that fails after the first save or the second fails saving" with scenarios {
+  (step, number) = each(
+    ("exchange the undo copy with the backup", 10),
+    ("hard-link the undo copy as the backup", 21),
+  )
+  entry = stating([], leave_undo_copy, recovery: "{step}, remove the undo copy")
+  section = sections(judged(entry))[0]
+  expect section.contains("  Unmet:     saving\n")
+  expect section.contains(" {number}. second writer: {step}: fails, ")
+}
+
+test "a recovery may clear the way for the next save, and for the next writer" with scenarios {
+  needs: List<Need> = [:one_writer, :saves_after_kill, :keeps_permissions, :keeps_symbolic_links]
+  entries = [
+    stating(needs, leave_undo_copy, recovery: "remove the undo copy"),
+    stating(needs, leave_undo_copy),
+  ]
+
+  found = sections(judged(entries.join(",")))
+  expect found[0].starts_with("== App: fits\n") and found[1].contains("  Unmet:     saving\n")
+}
+
+test "a recovery may not spoil what a finished save has kept" with scenarios {
+  (recovery, unmet) = each(
+    ("remove the backup", "keeps_previous"),
+    (
+      "create a draft, {copy_document}, rename the draft over the document",
+      "keeps_permissions, keeps_hard_links, keeps_symbolic_links",
+    ),
+  )
+
+  entry = stating(
+    [:keeps_previous, :keeps_permissions, :keeps_hard_links, :keeps_symbolic_links],
+    "{leave_undo_copy}, remove the backup, hard-link the undo copy as the backup",
+    recovery: "{recovery}, remove the undo copy",
+  )
+
+  expect sections(judged(entry))[0].contains("  Unmet:     {unmet}\n")
+}
+
+test "a save may not leave it to the recovery to put the new version in place" with scenarios {
+  entry = stating(
+    [],
+    "{write_draft}, rename the draft to the undo copy",
+    recovery: "rename the undo copy over the document",
+  )
+
+  expect sections(judged(entry))[0]
+    .contains("6. reader: reads the document and finds the old version\n")
+}
+
+test "a draft that a finished save leaves isn't in the way of the recovery" with scenarios {
+  entry = stating(
+    [:saves_after_kill],
+    "hard-link the document as the undo copy, {write_draft}, exchange the draft with the document",
+    recovery: "create a draft, close it, remove the undo copy",
+  )
+
+  expect sections(judged(entry))[0].starts_with("== App: fits\n")
+}
+
 fn judged_with(fault: Fault, entries: [Text]) -> List<Text> {
   var found = List<Text>()
   with_fault(fault, () => { found = sections(run_judge(entries.join(","))) })

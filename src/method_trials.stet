@@ -5,6 +5,7 @@ import ./needs { Need }
 import ./reader { Sighting }
 import ./trial { Lab, Mishap, Trial, mishap_in }
 import ./ways { Way }
+import ./writer { Actor }
 
 // The writers' new files start as 0o600, so this can only come from the old document.
 const unusual_mode = 0o640
@@ -17,15 +18,34 @@ fn Results.add(edit self, need: Need, steps_done: Int, take mishap: Mishap?) {
   @checks.push(Check { need, steps_done, finding })
 }
 
+// An application's next draft has a new name, but the second writer's doesn't. So one that it has
+// left has to go. If it won't, the next save or recovery runs into it.
+fn discard_draft(edit trial: Trial) {
+  if trial.folder().exists(trial.name(:second_draft)) { _ = trial.ask(:second, :remove(:draft)) }
+}
+
 fn recover(edit trial: Trial, way: Way) {
   if way.recovery.is_empty() { return }
+  discard_draft(edit trial)
   if way.lock() is some(lock) { trial.run(:second, [:lock(lock)]) }
   if trial.folder().exists(trial.name(:undo)) { trial.run(:second, way.recovery) }
   if way.lock() is some(lock) { trial.run(:second, [:unlock(lock)]) }
+  discard_draft(edit trial)
+}
 
-  // An application's next draft has a new name, but this writer's doesn't. So a draft that the
-  // recovery left has to go. If it won't, the next save runs into it.
-  if trial.folder().exists(trial.name(:second_draft)) { _ = trial.ask(:second, :remove(:draft)) }
+// An application can't tell a finished save's undo copy from a killed one's.
+fn needs_recovery(trial: Trial, way: Way) -> Bool {
+  not way.recovery.is_empty() and trial.folder().exists(trial.name(:undo))
+}
+
+// Carries out a whole save. What it leaves has to pass `check`, both before any recovery and after.
+fn save<E>(edit trial: Trial, actor: Actor, way: Way, check: fn(Trial) fails E) {
+  trial.run(actor, way.steps)
+  check(trial)
+  if needs_recovery(trial, way) {
+    recover(edit trial, way)
+    check(trial)
+  }
 }
 
 // Saves as far as one step while the reader watches, kills the writer there and starts another.
@@ -48,19 +68,18 @@ fn kill_after(edit trial: Trial, steps_done: Size, edit results: Results) {
   recovery_mishap = mishap_in(() => recover(edit trial, results.way))
   results.add(:survives_kill, steps_done, recovery_mishap else trial.check(:document, allowed))
   results.add(:saves_after_kill, steps_done, recovery_mishap else mishap_in(() => {
-    trial.run(:second, steps)
-    trial.confirm(:document, :whole(:second))
+    save(edit trial, :second, results.way, saved => saved.confirm(:document, :whole(:second)))
   }))
 }
 
 // A document that's in use has been saved before, so a save meets whatever the last one left.
 fn save_twice(edit trial: Trial, edit results: Results) {
-  steps = results.way.steps
-  trial.run(:first, steps)
-  trial.confirm(:document, :whole(:first))
-  trial.run(:second, steps)
-  trial.confirm(:document, :whole(:second))
-  results.add(:keeps_previous, steps.size, trial.check(:backup, [:whole(:first)]))
+  way = results.way
+  save(edit trial, :first, way, saved => saved.confirm(:document, :whole(:first)))
+  save(edit trial, :second, way, saved => {
+    saved.confirm(:document, :whole(:second))
+    results.add(:keeps_previous, way.steps.size, saved.check(:backup, [:whole(:first)]))
+  })
 }
 
 // After each step a second writer tries to begin a save, which it may only do after the last.
@@ -72,6 +91,7 @@ fn race_writers(edit trial: Trial, edit results: Results) {
       if at + 1 < steps.size {
         trial.confirm_kept_out(:second, steps[0])
       } else {
+        if needs_recovery(trial, results.way) { recover(edit trial, results.way) }
         trial.run(:second, steps[..1])
       }
     })
@@ -83,8 +103,9 @@ fn race_writers(edit trial: Trial, edit results: Results) {
 
 fn save_with_permissions(edit trial: Trial, way: Way) {
   trial.set_mode(unusual_mode)
-  trial.run(:first, way.steps)
-  if trial.check_mode(unusual_mode) is some(mishap) { fail mishap }
+  save(edit trial, :first, way, saved => {
+    if saved.check_mode(unusual_mode) is some(mishap) { fail mishap }
+  })
 }
 
 fn save_with_hard_link(edit trial: Trial, way: Way) {
@@ -95,6 +116,13 @@ fn save_with_hard_link(edit trial: Trial, way: Way) {
 
   trial.run(:first, way.steps)
   trial.confirm(:other_name, :whole(:first))
+
+  // If a recovery parts the two names, it only shows in the next save.
+  if needs_recovery(trial, way) {
+    recover(edit trial, way)
+    trial.confirm(:other_name, :whole(:first))
+    save(edit trial, :second, way, saved => saved.confirm(:other_name, :whole(:second)))
+  }
 }
 
 fn save_through_symlink(edit trial: Trial, way: Way) {
@@ -104,11 +132,12 @@ fn save_through_symlink(edit trial: Trial, way: Way) {
     folder => folder.rename(document, other, durable: false),
   )
   trial.make_symlink(:document, to: :other_name)
-  trial.run(:first, way.steps)
-  trial.confirm(:other_name, :whole(:first))
-  if trial.folder().stat(document)?.kind is not some(:link) {
-    fail trial.ending_in("reader: finds that the link is gone")
-  }
+  save(edit trial, :first, way, saved => {
+    saved.confirm(:other_name, :whole(:first))
+    if saved.folder().stat(document)?.kind is not some(:link) {
+      fail saved.ending_in("reader: finds that the link is gone")
+    }
+  })
 }
 
 fn try_way(edit lab: Lab, way: Way, evidence: Evidence) -> List<Check> {

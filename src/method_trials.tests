@@ -63,6 +63,13 @@ test "the writer that recovers takes the lock first, as the report tells applica
   )
 }
 
+test "a method isn't recommended where its recovery would undo every save" with scenarios {
+  report = report_with(:keeps_undo_copy, needs: [:keeps_hard_links])
+  expect lacking(report) == [:ignored_case]
+  expect rows(report).has("undo-copy FAIL FAIL FAIL FAIL FAIL ok ok FAIL FAIL")
+  expect report.contains("== keeps_hard_links: recommended: overwrite\n")
+}
+
 test "a method whose features don't all work isn't tried" with scenarios {
   found = rows(report_with(:locks(:range, :grants_everyone)))
   expect found.filter(row => row.ends_with("- - - - - - - - -")).map(row => Text(row.cut(' ').0))
