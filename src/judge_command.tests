@@ -471,6 +471,17 @@ test "where replacing is refused, only renames onto free names save" with scenar
   )
 }
 
+test "where replacing is refused, a recovery may free the undo copy's name" with scenarios {
+  steps = "create a draft, {copy_document}, rename the draft to the undo copy, {overwrite}"
+  found = judged_with(:refuses_to_replace, [
+    stating([], steps, recovery: "remove the undo copy"),
+    stating([], steps),
+  ])
+
+  expect found[0].starts_with("== App: fits\n")
+  expect found[1].contains("Relies on replacing a file by renaming,")
+}
+
 test "a lock that isn't the first step doesn't keep a second writer out" with scenarios {
   commit = "take a whole-file lock, rename the draft over the document, give up the lock"
   expect sections(judged(stating([:one_writer], "{write_draft}, {commit}")))[0]

@@ -24,7 +24,7 @@ pub spec fn step_relies_on(step: Step, feature: Feature) -> Bool {
   }
 }
 
-// A way relies on all that its steps do, in a save or after a kill.
+// A way relies on all that its steps do, in a save or a recovery.
 pub spec fn way_relies_on(way: Way, feature: Feature) -> Bool {
   any action in way.actions() { step_relies_on(action, feature) }
 }

@@ -51,10 +51,9 @@ pub fn Way.actions(self) -> List<Step> {
   var later_recovery = Names { taken: Set.of(leftovers + [:document, :undo]), has_links }
   actions += later_recovery.follow(@recovery)
 
+  // However the last save ended, an undo copy that it left has been through the recovery.
   var later_save = Names { taken: Set.of(leftovers + [:document]), has_links }
-  if not first_save.taken.has(:undo) and not later_recovery.taken.has(:undo) {
-    later_save.taken.swap_remove(:undo)
-  }
+  if not later_recovery.taken.has(:undo) { later_save.taken.swap_remove(:undo) }
 
   actions + later_save.follow(@steps)
 }

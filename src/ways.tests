@@ -22,11 +22,12 @@ test "a rename is a replacement too if only a later save finds the name taken" {
   expect not way.replaces_document()
 }
 
-test "an undo copy's name is free only if both the save and the recovery leave it so" {
+test "an undo copy's name is free only if the recovery leaves it so" {
   (tidy_up, recovery, is_free) = each(
     (Step.remove(:undo), Step.remove(:undo), true),
     (Step.remove(:undo), Step.flush_folder, false),
-    (Step.flush_folder, Step.remove(:undo), false),
+    (Step.flush_folder, Step.remove(:undo), true),
+    (Step.flush_folder, Step.flush_folder, false),
   )
 
   expect saving_by([:rename(:draft, :undo), tidy_up], [recovery]).features().has(:replacing)

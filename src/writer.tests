@@ -211,11 +211,8 @@ test "every rename that lands on a taken name was foreseen as a replacement" (
   way = Way { steps: [:flush_folder] + steps_for(save), recovery: steps_for(recovery) }
   _ = new_writer()
   for kill in kills + [255, 255] {
-    steps = way.steps.first_items(kill)
-    is_finished = run_as_foreseen(way, steps) and steps.size == way.steps.size
-    if not is_finished and Fs.files.has(path_of(:undo)) and not run_as_foreseen(way, way.recovery) {
-      return
-    }
+    _ = run_as_foreseen(way, way.steps.first_items(kill))
+    if Fs.files.has(path_of(:undo)) and not run_as_foreseen(way, way.recovery) { return }
   }
 }
 
