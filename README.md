@@ -94,6 +94,20 @@ Only one file may be open at a time. A save may take one lock, and a recovery no
           4. reader: reads the document and finds it empty
       Instead:   recommended: undo-copy
 
+## One line for each application
+With `--brief`, `check` and `judge` test the folder as usual, and print just one line for each application, in order. It has three fields with tabs between them: the name, an answer and a detail. It has to be given with `--needs`, and the exit codes are the same.
+
+| The report says | Answer | Detail |
+|-|-|-|
+| `recommended` | `yes` | The method's name |
+| `NO METHOD` | `no` | `-` |
+| `fits` | `yes` | `-` |
+| `DOESN'T FIT` | `no` | The unmet needs, as in `whole_for_readers,survives_kill` |
+| `NOT JUDGED` | `no` | `not judged` |
+| `NOT CONFIRMED` | `no` | `not confirmed`, since a power cut is never tested |
+
+A `yes` still depends on the full report's `Recovery:` and `Provided:` lines. As in the report, a tab, a line break or another control character in a name is printed as U+FFFD. Names aren't quoted, so import them as plain text if one begins with `=` or `"`.
+
 ## Cleanup
 A run removes its subfolder when it ends, even after Ctrl-C. After a crash, the next `check`, `judge` or `clean` on that machine does. A file is removed only if its name has that run's checksum, and it holds nothing but the tester's sample data or is a link to another such name. Anything else stays, along with the subfolder, and is reported. If another desktop crashed, and no check is running elsewhere, use `clean --other-machines`.
 
@@ -106,6 +120,7 @@ For any evidence that the probes and trials could record:
 - The candidate for a power cut has its flushes in the right order (src/durability.stet). It flushes a file's new data before it does anything else, and flushes the folder after its last change to a name, apart from a lock file's. Its save never removes or moves the document, and only opens or writes in it once an undo copy has been renamed into place and that name is flushed. Its recovery begins by flushing the folder. This is about its list of steps, and says nothing of what a disk does with a flush.
 - A stated way fits just if all that's said above of a recommended method's probes and checks is true of those very steps and that recovery, and it doesn't have to survive a power cut. If it does, it's "not confirmed" just if it also meets `survives_kill` and has its flushes in a candidate's order. `judge`'s exit code is 0 just if every application fits.
 - A save's rename onto the document counts as a replacement in either wording, if no earlier step has removed or moved the document. Finding the other renames that land on a taken name is only tested, and so is finding the writes that reach the document under another name.
+- The answer that's chosen for a brief line is `yes` just if the application gets a recommendation, or its way fits, so never for one that has to survive a power cut. The method that `check` names there meets all that's said above.
 - The sequence that's chosen for a rejected method or an unmet need was recorded, and none shorter was recorded that counts against it.
 
 For cleanup:
@@ -123,6 +138,7 @@ The proofs begin at the recorded evidence, and end at the verdict, the sequence 
 - **That a recovery is run after a finished save,** with ways whose recoveries undo the save, fail, tidy up or spoil something else.
 - **That every rename onto a taken name is foreseen,** by carrying out generated saves, kills and recoveries on a simulated disk.
 - **That the report says what was decided,** by reading it back for generated evidence, that it gives each method's conditions, and that a rejected method has a sequence to print. `judge`'s report is compared with examples.
+- **That each application has one brief line of three fields,** and that it says what the full report does, for generated names and evidence.
 - **That nothing changes outside the test subfolder,** and that a writer only touches the run's own names, whatever steps are generated for it. At run time, the limits in package.stet also keep the program to the paths on its command line.
 - **That cleanup does remove what the tester made,** after any generated steps, and after a crash or a power cut partway, and that it tells subfolders and machines apart.
 - **That a live run is safe from a cleanup that can't see its process,** as in a container, since it locks its subfolder. If its files are taken all the same, it ends with no report.

@@ -6,6 +6,7 @@ import sockets
 import system
 import ./advice
 import ./applications { Application }
+import ./brief
 import ./evidence { Evidence }
 import ./judging
 import ./method_trials
@@ -26,10 +27,12 @@ type Command =
 
 data Check {
   needs: cli.File?,  // a JSON file of applications and their needs
-}
+  brief: Bool,       // print just one line for each application
+} where not brief or needs is not none, "--brief has to be given with --needs"
 
 data Judge {
   needs: cli.File,  // a JSON file of applications, their needs and their ways of saving
+  brief: Bool,      // print just one line for each application
 }
 
 data Clean {
@@ -82,25 +85,44 @@ fn exit_code_for_ways(evidence: Evidence, applications: [Application]) -> u8 {
 // What a folder is tested for: to recommend methods, or to judge the applications' own ways.
 type Purpose = recommend | judge
 
-fn test_and_report(take lab: Lab, purpose: Purpose, applications: [Application]) -> u8 {
+fn test_and_report(
+  take lab: Lab,
+  purpose: Purpose,
+  applications: [Application],
+  is_brief: Bool,
+) -> u8 {
   var evidence = Evidence {}
   probes.probe_all(edit lab, edit evidence)
   method_trials.try_all(edit lab, edit evidence, Method.all.map(method => method.way()))
   match purpose {
     :recommend => {
-      io.write_stdout(report.render(evidence, applications))
+      io.write_stdout(
+        if is_brief {
+          brief.render(evidence, applications)
+        } else {
+          report.render(evidence, applications)
+        }
+      )
+
       exit_code_for(evidence, applications)
     }
     :judge => {
       stated_ways = applications.filter_map(application => application.way)
       method_trials.try_all(edit lab, edit evidence, stated_ways)
-      io.write_stdout(report.render_judgements(evidence, applications))
+      io.write_stdout(
+        if is_brief {
+          brief.render_judgements(evidence, applications)
+        } else {
+          report.render_judgements(evidence, applications)
+        }
+      )
+
       exit_code_for_ways(evidence, applications)
     }
   }
 }
 
-fn test_folder(folder: Path, purpose: Purpose, needs: Path?) -> u8 {
+fn test_folder(folder: Path, purpose: Purpose, needs: Path?, is_brief: Bool) -> u8 {
   // It removes the subfolder that it made, and those of this machine's runs that have ended.
   claim before scratch.remove_leftovers(_, other_machines) { not other_machines }
   claim before scratch.remove(_, removed) {
@@ -116,7 +138,12 @@ fn test_folder(folder: Path, purpose: Purpose, needs: Path?) -> u8 {
   parent = io.Folder.open_to_edit(folder)
   for leftover in scratch.remove_leftovers(parent, other_machines: false) { warn(leftover) }
   run = scratch.create(parent)
-  exit_code = test_and_report(Lab(folder, Scratch.occupy(parent, run)), purpose, stated) catch e {
+  exit_code = test_and_report(
+    Lab(folder, Scratch.occupy(parent, run)),
+    purpose,
+    stated,
+    is_brief,
+  ) catch e {
     complain(exit_unfinished, "{e}")
   }
 
@@ -143,8 +170,10 @@ fn be_writer(folder: Path, subfolder: Str) -> u8 {
 
 fn dispatch(command: Command) -> u8 {
   match command {
-    :check(folder, options) => test_folder(folder.path(), :recommend, options.needs?.path())
-    :judge(folder, options) => test_folder(folder.path(), :judge, options.needs.path())
+    :check(folder, options) =>
+      test_folder(folder.path(), :recommend, options.needs?.path(), options.brief)
+    :judge(folder, options) =>
+      test_folder(folder.path(), :judge, options.needs.path(), options.brief)
     :clean(folder, options) => clean(folder.path(), options)
     :writer(folder, run) => be_writer(folder.path(), run)
   } catch e {

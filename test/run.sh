@@ -41,6 +41,8 @@ expect_line '3\. second writer: take a lock file: fails, .*EEXIST'
 expect_exit 1 "$PROGRAM" check --needs many.json -- "$share"
 [ "$(grep -c '^== App .*: recommended: rename$' out)" = 999 ]
 expect_line '^== Payroll: NOT CONFIRMED'
+expect_exit 1 "$PROGRAM" check --needs many.json --brief -- "$share"
+{ printf 'App %s\tyes\trename\n' $(seq 999); printf 'Payroll\tno\tnot confirmed\n'; } | cmp - out
 
 # The longest save and recovery, in ways that differ only in where they flush the folder.
 flushes() { for _ in $(seq "$1"); do printf '"flush the folder", '; done; }
@@ -64,6 +66,8 @@ END
 expect_exit 1 "$PROGRAM" judge --needs longest.json -- "$share"
 [ "$(grep -c '^== App .*: fits$' out)" = 10 ]
 expect_line "^== Notes: DOESN'T FIT$"
+expect_exit 1 "$PROGRAM" judge --needs longest.json --brief -- "$share"
+{ printf 'App %s\tyes\t-\n' $(seq 10); printf 'Notes\tno\tsurvives_kill\n'; } | cmp - out
 [ ! -s err ]
 [ "$(ls -A -- "$share")" = budget ]
 

@@ -1,0 +1,154 @@
+// These tests run `check` and `judge` with --brief on a simulated machine.
+import io
+import server/scenarios { CommandResult, main_host, read_file, run_command, write_file }
+import ./main
+import ./names { Owner, Run }
+
+fn with_applications(entries: Str, scene: fn()) {
+  scenarios.run(
+    main.main,
+    autostart: false,
+    files: [("share/budget", "figures")],
+    other_programs: _ => main.main(),
+    () => {
+      write_file("needs.json", "\{\"applications\": [{entries}]}")
+      scene()
+    },
+  )
+}
+
+// Runs a command in an ordinary folder, which has to be left as it was.
+fn expect_lines(command: Str, entries: Str, exit_code: u8, stdout: Str) {
+  with_applications(entries, () => {
+    expect run_command(command) == CommandResult { exit_code, stdout }
+    names = main_host().run_function(() => io.list_names("share") catch _ { panic("it exists") })
+    expect names == ["budget"] and read_file("share/budget") == "figures"
+  })
+}
+
+const check = "check share --needs needs.json --brief"
+const judge = "judge share --needs needs.json --brief"
+
+test "check gives each application its method, or none" with scenarios {
+  entries = """
+    \{"name": "Letters", "needs": ["whole_for_readers", "survives_kill", "keeps_previous"]},
+    \{"name": "Case register",
+     "needs": ["one_writer", "survives_kill", "saves_after_kill", "keeps_hard_links"]},
+    \{"name": "Old forms viewer", "needs": ["case_insensitive"]}
+    """
+
+  lines =
+    "Letters\tyes\tlink-backup\nCase register\tyes\tflock-undo-copy\nOld forms viewer\tno\t-\n"
+  expect_lines(check, entries, 1, lines)
+}
+
+test "a name can't split its line, and check ignores a stated way" with scenarios {
+  entries = """
+    \{"name": "Forms\\tand\\nnotices", "needs": []},
+    \{"name": "Notes", "needs": ["survives_kill", "keeps_hard_links"], "method": "overwrite"}
+    """
+
+  lines = "Forms\u{fffd}and\u{fffd}notices\tyes\trename\nNotes\tyes\tundo-copy\n"
+  expect_lines(check, entries, 0, lines)
+}
+
+const overwrite =
+  `"open the document", "empty it", "write the first half", "write the second half", "close it"`
+
+test "judge lists the unmet needs, or says that it didn't judge" with scenarios {
+  entries = """
+    \{"name": "Letters", "needs": ["whole_for_readers", "survives_kill"], "method": "link-backup"},
+    \{"name": "Notes",
+     "needs": ["whole_for_readers", "keeps_hard_links", "survives_kill", "whole_for_readers"],
+     "steps": [{overwrite}]},
+    \{"name": "Maps", "needs": ["survives_kill"]},
+    \{"name": "Half done", "needs": ["keeps_hard_links", "one_writer"],
+     "steps": ["open the document", "empty it", "write the first half", "close it"]}
+    """
+
+  lines = "Letters\tyes\t-\nNotes\tno\twhole_for_readers,survives_kill\n"
+    + "Maps\tno\tnot judged\nHalf done\tno\tsaving\n"
+  expect_lines(judge, entries, 1, lines)
+}
+
+test "judge exits with 0 if every line says yes, wherever --brief stands" with scenarios {
+  entries = """
+    \{"name": "Case register", "needs": ["one_writer", "saves_after_kill"],
+     "method": "flock-undo-copy"},
+    \{"name": "Notes", "needs": ["keeps_hard_links"], "steps": [{overwrite}]}
+    """
+
+  lines = "Case register\tyes\t-\nNotes\tyes\t-\n"
+  expect_lines("judge --brief share --needs needs.json", entries, 0, lines)
+}
+
+test "a recovery may tidy up after a finished save, but not roll it back" with scenarios {
+  copy_document = `"copy in the first half of the document", `
+    + `"copy in the second half of the document", "close it"`
+  save = "\"create a draft\", {copy_document}, \"rename the draft to the undo copy\", {overwrite}"
+  roll_back = """
+    "open the document", "empty it", "copy in the first half of the undo copy",
+    "copy in the second half of the undo copy", "close it", "remove the undo copy"
+    """
+
+  entries = """
+    \{"name": "Rolls back", "needs": ["keeps_hard_links"],
+     "steps": [{save}], "recovery": [{roll_back}]},
+    \{"name": "Finishes", "needs": ["keeps_hard_links", "survives_kill"],
+     "steps": [{save}, "remove the undo copy"], "recovery": [{roll_back}]},
+    \{"name": "Tidies later", "needs": ["keeps_hard_links"],
+     "steps": ["create the undo copy", {copy_document}, {overwrite}],
+     "recovery": ["remove the undo copy"]}
+    """
+
+  expect_lines(
+    judge,
+    entries,
+    1,
+    "Rolls back\tno\tsaving\nFinishes\tyes\t-\nTidies later\tyes\t-\n",
+  )
+}
+
+test "an application that has to survive a power cut never gets a yes" with scenarios {
+  entries = """
+    \{"name": "Payroll", "needs": ["survives_power_cut"], "method": "rename"},
+    \{"name": "Rota", "needs": ["survives_power_cut", "case_insensitive"],
+     "method": "unflushed-rename"}
+    """
+
+  (command, detail) = each((check, "-"), (judge, "survives_power_cut,case_insensitive"))
+  expect_lines(command, entries, 1, "Payroll\tno\tnot confirmed\nRota\tno\t{detail}\n")
+}
+
+test "with no applications, nothing is printed" with scenarios {
+  expect_lines(each(check, judge), "", 0, "")
+}
+
+test "a mistake stops a brief run before it touches the folder" with scenarios {
+  (command, message) = each(
+    ("check share --brief", "--needs"),
+    ("judge share --brief", "--needs"),
+    (check, "step 2"),
+    (judge, "step 2"),
+  )
+
+  entry =
+    `{"name": "Payroll", "needs": [], "steps": ["create a draft", "write it all", "close it"]}`
+  with_applications(entry, () => {
+    crashed = Run(Owner { machine: names.machine_tag("server"), pid: 99_999, start_time: 1 }, 7)
+    leftover = "share/{crashed.folder_name}/{crashed.file_name(1, :lock)}"
+    write_file(leftover, "")
+    result = run_command(command)
+    expect result.exit_code == 2 and result.stdout == "" and result.stderr.contains(message)
+    expect read_file(leftover) == ""
+  })
+}
+
+test "a run that can't finish ends as it does without --brief" with scenarios {
+  command = each(check, judge)
+  with_applications(`{"name": "Letters", "needs": []}`, () => {
+    result = run_command(command.replace("share", "nowhere"))
+    expect result.exit_code == 3 and result.stdout == ""
+    expect result == run_command(command.replace("share", "nowhere").trim_suffix(" --brief"))
+  })
+}
