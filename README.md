@@ -112,16 +112,25 @@ A `yes` still depends on the full report's `Recovery:` and `Provided:` lines. As
 A run removes its subfolder when it ends, even after Ctrl-C. After a crash, the next `check`, `judge` or `clean` on that machine does. A file is removed only if its name has that run's checksum, and it holds nothing but the tester's sample data or is a link to another such name. Anything else stays, along with the subfolder, and is reported. If another desktop crashed, and no check is running elsewhere, use `clean --other-machines`.
 
 ## What's proved
-For any evidence that the probes and trials could record:
-- A method is recommended, or named as a candidate, only if the probe of each feature that its steps and the application's needs rely on is recorded as having worked. What relies on what is stated for the proofs in src/reliance.stet, apart from the tables that the program uses.
-- An application that has to come through a kill or a power cut is only advised to rename over its document if replacing is recorded as not having disturbed readers.
-- For each need that depends on the method, there's a check at every required step, and none of them failed. If some method meets all this, the application isn't turned away.
-- An application that has to survive a power cut never gets a recommendation. The exit code that's chosen is 0 just if every application has one.
-- The candidate for a power cut has its flushes in the right order (src/durability.stet). It flushes a file's new data before it does anything else, and flushes the folder after its last change to a name, apart from a lock file's. Its save never removes or moves the document, and only opens or writes in it once an undo copy has been renamed into place and that name is flushed. Its recovery begins by flushing the folder. This is about its list of steps, and says nothing of what a disk does with a flush.
-- A stated way fits just if all that's said above of a recommended method's probes and checks is true of those very steps and that recovery, and it doesn't have to survive a power cut. If it does, it's "not confirmed" just if it also meets `survives_kill` and has its flushes in a candidate's order. `judge`'s exit code is 0 just if every application fits.
-- A save's rename onto the document counts as a replacement in either wording, if no earlier step has removed or moved the document. Finding the other renames that land on a taken name is only tested, and so is finding the writes that reach the document under another name.
-- The answer that's chosen for a brief line is `yes` just if the application gets a recommendation, or its way fits, so never for one that has to survive a power cut. The method that `check` names there meets all that's said above.
-- The sequence that's chosen for a rejected method or an unmet need was recorded, and none shorter was recorded that counts against it.
+These rules hold whatever the probes and trials record:
+- A method is recommended, or named as a candidate for a power cut, only if the probe of each feature that its steps and the application's needs rely on has passed. src/reliance.stet lists what relies on what.
+- It also has to have passed the trials of `saving`, and of each stated need that depends on the method. `whole_for_readers`, `survives_kill`, `saves_after_kill` and `one_writer` have to pass after every step of a save, and the others at its end. One failure rules it out.
+- An application that has to come through a kill or a power cut is only advised to rename over its document if the probe found that replacing doesn't disturb readers.
+- If some method qualifies, the application isn't turned away. But one that has to survive a power cut only ever gets a candidate, and never a recommendation.
+- A stated way fits just if it passes the same probes and trials that a method has to, and the application doesn't have to survive a power cut. If it does have to, the way is "not confirmed" just if it also meets `survives_kill` and flushes in a candidate's order.
+- The exit code is 0 just if every application has a recommendation, or for `judge`, just if every one fits.
+- A brief line's answer is `yes` just if the application gets a recommendation, or its way fits. A method that's named there has qualified.
+- The sequence that's chosen for a rejected method or an unmet need was recorded, and no shorter one that counts against it was.
+- A save's rename onto the document counts as a replacement in either wording, if no earlier step has removed or moved the document. Finding the other renames that land on a taken name is only tested.
+
+**It isn't proved that a way which passes the trials always meets the need.** Writers are only killed in a document's first save, which makes it longer. No reader watches a recovery. Links and permissions aren't checked after a kill, and a hard link may be checked after just one save. So `judge` can say `fits` of steps that damage a document, and REVIEWS.md has examples.
+
+A candidate for a power cut is proved to list its steps in this order (src/durability.stet). That says nothing of what a disk does with a flush.
+- It flushes a file's new data before it does anything else.
+- It flushes the folder after its last change to a name, apart from a lock file's.
+- Its save never removes the document or renames it away, though it may exchange it with another file.
+- Its save only opens or writes in the document once an undo copy has been renamed into place, and that name is flushed. Finding the writes that reach the document under another name is only tested.
+- Any recovery begins by flushing the folder.
 
 For cleanup:
 - It removes a file only after finding that it has one of the run's names, and either links to such a name or holds only zeros and bytes that the samples have at the same positions. The only folder that it removes is the run's own, if that's empty. A file that someone changes between that look and its removal isn't protected.
