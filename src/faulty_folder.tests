@@ -1,4 +1,5 @@
 // A folder that says yes to a call, and then does something else. It wraps the simulated disk.
+import io
 import json
 import system { At, FileAccess, FileTime, FsError, OpenFile, OpenMode }
 import tasks
@@ -46,10 +47,14 @@ pub type Fault =
   | keeps_first_backup  // A rename over the backup only removes the old name.
   | keeps_undo_copy     // Renaming the undo copy only copies it.
   | replaces_link_and_target
+  | pauses_in(Swap, first: Int, last: Int)  // Of a run's swaps, these leave no document for 5 ms.
   // This one is for cleanup.
   | delays_removal
 
 pub type LockFault = grants_everyone | outlives_release | outlives_holder | holds_once | fails_once
+
+// The ways in which another file takes the document's place.
+pub type Swap = rename | exchange
 
 type Period = Int where it > 0
 
@@ -69,6 +74,10 @@ fn remove(at: At) {
 
 fn is_file(at: At) -> Bool { Fs.stat_path(at) is :ok(stat) and stat.kind is :file }
 
+fn is_document(at: At) -> Bool {
+  at is :below(_, name) and name.ends_with(Role.document.suffix)
+}
+
 // Overwrites `to` in one go, so that no reader sees a part of it.
 fn copy_file(from: At, to: At) {
   bytes = contents(from) else return
@@ -85,6 +94,33 @@ fn is_in_gap(at: At, one_trial_in: Period) -> Bool {
   trial % one_trial_in == 0
     and contents(:below(folder, concat([stem, "-draft"]))) == Version.first.bytes()
 }
+
+// A pause is played by hiding the document, and holding back the writer's answer. The processes
+// share these two numbers, as attributes of the folder.
+const swap_count = "user.swaps"
+const paused = "user.paused"
+
+fn open_share() -> io.Folder {
+  io.Folder.open_to_edit("share") catch _ { panic("it exists") }
+}
+
+fn number(attribute: Str) -> Int {
+  :ok(digits) = FileInfo.get_attribute(open_share().handle, attribute) else return 0
+  digits.to_int() else panic("set_number wrote it")
+}
+
+fn set_number(attribute: Str, value: Int) {
+  expect FileControl.set_attribute(open_share().handle, attribute, "{value}") is :done
+}
+
+fn FaultyFolder.pause_if_due(self, swap: Swap, at: At) {
+  :pauses_in(faulty, first, last) = @fault else return
+  if swap != faulty or not is_document(at) or not is_file(at) { return }
+  set_number(swap_count, number(swap_count) + 1)
+  if first <= number(swap_count) <= last { set_number(paused, 1) }
+}
+
+fn FaultyFolder.is_paused(self) -> Bool { @fault is :pauses_in(_, _, _) and number(paused) == 1 }
 
 // A faulty lock is played by an attribute of the file, which has its holder's process id.
 const holder_attribute = "user.holder"
@@ -166,6 +202,7 @@ FaultyFolder is Fs {
       else => {}
     }
 
+    @pause_if_due(:rename, to)
     Fs.rename(from, to)
   }
 
@@ -178,6 +215,7 @@ FaultyFolder is Disk {
       return :failed(:missing)
     }
 
+    if is_document(at) and @is_paused() { return :failed(:missing) }
     if @fault is :refuses_reopening and mode is :write { return :failed(:unsupported) }
     is_ignored = @fault is :ignores_exclusive and mode is :create_new
     Disk.open(at, if is_ignored { :open_or_create } else { mode }, access)
@@ -260,6 +298,7 @@ FaultyFolder is FileControl {
 
   fn swap_in(self, folder: OpenFile, from: [u8], other: OpenFile, to: [u8]) -> FileControl.swap_in {
     if @fault is :ignores_exchange { return :done }
+    for name in [from, to] { @pause_if_due(:exchange, folder.entry(name)) }
     result = FileControl.swap_in(folder, from, other, to)
     if @fault is :exchanges_one_way { remove(folder.entry(from)) }
     result
@@ -316,9 +355,24 @@ FaultyFolder is FileControl {
   forward sync_filesystem, send_to_drive, set_attribute, clone_file
 }
 
+data Answers { folder: FaultyFolder }
+
+Answers is Stdout {
+  fn write_unbuffered(self, data: [u8], more_ms: Int) -> Stdout.write_unbuffered {
+    if @folder.is_paused() {
+      _ = tasks.sleep(5ms)
+      set_number(paused, 0)
+    }
+
+    Stdout.write_unbuffered(data, more_ms)
+  }
+
+  forward write, flush
+}
+
 // Disk is provided first and by itself, since its locks are meant to reach the real attributes.
 fn main_in(folder: FaultyFolder) -> u8 {
-  with Disk = folder { main_with_names_in(folder) }
+  with Disk = folder, Stdout = Answers { folder } { main_with_names_in(folder) }
 }
 
 fn main_with_names_in(folder: FaultyFolder) -> u8 {

@@ -84,6 +84,36 @@ test "a replacement that's seen to come in two parts isn't trusted with a kill" 
   expect report.contains("== saving: recommended: rename\n")
 }
 
+// The probes make the first 41 of these renames.
+test "a gap in replacing that the probe missed counts for every method" with scenarios {
+  with_fault(:pauses_in(:rename, 42, 51), () => {
+    write_file(
+      "needs.json",
+      """
+        \{"applications": [\{"name": "K", "needs": ["survives_kill"]},
+          \{"name": "R", "needs": ["whole_for_readers", "one_writer"]}]}
+        """,
+    )
+
+    report = run_command("check share --needs needs.json").stdout
+    expect rows(report).any(row => row.starts_with("rename ok FAIL "))
+    expect lacking(report) == [:unseen_replacing, :ignored_case]
+    expect report.contains("== K: recommended: exchange\n")
+    expect report.contains("== R: NO METHOD meets its needs here\n")
+    expect report.contains("""
+          Relies on replacing without disturbing readers, which didn't work:
+            1. writer: create a draft
+            2. writer: try to give it the document's permissions
+            3. writer: write the first half
+            4. writer: write the second half
+            5. writer: flush it
+            6. writer: close it
+            7. writer: rename the draft over the document
+            8. reader: reads the document during that step and finds it missing
+      """)
+  })
+}
+
 test "a method that only works while there's no backup yet isn't recommended" with scenarios {
   report = report_with(:ignores_removal(:backup), needs: [:keeps_previous])
   expect report.contains("== keeps_previous: recommended: exchange\n")
