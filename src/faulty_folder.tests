@@ -4,17 +4,22 @@ import json
 import system { At, FileAccess, FileTime, FsError, OpenFile, OpenMode }
 import tasks
 import unix
-import server/scenarios { run_command, write_file }
+import server/scenarios { main_host, run_command, write_file }
 import ./applications { Entry }
+import ./evidence { Evidence, Finding }
 import ./features { Feature }
 import ./main
+import ./method_trials
 import ./names { Role }
 import ./needs { Need }
 import ./samples { Version }
+import ./scratch { Scratch }
 import ./steps { Lock }
-import ./trial { Mode }
+import ./trial { Lab, Mode }
+import ./ways { Way }
 
 pub type Fault =
+  | sound
   | loses_later_writes  // Only a write at the start of a file is kept.
   | ignores_exclusive
   | ignores_emptying
@@ -115,7 +120,7 @@ fn set_number(attribute: Str, value: Int) {
 
 fn FaultyFolder.pause_if_due(self, swap: Swap, at: At) {
   :pauses_in(faulty, first, last) = @fault else return
-  if swap != faulty or not is_document(at) or not is_file(at) { return }
+  if swap != faulty or not is_document(at) or contents(at) is none { return }
   set_number(swap_count, number(swap_count) + 1)
   if first <= number(swap_count) <= last { set_number(paused, 1) }
 }
@@ -388,6 +393,27 @@ pub fn with_fault(fault: Fault, scene: fn()) {
     other_programs: _ => main_in(FaultyFolder { fault, is_writer: true }),
     scene,
   )
+}
+
+fn try_unprobed(ways: [Way]) -> Evidence {
+  var evidence = Evidence { probes: Map.of(Feature.all, feature => (feature, Finding.worked)) }
+  parent = open_share()
+  var lab = Lab("share", Scratch.open(parent, scratch.create(parent)))
+  method_trials.try_all(edit lab, edit evidence, ways)
+  evidence
+}
+
+// Tries just these ways, as if every probe had passed, which is much quicker than a whole run.
+// It also returns how many swaps a `pauses_in` folder has counted.
+pub fn trials_with(fault: Fault, ways: [Way]) -> (Evidence, Int) {
+  var outcome = (Evidence {}, 0)
+  with_fault(fault, () => {
+    outcome = main_host().run_function(() => with Disk = FaultyFolder { fault, is_writer: false } {
+      (try_unprobed(ways) catch e { panic("the trials ended early: {e}") }, number(swap_count))
+    })
+  })
+
+  outcome
 }
 
 // Checks a folder that has this fault, with one application for each need, and returns the report.

@@ -2,10 +2,12 @@
 import json
 import system { FsError }
 import server/scenarios { read_file_bytes, run_command, write_file }
-import ./faulty_folder { Fault, lacking, report_with, rows, with_fault }
+import ./faulty_folder { Fault, Swap, lacking, report_with, rows, trials_with, with_fault }
+import ./features { Feature }
 import ./methods { Method }
-import ./names { Owner, Run }
+import ./names { Owner, Role, Run }
 import ./samples { Version }
+import ./steps { Step }
 import ./writer { Actor, Order }
 
 // Worked out by hand. The columns are saves, readers, kill, resave, writers, backup, mode, link and
@@ -112,6 +114,49 @@ test "a gap in replacing that the probe missed counts for every method" with sce
             8. reader: reads the document during that step and finds it missing
       """)
   })
+}
+
+fn broken(evidence: Evidence) -> List<Feature> {
+  Feature.all.filter(feature => not evidence.shows(feature))
+}
+
+const write_draft: List<Step> = [:create(:draft), :write(:first), :write(:second), :close]
+
+// These only ever swap one whole version for another, and the last does so in its recovery too.
+const swapping_ways: List<(Swap, Way)> = [
+  (:rename, Way { steps: write_draft + [:rename(:draft, :document)] }),
+  (:exchange, Way { steps: write_draft + [:exchange(:draft, :document)] }),
+  (:exchange, Way { steps: write_draft + [:exchange(:document, :draft)] }),
+  (
+    :rename,
+    Way {
+      steps: write_draft + [:link(:document, :undo), :replace(:draft, :document), :remove(:undo)],
+      recovery: [:replace(:undo, :document), :remove(:undo)],
+    },
+  ),
+]
+
+test "one gap in any swap of any trial counts against that feature" (pick: u16) with scenarios {
+  (swap, way) = each(swapping_ways)
+  (untroubled, swap_count) = trials_with(:pauses_in(swap, 0, 0), [way])
+  expect broken(untroubled) == []
+
+  gap_at = 1 + Int(pick) % swap_count
+  (evidence, _) = trials_with(:pauses_in(swap, gap_at, gap_at), [way])
+  feature: Feature = if swap is :rename { :unseen_replacing } else { :exchanging }
+  expect broken(evidence) == [feature]
+  expect evidence.probes[feature] is :failed(sequence)
+    and sequence.last() == "reader: reads the document during that step and finds it missing"
+}
+
+test "whatever a way swaps, and in whatever state, a sound folder isn't blamed" with scenarios {
+  drafts: List<List<Step>> = [[], [:create(:draft)], [:create(:draft), :write(:first)], write_draft]
+  documents: List<List<Step>> = [[], [:remove(:document)], [:open(:document), :truncate, :close]]
+  (from, to) = each((Role.draft, Role.document), (Role.document, Role.draft))
+  swaps: List<Step> = [:rename(from, to), :replace(from, to), :exchange(from, to)]
+  (draft, document) = (each(drafts), each(documents))
+  ways = swaps.map(step => Way { steps: draft + document + [step] })
+  expect broken(trials_with(:sound, ways).0) == []
 }
 
 test "a method that only works while there's no backup yet isn't recommended" with scenarios {
