@@ -1,9 +1,7 @@
 # Notes
 
 ## Open questions about the spec
-- **What should `--brief` say of an application that has to survive a power cut?** By the ticket's words it could get `yes`, since the report names a candidate, or lists no need as unmet. That would break rules 3 and 11. So where the report says "NOT CONFIRMED", the line says `no` and `not confirmed`.
-- **May a recovery finish a save's work?** The ticket runs it before the document is read, but only says what follows if it fails or undoes the save. Here the save still has to meet each need by itself too. So one that leaves the new version in the undo copy, for the recovery to move into place, fails `saving` as it did before.
-- **Should `check` ignore a recovery that undoes one of its own methods' saves?** The ticket says that its report doesn't change, and it doesn't, unless a folder passes the probes and then leaves a method's undo copy behind. There the method now fails `saving`, since it would lose every save (rules 2 and 8).
+- **Should a step that's refused in a trial count against its feature for the whole run?** The ticket only says so of a reader that's disturbed by a rename or an exchange. A refusal can be the way's own doing, as when it renames an open file on a share, and then mustn't count against others (rule 13). So any other failure in a trial, such as one refused flush, only counts against the way that met it.
 
 ## Rules that must always hold
 1. A method is recommended only if every feature it relies on was observed to work.
@@ -17,6 +15,8 @@
 9. Whatever the steps, only the tester's own files are touched, and cleanup removes them all.
 10. With `--brief`, there's exactly one line of three fields for each application, whatever its name.
 11. A brief line says nothing that the full report wouldn't.
+12. Nothing is recommended, or said to fit, if a feature that it relies on was seen to fail anywhere in the run.
+13. A way's own mistakes never change another application's answer.
 
 ## Other rules
 - An application states its needs in a JSON file, from a fixed list.
@@ -29,6 +29,7 @@
 - Of the methods that suit an application, the first in the report's table is recommended. Those that flush come first, and among them those with no lock.
 - A method that relies on a feature which didn't work isn't tried. Its failing sequence is the probe's.
 - Unless replacing was seen not to disturb readers, no method that renames over the document is trusted with a kill or a power cut, and no method at all with `whole_for_readers`.
+- In every trial, a reader watches each rename or exchange that puts one whole version in the place of another as the document. If it's ever disturbed, "replacing without disturbing readers" or "exchanging two names" is `NO` for the whole run, with the sequence seen. If either file wasn't whole beforehand, only that way is at fault.
 - A probe has to see a call's effect, and not just its success. Flushes are the exception, and are only reported as accepted.
 - Writes 20 ms apart have to get a new time in each of three tries, and the times mustn't all be whole ticks of a clock that's coarser than that.
 - A recovery flushes the folder before it touches the document, since the killed writer may not have flushed the undo copy's name.
@@ -46,6 +47,7 @@
 - Only the first mistake in the stated ways is reported. If a list ends with a file open or a lock held, the step at fault is the one that opened or took it.
 - A save takes at most one lock in all, even if it has given the first up.
 - A recovery also runs after each finished save that leaves an undo copy, before the next save. If it then fails or undoes the save, `saving` is unmet. If it only spoils the backup, the permissions, a link or a save that follows a kill, just that need is.
+- A save has to meet each need by itself, before any recovery. One that leaves the new version for the recovery to move into place fails `saving`. So does one of `check`'s own methods, in a folder where its recovery would undo it.
 - A recovery's lock is taken and given up for it, so it may do neither. An empty recovery is the same as none, but still needs steps.
 - A rename is a replacement if it says "over", or if its new name may be taken, even if only in a later save, after a kill or in the recovery. The undo copy's name is free at the start of a save if the recovery leaves it so. A replacement relies on replacing, and onto the document it needs replacing not to disturb readers before it's trusted with a kill or a power cut. Sequences keep the stated wording.
 - Each save and each recovery has a draft of its own, so a recovery can't reach a save's, whether that was killed or finished.

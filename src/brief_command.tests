@@ -109,6 +109,17 @@ test "a recovery may tidy up after a finished save, but not roll it back" with s
   )
 }
 
+test "a way that renames half a version into place costs no one else their yes" with scenarios {
+  entries = """
+    \{"name": "Hasty", "needs": ["whole_for_readers"],
+     "steps": ["create a draft", "write the first half", "rename the draft over the document",
+       "write the second half", "close it"]},
+    \{"name": "Letters", "needs": ["whole_for_readers", "survives_kill"], "method": "rename"}
+    """
+
+  expect_lines(judge, entries, 1, "Hasty\tno\twhole_for_readers\nLetters\tyes\t-\n")
+}
+
 test "an application that has to survive a power cut never gets a yes" with scenarios {
   entries = """
     \{"name": "Payroll", "needs": ["survives_power_cut"], "method": "rename"},

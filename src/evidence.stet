@@ -30,6 +30,17 @@ pub data Evidence {
 
 pub fn Evidence.shows(self, feature: Feature) -> Bool { @probes.get(feature) is some(:worked) }
 
+// Records that a feature was seen to fail, whatever its probe found. The shortest sequence is kept.
+pub fn Evidence.rule_out(edit self, feature: Feature, take sequence: Sequence) {
+  claim not @shows(feature)
+  claim every other: Feature {
+    if other != feature { @probes.get(other) == (old @probes).get(other) }
+  }
+
+  if @probes.get(feature) is some(:failed(known)) and known.size <= sequence.size { return }
+  @probes[feature] = :failed(sequence)
+}
+
 pub fn Evidence.checks_of(self, way: Way) -> [Check] { @checks.get(way) else [] }
 
 pub fn Evidence.has_failure(self, way: Way, need: Need) -> Bool {

@@ -3,7 +3,7 @@ import io
 import json
 import server/scenarios { CommandResult, main_host, read_file, run_command, write_file }
 import ./applications { Entry }
-import ./faulty_folder { Fault, with_fault }
+import ./faulty_folder { Fault, trials_with, with_fault }
 import ./main
 import ./methods { Method }
 import ./needs { Need }
@@ -456,6 +456,20 @@ test "a rename to the document isn't trusted with a kill where replacing has a g
   )
 
   expect found[0].count("Relies on") == 1
+}
+
+test "a gap in a stated way's trial counts against a method that had passed" with scenarios {
+  // The probe makes 40 exchanges, and the method's trials make the rest that come before the way's.
+  gap_at = 40 + trials_with(:pauses_in(:exchange, 0, 0), [Method.exchange.way()]).1 + 1
+  found = judged_with(:pauses_in(:exchange, gap_at, gap_at), [
+    written_out(:exchange, []),
+    stating([], "{write_draft}, exchange the document with the draft"),
+    written_out(:rename, [:whole_for_readers]),
+  ])
+
+  expect found[0] == found[1] and found[2].starts_with("== App: fits\n")
+  expect found[0].contains("    Relies on exchanging two names, which didn't work:\n")
+  expect found[0].contains("      7. second writer: exchange the document with the draft\n")
 }
 
 test "where replacing is refused, only renames onto free names save" with scenarios {

@@ -1,6 +1,7 @@
 // Puts ways of saving through their trials, and records a check for each need at each step.
 import file_details
 import ./evidence { Check, Evidence, Finding }
+import ./features { Feature }
 import ./needs { Need }
 import ./reader { Sighting }
 import ./trial { Lab, Mishap, Trial, mishap_in }
@@ -180,11 +181,14 @@ fn try_way(edit lab: Lab, way: Way, evidence: Evidence) -> List<Check> {
   results.checks
 }
 
-// Tries each way once, if the probes have shown its features to work. The rest are rejected anyway.
+// Tries each way once, if its features work so far. The rest are rejected anyway. A feature that
+// fails in one way's trials counts against every way, tried or not.
 pub fn try_all(edit lab: Lab, edit evidence: Evidence, ways: [Way]) {
   for way in ways {
     if not evidence.checks.has(way) and way.features().all(feature => evidence.shows(feature)) {
+      lab.trusted = Feature.all.filter(feature => evidence.shows(feature))
       evidence.checks[way] = try_way(edit lab, way, evidence)
+      for lapse in lab.lapses { evidence.rule_out(lapse.feature, lapse.sequence) }
     }
   }
 }

@@ -3,7 +3,6 @@ import json
 import system { FsError }
 import server/scenarios { read_file_bytes, run_command, write_file }
 import ./faulty_folder { Fault, Swap, lacking, report_with, rows, trials_with, with_fault }
-import ./features { Feature }
 import ./methods { Method }
 import ./names { Owner, Role, Run }
 import ./samples { Version }

@@ -15,9 +15,6 @@ pub fn Sighting.title(self) -> Text {
   }
 }
 
-// True for what a reader may see while the first writer is saving.
-pub fn Sighting.is_old_or_new(self) -> Bool { self is :whole(:original | :first) }
-
 fn classify(bytes: [u8]) -> Sighting {
   version =
     Version.all.first_where(each_one => each_one.bytes() == bytes) else return :damaged(bytes.size)
@@ -46,14 +43,14 @@ pub fn look(at: system.At) -> Sighting {
 // looks. That lets the writer run on a machine with one processor.
 const looks_between_rests = 32
 
-// Keeps looking until it's canceled, and returns the first thing that a reader shouldn't see.
-pub fn watch(at: system.At) -> Sighting? {
+// Keeps looking until it's canceled, and returns the first thing it saw that isn't allowed.
+pub fn watch(at: system.At, allowed: [Sighting]) -> Sighting? {
   var worst: Sighting? = none
   loop {
     for _ in 0..looks_between_rests {
       if tasks.sleep(0s) is not :woke { return worst }
       sighting = look(at)
-      if worst is none and not sighting.is_old_or_new() { worst = sighting }
+      if worst is none and not allowed.has(sighting) { worst = sighting }
     }
 
     _ = tasks.sleep(10us)

@@ -54,6 +54,16 @@ pub fn Step.new_name(self) -> Role? {
   if self is :create(to) | :rename(_, to) | :replace(_, to) | :link(_, to) { to } else { none }
 }
 
+// If this step puts another file in the document's place, returns that file, and the feature that
+// keeps readers from noticing.
+pub fn Step.swaps_in(self) -> (Role, Feature)? {
+  match self {
+    :rename(from, :document) | :replace(from, :document) => (from, Feature.unseen_replacing)
+    :exchange(other, :document) | :exchange(:document, other) => (other, Feature.exchanging)
+    else => none
+  }
+}
+
 pub fn Step.title(self) -> Text {
   match self {
     :create(:draft) => "create a draft"

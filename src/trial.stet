@@ -6,6 +6,7 @@ import system
 import tasks
 import ./child { Child }
 import ./evidence { Sequence }
+import ./features { Feature }
 import ./names { Role }
 import ./reader { Sighting }
 import ./samples { Version }
@@ -27,8 +28,20 @@ Disturbed is Shown {
 
 pub type Mode = Int where 0 <= it <= 0o777
 
-// Where trials take place. `parent` is the folder under test, which child writers open again.
-pub type Lab { parent: Path, scratch: Scratch, trial_count: Int = 0 }
+// What a reader may see while the first writer is saving.
+const old_or_new: List<Sighting> = [:whole(:original), :whole(:first)]
+
+// A feature that passed its probe, and then failed in a trial.
+pub data Lapse { feature: Feature, sequence: Sequence }
+
+// Where trials take place.
+pub type Lab {
+  parent: Path,  // The folder under test, which child writers open again.
+  scratch: Scratch,
+  trial_count: Int = 0,
+  pub trusted: List<Feature> = [],  // Trials look out for lapses of these.
+  pub readonly lapses: List<Lapse> = [],
+}
 
 pub fn Lab.new(parent: Path, take scratch: Scratch) -> Lab { Lab { parent, scratch } }
 
@@ -37,6 +50,7 @@ pub type Trial {
   number: Int,
   writers: Map<Actor, Child> = Map(),
   events: Sequence = [],
+  lapses: List<Lapse> = [],
 }
 
 pub fn mishap_in<E>(script: fn() fails E | Mishap) -> Mishap? {
@@ -54,6 +68,8 @@ pub fn Lab.attempt<E>(edit self, script: fn(edit Trial) fails E | Mishap) -> Mis
   failure = mishap_in(() => script(edit trial))
   for actor in Actor.all { trial.end_writer(actor) }
   if not trial.folder().exists(trial.name(:witness)) { fail Disturbed {} }
+  lapses = take trial.lapses
+  @lapses += lapses
   _ = @scratch.sweep()
   failure
 }
@@ -120,36 +136,70 @@ pub fn Trial.ask(edit self, actor: Actor, step: Step) -> Answer {
 
 pub fn describe(actor: Actor, step: Step) -> Text { "{actor.title}: {step.title()}" }
 
-// Has a writer carry out steps, all of which have to succeed.
-pub fn Trial.run(edit self, actor: Actor, steps: [Step]) {
-  for step in steps {
-    match @ask(actor, step) {
-      :done => @note(describe(actor, step))
-      :held(why) | :failed(why) => fail @ending_in("{describe(actor, step)}: fails, {why}")
-    }
+fn Trial.take_step(edit self, actor: Actor, step: Step) {
+  match @ask(actor, step) {
+    :done => @note(describe(actor, step))
+    :held(why) | :failed(why) => fail @ending_in("{describe(actor, step)}: fails, {why}")
   }
 }
 
-// Has the first writer carry out a step while the reader keeps reading the document, and reads it
-// once more afterward. Returns the sequence, if the reader saw anything but a whole version.
-pub fn Trial.run_watched(edit self, step: Step) -> Mishap? {
+// A step that puts one whole version in the place of another. If the reader finds anything but
+// those two, that's the folder's doing, whatever steps came before.
+data Swap { feature: Feature, versions: List<Sighting> }
+
+// Returns the swap that this step would be now, if its feature is still trusted.
+fn Trial.swap_by(self, actor: Actor, step: Step) -> Swap? {
+  (source, feature) = try step.swaps_in()
+  if not @lab.trusted.has(feature) { return none }
+  versions = [Role.document, actor.file(source)].map(role => reader.look(@place(role)))
+  if versions.all(seen => seen is :whole(_)) { Swap { feature, versions } } else { none }
+}
+
+// Has a writer carry out a step while the reader keeps reading the document, and reads it once more
+// afterward. Returns the sequence, if the reader saw anything but a whole version.
+fn Trial.watch_step(edit self, actor: Actor, step: Step, swap: Swap?) -> Mishap? {
   document = @place(:document)
+  allowed = swap?.versions else old_or_new
   var during: Sighting? = none
-  tasks.cancel_when_with(
-    edit during,
-    () => @run(:first, [step]),
-    seen => { seen = reader.watch(document) },
-  ) catch Mishap(mishap) {
-    // Some shares refuse to replace a file that's open, so the reader may be the cause.
-    fail @ending_in("{mishap.sequence.last() else ""}, while a reader watches")
+  refusal = mishap_in(
+    () => tasks.cancel_when_with(
+      edit during,
+      () => @take_step(actor, step),
+      seen => { seen = reader.watch(document, allowed) },
+    )
+  )
+
+  // Some shares refuse to replace a file that's open, so the reader may be the cause.
+  if refusal is some(found) {
+    @note("{found.sequence.last() else ""}, while a reader watches")
   }
 
   after = reader.look(document)
-  if not after.is_old_or_new() {
-    return @ending_in("reader: reads the document and {after.title()}")
+  mishap = if allowed.has(after) {
+    during.map(seen => @ending_in("reader: reads the document during that step and {seen.title()}"))
+  } else {
+    @ending_in("reader: reads the document and {after.title()}")
   }
 
-  during.map(seen => @ending_in("reader: reads the document during that step and {seen.title()}"))
+  if swap is some(failed) and mishap is some(found) {
+    @lapses.push(Lapse { feature: failed.feature, sequence: found.sequence })
+  }
+
+  if refusal is not none { fail Mishap { sequence: @events } }
+  mishap
+}
+
+// Has a writer carry out steps, all of which have to succeed. The reader watches each swap.
+pub fn Trial.run(edit self, actor: Actor, steps: [Step]) {
+  for step in steps {
+    swap = @swap_by(actor, step)
+    if swap is none { @take_step(actor, step) } else { _ = @watch_step(actor, step, swap) }
+  }
+}
+
+// Has the first writer carry out a step, which the reader watches whatever it is.
+pub fn Trial.run_watched(edit self, step: Step) -> Mishap? {
+  @watch_step(:first, step, @swap_by(:first, step))
 }
 
 fn Trial.end_writer(edit self, actor: Actor) {

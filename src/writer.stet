@@ -19,6 +19,11 @@ pub table Actor | title: Str      | version: Version | draft: Role {
   second        | "second writer" | :second          | :second_draft
 }
 
+// Returns the file that this writer's steps mean by a role.
+pub fn Actor.file(self, role: Role) -> Role {
+  if role is :draft { @draft } else { role }
+}
+
 pub data Order is Json { trial: Int, actor: Actor, step: Step }
 
 // `held` means that someone else has the lock or the name. Both say what the system answered.
@@ -37,7 +42,7 @@ fn half_of(bytes: [u8], half: Half) -> (Size, [u8]) {
 }
 
 fn Writer.name(self, order: Order, role: Role) -> Text {
-  @scratch.run.file_name(order.trial, if role is :draft { order.actor.draft } else { role })
+  @scratch.run.file_name(order.trial, order.actor.file(role))
 }
 
 fn Writer.open(self, name: Str, mode: system.OpenMode) -> OpenFile {
