@@ -82,15 +82,19 @@ test "judge exits with 0 if every line says yes, wherever --brief stands" with s
   expect_lines("judge --brief share --needs needs.json", entries, 0, lines)
 }
 
-test "a recovery may tidy up after a finished save, but not roll it back" with scenarios {
-  copy_document = `"copy in the first half of the document", `
-    + `"copy in the second half of the document", "close it"`
-  save = "\"create a draft\", {copy_document}, \"rename the draft to the undo copy\", {overwrite}"
-  roll_back = """
-    "open the document", "empty it", "copy in the first half of the undo copy",
-    "copy in the second half of the undo copy", "close it", "remove the undo copy"
-    """
+const copy_document = `"copy in the first half of the document", `
+  + `"copy in the second half of the document", "close it"`
 
+// This is all of a save but its last step, which has to deal with the undo copy.
+const save =
+  "\"create a draft\", {copy_document}, \"rename the draft to the undo copy\", {overwrite}"
+
+const copy_back = `"copy in the first half of the undo copy", `
+  + `"copy in the second half of the undo copy", "close it", "remove the undo copy"`
+
+const roll_back = "\"open the document\", \"empty it\", {copy_back}"
+
+test "a recovery may tidy up after a finished save, but not roll it back" with scenarios {
   entries = """
     \{"name": "Rolls back", "needs": ["keeps_hard_links"],
      "steps": [{save}], "recovery": [{roll_back}]},
@@ -107,6 +111,27 @@ test "a recovery may tidy up after a finished save, but not roll it back" with s
     1,
     "Rolls back\tno\tsaving\nFinishes\tyes\t-\nTidies later\tyes\t-\n",
   )
+}
+
+test "a recovery has to cope with a shorter version, and with an earlier save" with scenarios {
+  ledger = """
+    "create a draft", "write the first half", "write the second half", "close it",
+    "rename the draft to the undo copy", {overwrite}, "remove the undo copy"
+    """
+
+  entries = """
+    \{"name": "Ledger", "needs": ["survives_kill"],
+     "steps": [{ledger}], "recovery": ["open the document", {copy_back}]},
+    \{"name": "Ledger, mended", "needs": ["survives_kill", "saves_after_kill"],
+     "steps": [{ledger}], "recovery": [{roll_back}]},
+    \{"name": "Saved before", "needs": ["survives_kill", "saves_after_kill", "keeps_previous"],
+     "steps": [{save}, "rename the undo copy over the backup"],
+     "recovery": ["hard-link the undo copy as the backup", {roll_back}]}
+    """
+
+  lines = "Ledger\tno\tsurvives_kill\nLedger, mended\tyes\t-\n"
+    + "Saved before\tno\tsurvives_kill,saves_after_kill\n"
+  expect_lines(judge, entries, 1, lines)
 }
 
 test "a way that renames half a version into place costs no one else their yes" with scenarios {
