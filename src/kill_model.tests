@@ -1,0 +1,157 @@
+// What the trials say of a way has to agree with a plain model of a folder, which kills it after
+// each step, with versions of all lengths. The model shares nothing with the trials but the steps.
+import server/scenarios
+import ./faulty_folder { trials_with }
+import ./names { Role }
+import ./steps { Half, Step }
+import ./ways { Way }
+
+data File { bytes: List<u8> }
+
+// A name leads to a position in `files`, and so does `open`.
+data Model { files: List<File>, names: Map<Role, Size>, open: Size = 0 }
+
+// A step that can't be carried out.
+data Refused {}
+
+fn Model.new(contents: Str) -> Model {
+  Model { files: [File { bytes: contents.bytes }], names: Map.of_pairs([(Role.document, 0)]) }
+}
+
+fn Model.find(self, role: Role) -> Size { @names.get(role) else fail Refused {} }
+
+fn Model.give_free_name(edit self, role: Role, file: Size) {
+  if @names.has(role) { fail Refused {} }
+  @names[role] = file
+}
+
+fn Model.write(edit self, take bytes: List<u8>, half: Half) {
+  middle = bytes.size / 2
+  (start, end) = if half is :first { (0, middle) } else { (middle, bytes.size) }
+  edit file = @files[@open]
+  file.bytes.grow_to(max(end, file.bytes.size), 0)
+  for at in start..end { file.bytes[at] = bytes[at] }
+}
+
+fn Model.carry_out(edit self, step: Step, version: Str) {
+  match step {
+    :create(role) => {
+      @open = @files.size
+      @files.push(File { bytes: [] })
+      @give_free_name(role, @open)
+    }
+    :open(role) => @open = @find(role)
+    :truncate => @files[@open].bytes.clear()
+    :write(half) => @write(version.bytes, half)
+    :write_copy(role, half) => @write(@files[@find(role)].bytes, half)
+    // Renaming a file over another of its own names leaves both.
+    :rename(from, to) | :replace(from, to) => if @names.get(to) != @find(from) {
+      @names[to] = @find(from)
+      @names.swap_remove(from)
+    }
+    :link(from, to) => @give_free_name(to, @find(from))
+    :remove(role) => @names.swap_remove(role)
+    :adopt_permissions | :close => {}
+    else => panic("no way here takes that step")
+  }
+}
+
+// Carries out steps with a new draft, and returns true if they finish.
+fn Model.run(edit self, steps: [Step], version: Str) -> Bool {
+  @names.swap_remove(:draft)
+  for step in steps {
+    @carry_out(step, version) catch _ { return false }
+  }
+
+  true
+}
+
+fn Model.recover(edit self, way: Way) -> Bool { not @names.has(:undo) or @run(way.recovery, "") }
+
+fn Model.holds(self, version: Str) -> Bool {
+  @names.get(:document) is some(file) and @files[file].bytes == version.bytes
+}
+
+fn Model.save(edit self, way: Way, version: Str) -> Bool {
+  @run(way.steps, version) and @holds(version) and @recover(way) and @holds(version)
+}
+
+// A save that was killed, and the model just after that.
+data Kill { model: Model, whole_versions: List<Text> }
+
+const versions: List<Text> = ["aaaa", "bbbbbbbb", "cccccccccccc"]
+
+// Kills a first save and a second after each step, with the versions in every order.
+fn all_kills(way: Way) -> List<Kill> {
+  var kills = List<Kill>()
+  for original in versions {
+    for previous in versions {
+      var before = Model(original)
+      if previous != original { expect before.save(way, previous) }
+      for saved in versions.filter(version => version != previous) {
+        for steps_done in 1..=way.steps.size {
+          var model = copy before
+          expect model.run(way.steps[..steps_done], saved)
+          is_finished = steps_done == way.steps.size
+          kills.push(Kill {
+            model,
+            whole_versions: if is_finished { [saved] } else { [previous, saved] },
+          })
+        }
+      }
+    }
+  }
+
+  kills
+}
+
+fn survives(way: Way, kill: Kill) -> Bool {
+  var model = copy kill.model
+  model.recover(way) and kill.whole_versions.any(version => model.holds(version))
+}
+
+fn saves_after(way: Way, kill: Kill) -> Bool {
+  ["dd", "eeeeeeeeeeeeeeee"].all(version => {
+    var model = copy kill.model
+    model.recover(way) and model.save(way, version)
+  })
+}
+
+const fill: List<Step> = [:write(:first), :write(:second), :close]
+const overwrite: List<Step> = [:open(:document), :truncate] + fill
+
+fn copy_in(role: Role) -> List<Step> {
+  [:write_copy(role, :first), :write_copy(role, :second), :close]
+}
+
+// A save that goes through an undo copy, which has the new version or the old.
+fn some_save() -> List<Step> {
+  drafts: List<List<Step>> = [fill, [:adopt_permissions] + copy_in(:document)]
+  [:create(:draft)]
+    + each(drafts)
+    + [:rename(:draft, :undo)]
+    + overwrite
+    + [each(Step.remove(:undo), :replace(:undo, :backup))]
+}
+
+// A recovery, which may only get going while there's no backup yet, or once there is one.
+fn some_recovery() -> List<Step> {
+  openings: List<List<Step>> = [[], [:link(:undo, :backup)], [:open(:backup), :close]]
+  restorings: List<List<Step>> = [
+    [:open(:document)] + copy_in(:undo),
+    [:open(:document), :truncate] + copy_in(:undo),
+    [:replace(:undo, :document)],
+    [:create(:draft)] + copy_in(:undo) + [:replace(:draft, :document)],
+  ]
+
+  each(openings) + each(restorings) + [:remove(:undo)]
+}
+
+test "a way is said to come through a kill just if it does so in the model" with scenarios {
+  way = Way { steps: some_save(), recovery: some_recovery() }
+  (evidence, _) = trials_with(:sound, [way])
+  kills = all_kills(way)
+  expect evidence.passed(way, :saving)
+  expect evidence.passed(way, :survives_kill) == kills.all(kill => survives(way, kill))
+  expect evidence.passed(way, :saves_after_kill) == kills.all(kill => saves_after(way, kill))
+}
