@@ -12,6 +12,8 @@ import ./main
 import ./method_trials
 import ./names { Role }
 import ./needs { Need }
+import ./probes
+import ./report as reports { render }
 import ./samples { Version }
 import ./scratch { Scratch }
 import ./steps { Lock }
@@ -395,10 +397,14 @@ pub fn with_fault(fault: Fault, scene: fn()) {
   )
 }
 
+fn new_lab() -> Lab {
+  parent = open_share()
+  Lab("share", Scratch.occupy(parent, scratch.create(parent)))
+}
+
 fn try_unprobed(ways: [Way]) -> Evidence {
   var evidence = Evidence { probes: Map.of(Feature.all, feature => (feature, Finding.worked)) }
-  parent = open_share()
-  var lab = Lab("share", Scratch.open(parent, scratch.create(parent)))
+  var lab = new_lab()
   method_trials.try_all(edit lab, edit evidence, ways)
   evidence
 }
@@ -416,13 +422,39 @@ pub fn trials_with(fault: Fault, ways: [Way]) -> (Evidence, Int) {
   outcome
 }
 
+// Returns the report of a check that ends after its probes.
+pub fn probed_with(fault: Fault, start_after: Duration = 0s) -> Text {
+  var text = ""
+  with_fault(fault, () => {
+    _ = tasks.sleep(start_after)
+    text = main_host().run_function(() => probe_in(FaultyFolder { fault, is_writer: false }))
+  })
+
+  text
+}
+
+fn probe_in(folder: FaultyFolder) -> Text {
+  with Disk = folder { probe_with_names_in(folder) }
+}
+
+fn probe_with_names_in(folder: FaultyFolder) -> Text {
+  with FileInfo = folder, FileControl = folder, Fs = folder {
+    probe() catch e { panic("the probes ended early: {e}") }
+  }
+}
+
+fn probe() -> Text {
+  var evidence = Evidence {}, lab = new_lab()
+  probes.probe_all(edit lab, edit evidence)
+  render(evidence, [])
+}
+
 // Checks a folder that has this fault, with one application for each need, and returns the report.
-pub fn report_with(fault: Fault, start_after: Duration = 0s, needs: [Need] = []) -> Text {
+pub fn report_with(fault: Fault, needs: [Need] = []) -> Text {
   applications = needs.map(need => Entry { name: "{need.name}", needs: [need] })
   var report = ""
   with_fault(fault, () => {
     write_file("needs.json", "\{\"applications\":{json.encode(applications)}}")
-    _ = tasks.sleep(start_after)
     result = run_command("check share --needs needs.json")
     is_unmet = result.stdout.count(": recommended: ") < needs.size
     expect result.exit_code == (if is_unmet { 1 } else { 0 }) and result.stderr == ""

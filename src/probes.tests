@@ -1,6 +1,6 @@
 // Each thing that a probe looks for has a fault here which only that look would notice.
 import server/scenarios
-import ./faulty_folder { Fault, LockFault, lacking, report_with, rows }
+import ./faulty_folder { Fault, LockFault, lacking, probed_with, report_with, rows }
 
 // These are worked out by hand. None of the folders ignores case, so that's left out.
 const broken_by: List<(Fault, List<Feature>)> = [
@@ -48,7 +48,7 @@ test "a folder that can't rewrite a file lacks nothing else for that" with scena
 
 test "a lock has to keep others out, and end with its release or its holder" with scenarios {
   (lock, feature) = each((Lock.flock, Feature.whole_file_locks), (Lock.range, Feature.range_locks))
-  expect lacking(report_with(:locks(lock, each(LockFault.all)))) == [feature, :ignored_case]
+  expect lacking(probed_with(:locks(lock, each(LockFault.all)))) == [feature, :ignored_case]
 }
 
 test "a lock works if it turns away just the second writer, and not by breaking" with scenarios {
@@ -60,7 +60,7 @@ test "a lock works if it turns away just the second writer, and not by breaking"
   )
 
   broken: List<Feature> = if works { [] } else { [:whole_file_locks, :range_locks] }
-  expect lacking(report_with(fault)) == broken + [:ignored_case]
+  expect lacking(probed_with(fault)) == broken + [:ignored_case]
 }
 
 const broken_by_rounding: List<(Int, Text, List<Feature>)> = [
@@ -76,23 +76,23 @@ const broken_by_rounding: List<(Int, Text, List<Feature>)> = [
 
 test "the precision of times is measured, and only a millisecond is fine enough" with scenarios {
   (nanos, finest, broken) = each(broken_by_rounding)
-  report = report_with(:rounds_times(nanos))
+  report = probed_with(:rounds_times(nanos))
   expect lacking(report) == broken + [:ignored_case]
   expect rows(report).has("finest time that was kept {finest}")
 }
 
 test "a clock that ticks every 100 ms can't pass by ticking between two writes" with scenarios {
-  report = report_with(:rounds_times(100_000_000), start_after: 20ms * each(0..5))
+  report = probed_with(:rounds_times(100_000_000), start_after: 20ms * each(0..5))
   expect lacking(report) == [:fine_times, :write_times, :ignored_case]
 }
 
 test "a clock that ticks every 25 ms doesn't give writes 20 ms apart new times" with scenarios {
-  report = report_with(:rounds_times(25_000_000), start_after: 5ms * each(0..5))
+  report = probed_with(:rounds_times(25_000_000), start_after: 5ms * each(0..5))
   expect lacking(report) == [:fine_times, :write_times, :ignored_case]
 }
 
 test "however slow a folder is, just a tick of 20 ms or less shows each change" with scenarios {
   tick_ms = each(1, 10, 16, 20, 21, 30, 50, 100)
-  report = report_with(:slow_and_rounds_times(tick_ms * 1_000_000))
+  report = probed_with(:slow_and_rounds_times(tick_ms * 1_000_000))
   expect lacking(report).has(:write_times) == (tick_ms > 20)
 }
