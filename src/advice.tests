@@ -1,4 +1,5 @@
-import ./evidence { Check }
+import ./evidence { Check, every_check }
+import ./histories { History }
 
 // Evidence in which everything worked, so that a test can take one thing away.
 fn flawless() -> Evidence {
@@ -6,10 +7,7 @@ fn flawless() -> Evidence {
   for feature in Feature.all { evidence.probes[feature] = :worked }
   for method in Method.all {
     for need in Need.all {
-      for steps_done in 1..=method.steps().size {
-        evidence.checks.get_or_insert(method.way(), [])
-          .push(Check { need, steps_done, finding: :worked })
-      }
+      evidence.checks.get_or_insert(method.way(), []) += every_check(method.way(), need, :worked)
     }
   }
 
@@ -58,9 +56,11 @@ test "a need is unmet without its feature, however well the methods did" {
 
 test "a step at which no writer was killed isn't a pass" {
   var evidence = flawless()
-  skipped = each(1..=Method.rename.steps().size)
+  (skipped, history) = (each(1..=Method.rename.steps().size), each(History.all))
   evidence.checks.get_or_insert(Method.rename.way(), []).retain(check => {
-    not (check.need is :survives_kill and check.steps_done == skipped)
+    not (check.need is :survives_kill
+      and check.steps_done == skipped
+      and check.killed_in == history)
   })
 
   expect advise(evidence, [:survives_kill]) == :recommended(:link_backup)

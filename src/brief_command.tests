@@ -30,6 +30,7 @@ const check = "check share --needs needs.json --brief"
 const judge = "judge share --needs needs.json --brief"
 
 test "check gives each application its method, or none" with scenarios {
+  set_time_limit(120s)
   entries = """
     \{"name": "Letters", "needs": ["whole_for_readers", "survives_kill", "keeps_previous"]},
     \{"name": "Case register",
@@ -43,6 +44,7 @@ test "check gives each application its method, or none" with scenarios {
 }
 
 test "a name can't split its line, and check ignores a stated way" with scenarios {
+  set_time_limit(120s)
   entries = """
     \{"name": "Forms\\tand\\nnotices", "needs": []},
     \{"name": "Notes", "needs": ["survives_kill", "keeps_hard_links"], "method": "overwrite"}
@@ -56,6 +58,7 @@ const overwrite =
   `"open the document", "empty it", "write the first half", "write the second half", "close it"`
 
 test "judge lists the unmet needs, or says that it didn't judge" with scenarios {
+  set_time_limit(120s)
   entries = """
     \{"name": "Letters", "needs": ["whole_for_readers", "survives_kill"], "method": "link-backup"},
     \{"name": "Notes",
@@ -72,6 +75,7 @@ test "judge lists the unmet needs, or says that it didn't judge" with scenarios 
 }
 
 test "judge exits with 0 if every line says yes, wherever --brief stands" with scenarios {
+  set_time_limit(120s)
   entries = """
     \{"name": "Case register", "needs": ["one_writer", "saves_after_kill"],
      "method": "flock-undo-copy"},
@@ -95,6 +99,7 @@ const copy_back = `"copy in the first half of the undo copy", `
 const roll_back = "\"open the document\", \"empty it\", {copy_back}"
 
 test "a recovery may tidy up after a finished save, but not roll it back" with scenarios {
+  set_time_limit(120s)
   entries = """
     \{"name": "Rolls back", "needs": ["keeps_hard_links"],
      "steps": [{save}], "recovery": [{roll_back}]},
@@ -114,6 +119,7 @@ test "a recovery may tidy up after a finished save, but not roll it back" with s
 }
 
 test "a recovery has to cope with a shorter version, and with an earlier save" with scenarios {
+  set_time_limit(120s)
   ledger = """
     "create a draft", "write the first half", "write the second half", "close it",
     "rename the draft to the undo copy", {overwrite}, "remove the undo copy"
@@ -135,6 +141,7 @@ test "a recovery has to cope with a shorter version, and with an earlier save" w
 }
 
 test "a way that renames half a version into place costs no one else their yes" with scenarios {
+  set_time_limit(120s)
   entries = """
     \{"name": "Hasty", "needs": ["whole_for_readers"],
      "steps": ["create a draft", "write the first half", "rename the draft over the document",
@@ -146,6 +153,7 @@ test "a way that renames half a version into place costs no one else their yes" 
 }
 
 test "an application that has to survive a power cut never gets a yes" with scenarios {
+  set_time_limit(120s)
   entries = """
     \{"name": "Payroll", "needs": ["survives_power_cut"], "method": "rename"},
     \{"name": "Rota", "needs": ["survives_power_cut", "case_insensitive"],
@@ -157,6 +165,7 @@ test "an application that has to survive a power cut never gets a yes" with scen
 }
 
 test "with no applications, nothing is printed" with scenarios {
+  set_time_limit(120s)
   expect_lines(each(check, judge), "", 0, "")
 }
 

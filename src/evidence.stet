@@ -1,5 +1,6 @@
 // What was observed in a folder. Anything that isn't recorded here wasn't observed.
 import ./features { Feature }
+import ./histories { History }
 import ./ways { Way }
 import ./needs { Need }
 
@@ -19,8 +20,9 @@ pub table Precision | nanos: Int    | title: Str {
   fat_tick          | 2_000_000_000 | "2 s"
 }
 
-// What was seen of one need, once a way had carried out this many of its steps.
-pub data Check { need: Need, steps_done: Int, finding: Finding }
+// What was seen of one need, once a way had carried out this many of its steps. If the
+// writer was killed there, `killed_in` says in which save.
+pub data Check { need: Need, steps_done: Int, killed_in: History? = none, finding: Finding }
 
 pub data Evidence {
   probes: Map<Feature, Finding> = Map(),
@@ -47,25 +49,32 @@ pub fn Evidence.has_failure(self, way: Way, need: Need) -> Bool {
   @checks_of(way).any(check => check.need == need and check.finding is :failed(_))
 }
 
-fn Evidence.has_pass(self, way: Way, need: Need, steps_done: Int) -> Bool {
-  @checks_of(way).has(Check { need, steps_done, finding: :worked })
+fn Evidence.has_pass(self, way: Way, need: Need, steps_done: Int, killed_in: History?) -> Bool {
+  @checks_of(way).has(Check { need, steps_done, killed_in, finding: :worked })
 }
 
-// These two are for the claims. They don't read Need's table, so a slip there fails a proof.
+// These are for the claims. They don't read Need's table, so a slip there fails a proof.
 pub spec fn depends_on_method(need: Need) -> Bool {
   need is not :millisecond_times | :times_show_changes | :case_sensitive | :case_insensitive
     | :survives_power_cut
 }
 
-spec fn can_break_midway(need: Need) -> Bool {
-  need is :whole_for_readers | :survives_kill | :saves_after_kill | :one_writer
+spec fn has_to_be_checked(way: Way, need: Need, steps_done: Int, killed_in: History?) -> Bool {
+  match need {
+    :survives_kill | :saves_after_kill => killed_in is not none
+    :whole_for_readers | :one_writer => killed_in is none
+    else => killed_in is none and steps_done == way.steps.size
+  }
 }
 
 pub spec fn Evidence.was_always_met(self, way: Way, need: Need) -> Bool {
-  last = way.steps.size
-  (every steps_done in 1..last + 1 {
-    if can_break_midway(need) or steps_done == last {
-      any check in @checks_of(way) { check.need == need and check.steps_done == steps_done }
+  (every steps_done in 1..way.steps.size + 1 {
+    every killed_in: History? {
+      if has_to_be_checked(way, need, steps_done, killed_in) {
+        any check in @checks_of(way) {
+          check.need == need and check.steps_done == steps_done and check.killed_in == killed_in
+        }
+      }
     }
   })
     and (every check in @checks_of(way) {
@@ -79,9 +88,14 @@ pub fn Evidence.passed(self, way: Way, need: Need) -> Bool {
   claim result == @was_always_met(way, need)
 
   last = way.steps.size
-  first = if need.checked is :at_each_step { 1 } else { last }
-  for steps_done in first..last + 1 {
-    if not @has_pass(way, need, steps_done) { return false }
+  for steps_done in 1..last + 1 {
+    is_due =
+      need.checked is :at_each_step or (need.checked is not :after_kills and steps_done == last)
+    if is_due and not @has_pass(way, need, steps_done, none) { return false }
+    if need.checked is :after_kills
+        and not History.all.all(history => @has_pass(way, need, steps_done, history)) {
+      return false
+    }
   }
 
   not @has_failure(way, need)

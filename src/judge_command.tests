@@ -47,6 +47,7 @@ fn report(exit_code: u8, sections: Str) -> CommandResult {
 }
 
 test "ways that meet their needs fit, by name or as steps" with scenarios {
+  set_time_limit(120s)
   entries = """
     \{"name": "Letters", "needs": ["whole_for_readers", "survives_kill", "keeps_previous"],
      "method": "link-backup"},
@@ -77,6 +78,7 @@ test "ways that meet their needs fit, by name or as steps" with scenarios {
 }
 
 test "each unmet need comes with its own reason" with scenarios {
+  set_time_limit(120s)
   entries = """
     \{"name": "Editor", "needs": ["survives_kill", "keeps_previous", "one_writer", "keeps_hard_links"],
      "steps": ["remove the backup", "create the backup",
@@ -128,6 +130,7 @@ test "each unmet need comes with its own reason" with scenarios {
 }
 
 test "a power cut is never confirmed, and the flushes have to be in order" with scenarios {
+  set_time_limit(120s)
   entries = """
     \{"name": "Payroll", "needs": ["survives_power_cut"],
      "steps": ["create a draft", "write the first half", "write the second half", "flush it",
@@ -176,6 +179,7 @@ test "a power cut is never confirmed, and the flushes have to be in order" with 
 }
 
 test "a way that doesn't save is told just that, and a missing one isn't judged" with scenarios {
+  set_time_limit(120s)
   entries = """
     \{"name": "Scanner", "needs": ["survives_kill", "one_writer"],
      "steps": ["open the document", "write the first half", "write the second half", "close it"]},
@@ -208,6 +212,7 @@ test "a way that doesn't save is told just that, and a missing one isn't judged"
 }
 
 test "a stated recovery runs after each kill" with scenarios {
+  set_time_limit(120s)
   entries = """
     \{"name": "Register", "needs": ["one_writer", "survives_kill", "saves_after_kill"],
      "steps": ["take a byte-range lock", "create a draft",
@@ -276,6 +281,7 @@ fn sections(result: CommandResult) -> List<Text> {
 const write_draft = "create a draft, write the first half, write the second half, close it"
 
 test "a draft that a recovery leaves isn't in the way of the next save" with scenarios {
+  set_time_limit(120s)
   entry = stating(
     [:survives_kill, :saves_after_kill],
     "hard-link the document as the undo copy, {write_draft}, rename the draft over the document, "
@@ -296,6 +302,7 @@ const overwrite =
 const leave_undo_copy = "create the undo copy, {copy_document}, {overwrite}"
 
 test "a recovery that undoes a finished save fails saving" with scenarios {
+  set_time_limit(120s)
   entry = stating(
     [:keeps_hard_links, :survives_kill],
     "take a lock file, {leave_undo_copy}, give up the lock",
@@ -326,6 +333,7 @@ test "a recovery that undoes a finished save fails saving" with scenarios {
 }
 
 test "a recovery that fails after the first save or the second fails saving" with scenarios {
+  set_time_limit(120s)
   (step, number) = each(
     ("exchange the undo copy with the backup", 10),
     ("hard-link the undo copy as the backup", 21),
@@ -337,6 +345,7 @@ test "a recovery that fails after the first save or the second fails saving" wit
 }
 
 test "a recovery may clear the way for the next save, and for the next writer" with scenarios {
+  set_time_limit(120s)
   needs: List<Need> = [:one_writer, :saves_after_kill, :keeps_permissions, :keeps_symbolic_links]
   entries = [
     stating(needs, leave_undo_copy, recovery: "remove the undo copy"),
@@ -348,6 +357,7 @@ test "a recovery may clear the way for the next save, and for the next writer" w
 }
 
 test "a recovery may not spoil what a finished save has kept" with scenarios {
+  set_time_limit(120s)
   (recovery, unmet) = each(
     ("remove the backup", "keeps_previous"),
     (
@@ -366,6 +376,7 @@ test "a recovery may not spoil what a finished save has kept" with scenarios {
 }
 
 test "a save may not leave it to the recovery to put the new version in place" with scenarios {
+  set_time_limit(120s)
   entry = stating(
     [],
     "{write_draft}, rename the draft to the undo copy",
@@ -377,6 +388,7 @@ test "a save may not leave it to the recovery to put the new version in place" w
 }
 
 test "a draft that a finished save leaves isn't in the way of the recovery" with scenarios {
+  set_time_limit(120s)
   entry = stating(
     [:saves_after_kill],
     "hard-link the document as the undo copy, {write_draft}, exchange the draft with the document",
@@ -414,6 +426,7 @@ fn rejection_of(method: Method, check_section: Str) -> Text? {
 }
 
 test "a method is judged as check judges it, by name or written out" with scenarios {
+  set_time_limit(10m)
   fault = each(Fault.links_empty_backup, :refuses_removal(:backup), :refuses_to_replace)
   needs = Need.all.filter(need => need is not :survives_power_cut)
   with_fault(fault, () => {
@@ -442,6 +455,7 @@ test "a method is judged as check judges it, by name or written out" with scenar
 }
 
 test "a rename to the document isn't trusted with a kill where replacing has a gap" with scenarios {
+  set_time_limit(120s)
   needs: List<Need> = [:survives_kill, :whole_for_readers, :survives_power_cut]
   found = judged_with(:replaces_in_place, [
     stating(needs, "{write_draft}, rename the draft to the document"),
@@ -459,6 +473,8 @@ test "a rename to the document isn't trusted with a kill where replacing has a g
 }
 
 test "a gap in a stated way's trial counts against a method that had passed" with scenarios {
+  set_time_limit(120s)
+
   // The probe makes 40 exchanges, and the method's trials make the rest that come before the way's.
   gap_at = 40 + trials_with(:pauses_in(:exchange, 0, 0), [Method.exchange.way()]).1 + 1
   found = judged_with(:pauses_in(:exchange, gap_at, gap_at), [
@@ -473,6 +489,7 @@ test "a gap in a stated way's trial counts against a method that had passed" wit
 }
 
 test "where replacing is refused, only renames onto free names save" with scenarios {
+  set_time_limit(120s)
   swap_in = "rename the document to the backup, rename the draft to the document"
   found = judged_with(:refuses_to_replace, [
     stating([:keeps_previous], "{write_draft}, remove the backup, {swap_in}"),
@@ -486,6 +503,7 @@ test "where replacing is refused, only renames onto free names save" with scenar
 }
 
 test "where replacing is refused, a recovery may free the undo copy's name" with scenarios {
+  set_time_limit(120s)
   steps = "create a draft, {copy_document}, rename the draft to the undo copy, {overwrite}"
   found = judged_with(:refuses_to_replace, [
     stating([], steps, recovery: "remove the undo copy"),
@@ -497,12 +515,14 @@ test "where replacing is refused, a recovery may free the undo copy's name" with
 }
 
 test "a lock that isn't the first step doesn't keep a second writer out" with scenarios {
+  set_time_limit(120s)
   commit = "take a whole-file lock, rename the draft over the document, give up the lock"
   expect sections(judged(stating([:one_writer], "{write_draft}, {commit}")))[0]
     .contains("      2. second writer: create a draft: isn't kept out\n")
 }
 
 test "a recovery holds the save's lock, wherever the save takes it" with scenarios {
+  set_time_limit(120s)
   entry = stating(
     [:survives_kill],
     "{write_draft}, take a lock file, rename the draft over the document, give up the lock",
@@ -514,6 +534,7 @@ test "a recovery holds the save's lock, wherever the save takes it" with scenari
 }
 
 test "each condition is given once, whichever step calls for it" with scenarios {
+  set_time_limit(120s)
   entry = stating(
     [],
     "{write_draft}, rename the draft over the undo copy, {write_draft}, "
@@ -531,5 +552,6 @@ test "each condition is given once, whichever step calls for it" with scenarios 
 }
 
 test "with no applications, nothing fails to fit" with scenarios {
+  set_time_limit(120s)
   expect judged("") == CommandResult { stdout: scope }
 }

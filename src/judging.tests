@@ -1,4 +1,4 @@
-import ./evidence { Check }
+import ./evidence { every_check }
 import ./features { Feature }
 import ./methods { Method }
 
@@ -7,13 +7,11 @@ fn evidence_for(way: Way, failed: [Need] = []) -> Evidence {
   var evidence = Evidence {}
   for feature in Feature.all { evidence.probes[feature] = :worked }
   for need in Need.all.filter(need => need.is_tried()) {
-    for steps_done in 1..=way.steps.size {
-      evidence.checks.get_or_insert(way, []).push(Check {
-        need,
-        steps_done,
-        finding: if failed.has(need) { :failed(["lost"]) } else { :worked },
-      })
-    }
+    evidence.checks.get_or_insert(way, []) += every_check(
+      way,
+      need,
+      if failed.has(need) { :failed(["lost"]) } else { :worked },
+    )
   }
 
   evidence

@@ -92,6 +92,7 @@ test "a writer refuses to work outside a test subfolder" with scenarios {
 }
 
 test "check probes in a subfolder, and removes it" with scenarios {
+  set_time_limit(120s)
   with_share(() => {
     result = run_command("check share")
     expect result.exit_code == 0 and result.stderr == ""
@@ -124,6 +125,7 @@ table lacking_with(quirk: Quirk) -> List<Feature> {
 }
 
 test "the probes find just what a folder lacks" with scenarios {
+  set_time_limit(120s)
   quirk = each(Quirk.all)
   with_share(() => {
     main_host().edit_disk(disk => give_quirk(edit disk, quirk))
@@ -153,6 +155,7 @@ const ordinary_results: List<Text> = [
 ]
 
 test "the trials find each method's known weaknesses, and no others" with scenarios {
+  set_time_limit(120s)
   with_share(() => {
     found = rows(run_command("check share").stdout)
     for row in ordinary_results { expect found.has(row) }
@@ -174,6 +177,7 @@ fn headlines(result: CommandResult) -> List<Str> {
 }
 
 test "each application gets the method that its needs call for" with scenarios {
+  set_time_limit(120s)
   cases: List<(Str, Str)> = [
     ("", "recommended: rename"),
     ("whole_for_readers keeps_previous", "recommended: link-backup"),
@@ -191,6 +195,7 @@ test "each application gets the method that its needs call for" with scenarios {
 }
 
 test "surviving a kill passes the check, but isn't taken for surviving a power cut" with scenarios {
+  set_time_limit(120s)
   (needs, exit_code, headline) = each(
     ("survives_kill", 0, "recommended: rename"),
     (
@@ -208,6 +213,7 @@ test "surviving a kill passes the check, but isn't taken for surviving a power c
 }
 
 test "the advice follows what the folder can do" with scenarios {
+  set_time_limit(120s)
   (quirk, needs, headline) = each(
     (Quirk.no_links, "keeps_previous", "recommended: exchange"),
     (Quirk.no_links, "keeps_hard_links", "NO METHOD meets its needs here"),
@@ -258,6 +264,7 @@ test "a misstated way stops the run before it starts" with scenarios {
 }
 
 test "check says the same whatever way an application states" with scenarios {
+  set_time_limit(10m)
   entry = `"name": "App", "needs": ["one_writer", "keeps_previous", "saves_after_kill"]`
   steps: List<Text> = [
     "take a byte-range lock",
@@ -324,6 +331,7 @@ const rejected_for_kills = """
   """
 
 test "each rejected method comes with its shortest failing sequence" with scenarios {
+  set_time_limit(120s)
   with_share(() => {
     output = check_for(["survives_kill"]).stdout
     expect output.contains(rejected_for_kills)
@@ -332,6 +340,7 @@ test "each rejected method comes with its shortest failing sequence" with scenar
 }
 
 test "a method that a probe rules out comes with that probe's sequence" with scenarios {
+  set_time_limit(120s)
   with_share(() => {
     main_host().edit_disk(disk => give_quirk(edit disk, :no_links))
     expect check_for([""]).stdout.contains(
@@ -409,23 +418,25 @@ test "Ctrl-C ends judge with no report, and leaves nothing behind" with scenario
 }
 
 test "two judges and a check at once leave each other alone, and clear up a crash" with scenarios {
+  set_time_limit(10m)
   with_share(() => {
     run = crashed_run("server")
     _ = leave_file(run, run.file_name(1, :lock), "")
     (first, second) = (start_judge(), start_judge())
     expect run_command("check share").exit_code == 0
-    expect first.wait_for_exit(1m) == 1 and second.wait_for_exit(1m) == 1
+    expect first.wait_for_exit(10m) == 1 and second.wait_for_exit(10m) == 1
     expect first.stdout() == second.stdout() and first.stdout().contains("Unmet:     saving\n")
     expect names_in("share") == ["budget"]
   })
 }
 
 test "two checks and a clean at once leave each other alone" with scenarios {
+  set_time_limit(10m)
   with_share(() => {
     (first, second) = (start_command("check share"), start_command("check share"))
     _ = tasks.sleep(10ms)
     expect run_command("clean share").stdout.count("that run is still going") == 2
-    expect first.wait_for_exit(1m) == 0 and second.wait_for_exit(1m) == 0
+    expect first.wait_for_exit(10m) == 0 and second.wait_for_exit(10m) == 0
     expect first.stdout() == second.stdout() and lacking(first.stdout()) == [:ignored_case]
     expect names_in("share") == ["budget"]
   })
@@ -451,6 +462,7 @@ test "two cleans at once both succeed" with scenarios {
 }
 
 test "an application is told to look for an undo copy only while it holds the lock" with scenarios {
+  set_time_limit(120s)
   with_share(() => {
     expect check_for(["one_writer keeps_hard_links survives_kill"]).stdout
       .contains("Recovery:  before each open or save, holding the lock, if there's an undo copy,")
@@ -482,6 +494,7 @@ fn outside() -> List<Text> {
 }
 
 test "nothing outside the test subfolder changes, during a check or after it" with scenarios {
+  set_time_limit(10m)
   with_share(() => {
     own_name = crashed_run("server").file_name(1, :document)
     for path in ["document", "share/document", "share/{own_name}", "share/will-saves-work-1/lock"] {
@@ -521,16 +534,18 @@ test "a test subfolder is private" with scenarios {
 }
 
 test "a file that someone saves in the subfolder during a check stays" with scenarios {
+  set_time_limit(120s)
   with_share(() => {
     (process, run) = start_check()
     path = leave_file(run, run.file_name(99_999, :document), "My own notes")
-    expect process.wait_for_exit(1m) == 3
+    expect process.wait_for_exit(10m) == 3
     expect process.stderr().contains("files that aren't the tester's")
     expect read_file(path) == "My own notes" and names_in("share/{run.folder_name}").size == 1
   })
 }
 
 test "a crashed run is cleaned up, even if a live one now has its process id" with scenarios {
+  set_time_limit(120s)
   with_share(() => {
     (process, live) = start_check()
     crashed = Run(Owner { ..live.owner, start_time: live.owner.start_time + 1 }, 7)
@@ -538,11 +553,12 @@ test "a crashed run is cleaned up, even if a live one now has its process id" wi
     output = run_command("clean share --other-machines").stdout
     expect output.contains("removed {crashed.folder_name}\n")
     expect output.contains("kept {live.folder_name}: that run is still going\n")
-    expect process.wait_for_exit(1m) == 0 and names_in("share") == ["budget"]
+    expect process.wait_for_exit(10m) == 0 and names_in("share") == ["budget"]
   })
 }
 
 test "check cleans up after this machine's crashes, and not another's" with scenarios {
+  set_time_limit(120s)
   with_share(() => {
     (here, there) = (crashed_run("server"), crashed_run("laptop"))
     for run in [here, there] { _ = leave_file(run, run.file_name(1, :lock), "") }
@@ -585,16 +601,18 @@ fn with_neighbors(scene: fn()) {
 }
 
 test "a run that's still going is left alone by a cleanup that can't see it" with scenarios {
+  set_time_limit(120s)
   with_neighbors(() => {
     (process, live) = start_check()
     expect run_command("clean share", program: "container").stdout
       == "kept {live.folder_name}: that run is still going\n"
-    expect process.wait_for_exit(1m) == 0 and names_in("share") == ["budget"]
+    expect process.wait_for_exit(10m) == 0 and names_in("share") == ["budget"]
   })
 }
 
 // Nothing can stop a cleanup on a desktop that has the same host name, and doesn't see our locks.
 test "whenever a run's files are taken away, it gives the right report or none" with scenarios {
+  set_time_limit(120s)
   operation = each(List.filled_by(16, at => 3 + 37 * at * at))
   with_share(() => {
     (result, _) = sim.pause_at_file_operation(

@@ -2,8 +2,10 @@
 import file_details
 import ./evidence { Check, Evidence, Finding }
 import ./features { Feature }
+import ./histories { History }
 import ./needs { Need }
 import ./reader { Sighting }
+import ./samples { Version }
 import ./trial { Lab, Mishap, Trial, mishap_in }
 import ./ways { Way }
 import ./writer { Actor }
@@ -14,24 +16,34 @@ const unusual_mode = 0o640
 // The checks of one way so far.
 type Results { way: Way, checks: List<Check> = [] }
 
-fn Results.add(edit self, need: Need, steps_done: Int, take mishap: Mishap?) {
+fn Results.add(
+  edit self,
+  need: Need,
+  steps_done: Int,
+  take mishap: Mishap?,
+  killed_in: History? = none,
+) {
   finding: Finding = if mishap is some(found) { :failed(found.sequence) } else { :worked }
-  @checks.push(Check { need, steps_done, finding })
+  @checks.push(Check { need, steps_done, killed_in, finding })
 }
 
-// An application's next draft has a new name, but the second writer's doesn't. So one that it has
-// left has to go. If it won't, the next save or recovery runs into it.
-fn discard_draft(edit trial: Trial) {
-  if trial.folder().exists(trial.name(:second_draft)) { _ = trial.ask(:second, :remove(:draft)) }
+fn Results.has_failure(self, need: Need) -> Bool {
+  @checks.any(check => check.need == need and check.finding is :failed(_))
+}
+
+// An application's next draft has a new name, but a writer's here doesn't. So one that it has left
+// has to go. If it won't, the next save or recovery runs into it.
+fn discard_draft(edit trial: Trial, actor: Actor) {
+  if trial.folder().exists(trial.name(actor.draft)) { _ = trial.ask(actor, :remove(:draft)) }
 }
 
 fn recover(edit trial: Trial, way: Way) {
   if way.recovery.is_empty() { return }
-  discard_draft(edit trial)
+  discard_draft(edit trial, :second)
   if way.lock() is some(lock) { trial.run(:second, [:lock(lock)]) }
   if trial.folder().exists(trial.name(:undo)) { trial.run(:second, way.recovery) }
   if way.lock() is some(lock) { trial.run(:second, [:unlock(lock)]) }
-  discard_draft(edit trial)
+  discard_draft(edit trial, :second)
 }
 
 // An application can't tell a finished save's undo copy from a killed one's.
@@ -49,28 +61,72 @@ fn save<E>(edit trial: Trial, actor: Actor, way: Way, check: fn(Trial) fails E) 
   }
 }
 
-// Saves as far as one step while the reader watches, kills the writer there and starts another.
-fn kill_after(edit trial: Trial, steps_done: Size, edit results: Results) {
+// Saves as far as one step while the reader watches.
+fn save_watched(edit trial: Trial, steps_done: Size, edit results: Results) {
   steps = results.way.steps
   for at, step in steps[..steps_done] {
     results.add(:whole_for_readers, at + 1, trial.run_watched(step))
   }
 
-  // A save that has finished may not be undone.
-  var allowed: List<Sighting> = [:whole(:first)]
-  if steps_done < steps.size {
-    allowed.push(:whole(:original))
-  } else {
-    results.add(:saving, steps_done, trial.check(:document, allowed))
+  if steps_done == steps.size {
+    results.add(:saving, steps_done, trial.check(:document, [:whole(:first)]))
     results.add(:keeps_previous, steps_done, trial.check(:backup, [:whole(:original)]))
   }
+}
+
+// The steps don't say which version they write, so the sequence has to.
+fn begin_save(edit trial: Trial, version: Version, previous: Version) {
+  length = if version.bytes().size < previous.bytes().size { "shorter" } else { "longer" }
+  trial.assign(:first, version)
+  trial.note("writer: begins to save {version.title}, which is {length}")
+}
+
+// Brings a trial to where the save that will be killed begins. Every trial starts as
+// `first_longer`.
+fn play_history(edit trial: Trial, way: Way, history: History) {
+  if history is :first_longer { return }
+  if history.earlier is some(earlier) {
+    begin_save(edit trial, earlier, previous: :original)
+    save(edit trial, :first, way, saved => saved.confirm(:document, :whole(earlier)))
+    discard_draft(edit trial, :first)
+  }
+
+  begin_save(edit trial, history.killed, history.previous())
+  trial.assign(:second, history.next)
+}
+
+// Saves as far as one step, kills the writer there and starts another.
+fn kill_after(edit trial: Trial, history: History, steps_done: Size, edit results: Results) {
+  way = results.way
+  play_history(edit trial, way, history)
+  if history is :first_longer {
+    save_watched(edit trial, steps_done, edit results)
+  } else {
+    trial.run(:first, way.steps[..steps_done])
+  }
+
+  // A save that has finished may not be undone.
+  var allowed: List<Sighting> = [:whole(history.killed)]
+  if steps_done < way.steps.size { allowed.push(:whole(history.previous())) }
 
   trial.kill(:first)
-  recovery_mishap = mishap_in(() => recover(edit trial, results.way))
-  results.add(:survives_kill, steps_done, recovery_mishap else trial.check(:document, allowed))
-  results.add(:saves_after_kill, steps_done, recovery_mishap else mishap_in(() => {
-    save(edit trial, :second, results.way, saved => saved.confirm(:document, :whole(:second)))
-  }))
+  recovery_mishap = mishap_in(() => recover(edit trial, way))
+  damage = recovery_mishap else trial.check(:document, allowed)
+  results.add(:survives_kill, steps_done, damage, history)
+  save_mishap = recovery_mishap else mishap_in(() => {
+    save(edit trial, :second, way, saved => saved.confirm(:document, :whole(history.next)))
+  })
+
+  results.add(:saves_after_kill, steps_done, save_mishap, history)
+}
+
+// A Mishap that ends one of these trials came before the kill, so the save itself is at fault.
+fn kill_after_each_step(edit lab: Lab, history: History, edit results: Results) {
+  last = results.way.steps.size
+  for steps_done in 1..=last {
+    mishap = lab.attempt(trial => kill_after(edit trial, history, steps_done, edit results))
+    if mishap is not none { results.add(:saving, last, mishap) }
+  }
 }
 
 // A document that's in use has been saved before, so a save meets whatever the last one left.
@@ -145,14 +201,15 @@ fn try_way(edit lab: Lab, way: Way, evidence: Evidence) -> List<Check> {
   var results = Results { way }
   last = way.steps.size
 
-  // A Mishap that ends one of these trials is a step that failed, so the save itself is at fault.
-  for steps_done in 1..=last {
-    if lab.attempt(trial => kill_after(edit trial, steps_done, edit results)) is some(mishap) {
-      results.add(:saving, last, mishap)
+  kill_after_each_step(edit lab, :first_longer, edit results)
+  results.add(:saving, last, lab.attempt(trial => save_twice(edit trial, edit results)))
+
+  // A way that doesn't save is rejected for that alone, and can't give a document its history.
+  for history in History.all {
+    if history is not :first_longer and not results.has_failure(:saving) {
+      kill_after_each_step(edit lab, history, edit results)
     }
   }
-
-  results.add(:saving, last, lab.attempt(trial => save_twice(edit trial, edit results)))
 
   if lab.attempt(trial => race_writers(edit trial, edit results)) is some(mishap) {
     results.add(:one_writer, last, mishap)

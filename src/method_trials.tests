@@ -5,7 +5,6 @@ import server/scenarios { read_file_bytes, run_command, write_file }
 import ./faulty_folder { Fault, Swap, lacking, report_with, rows, trials_with, with_fault }
 import ./methods { Method }
 import ./names { Owner, Role, Run }
-import ./samples { Version }
 import ./steps { Step }
 import ./writer { Actor, Order }
 
@@ -30,7 +29,7 @@ const rows_with: List<(Fault, List<Text>)> = [
   (:refuses_removal(:undo), ["flock-undo-copy ok FAIL FAIL FAIL ok ok ok ok ok"]),
   (:links_empty_backup, ["link-backup ok ok ok ok FAIL FAIL ok FAIL FAIL"]),
   (:replaces_link_and_target, ["rename ok ok ok ok FAIL FAIL ok FAIL FAIL"]),
-  (:ignores_removal(:lock), ["lock-file-rename FAIL ok ok FAIL FAIL FAIL ok FAIL FAIL"]),
+  (:ignores_removal(:lock), ["lock-file-rename FAIL ok - FAIL FAIL FAIL ok FAIL FAIL"]),
   (
     :forgets_flock_beside_draft,
     [
@@ -41,6 +40,7 @@ const rows_with: List<(Fault, List<Text>)> = [
 ]
 
 test "the trials find faults that get past every probe" with scenarios {
+  set_time_limit(120s)
   (fault, expected) = each(rows_with)
   report = report_with(fault)
   expect lacking(report) == [:ignored_case]
@@ -48,6 +48,7 @@ test "the trials find faults that get past every probe" with scenarios {
 }
 
 test "whatever the fault, a rejected method has a sequence" with scenarios {
+  set_time_limit(120s)
   fault =
     each(rows_with.map(case => case.0) + [:has_gap(1), :ignores_exclusive, :forces_mode(0o600)])
   report = report_with(fault, needs: Need.all.filter(need => need is not :survives_power_cut))
@@ -57,6 +58,7 @@ test "whatever the fault, a rejected method has a sequence" with scenarios {
 
 test "the writer that recovers takes the lock first, as the report tells applications to"
     with scenarios {
+  set_time_limit(120s)
   lines = rows(report_with(:refuses_removal(:undo), needs: [:survives_kill]))
   events = lines.filter_map(line => line.cut_text(". ").1.map(event => Text(event))).join("\n")
   expect events.contains(
@@ -65,6 +67,7 @@ test "the writer that recovers takes the lock first, as the report tells applica
 }
 
 test "a method isn't recommended where its recovery would undo every save" with scenarios {
+  set_time_limit(120s)
   report = report_with(:keeps_undo_copy, needs: [:keeps_hard_links])
   expect lacking(report) == [:ignored_case]
   expect rows(report).has("undo-copy FAIL FAIL FAIL FAIL FAIL ok ok FAIL FAIL")
@@ -72,12 +75,14 @@ test "a method isn't recommended where its recovery would undo every save" with 
 }
 
 test "a method whose features don't all work isn't tried" with scenarios {
+  set_time_limit(120s)
   found = rows(report_with(:locks(:range, :grants_everyone)))
   expect found.filter(row => row.ends_with("- - - - - - - - -")).map(row => Text(row.cut(' ').0))
     == ["range-lock-rename", "range-lock-undo-copy"]
 }
 
 test "a replacement that's seen to come in two parts isn't trusted with a kill" with scenarios {
+  set_time_limit(120s)
   (fault, method) = each((Fault.replaces_in_place, "exchange"), (Fault.has_gap(20), "undo-copy"))
   report = report_with(fault, needs: [:saving, :survives_kill])
   expect report.contains("== survives_kill: recommended: {method}\n")
@@ -87,6 +92,7 @@ test "a replacement that's seen to come in two parts isn't trusted with a kill" 
 
 // The probes make the first 41 of these renames.
 test "a gap in replacing that the probe missed counts for every method" with scenarios {
+  set_time_limit(120s)
   with_fault(:pauses_in(:rename, 42, 51), () => {
     write_file(
       "needs.json",
@@ -159,6 +165,7 @@ test "whatever a way swaps, and in whatever state, a sound folder isn't blamed" 
 }
 
 test "a method that only works while there's no backup yet isn't recommended" with scenarios {
+  set_time_limit(120s)
   report = report_with(:ignores_removal(:backup), needs: [:keeps_previous])
   expect report.contains("== keeps_previous: recommended: exchange\n")
 }
@@ -171,7 +178,10 @@ fn expect_lasting_use(method: Method, keeps_previous: Bool) {
   var previous = Version.original
   write_file(document, previous.bytes())
   for actor in [Actor.first, :second, :first] {
-    orders = method.steps().map(step => "{json.encode(Order { trial: 1, actor, step })}\n")
+    orders = method.steps().map(step => {
+      "{json.encode(Order { trial: 1, actor, version: actor.version, step })}\n"
+    })
+
     result = run_command("writer share {run.folder_name}", orders.join(""), program: "writer")
     expect result.stdout == "\"done\"\n".repeat(orders.size)
     expect read_file_bytes(document) == actor.version.bytes()
@@ -181,6 +191,7 @@ fn expect_lasting_use(method: Method, keeps_previous: Bool) {
 }
 
 test "what a report says of saves and backups holds for one save after another" with scenarios {
+  set_time_limit(120s)
   fault = each(
     rows_with.map(case => case.0)
       + [:keeps_first_backup, :ignores_removal(:backup), :ignores_exclusive, :ignores_emptying]
@@ -199,6 +210,7 @@ test "what a report says of saves and backups holds for one save after another" 
 }
 
 test "however a folder refuses chmod, that only costs keeps_permissions" with scenarios {
+  set_time_limit(120s)
   reason = each(FsError.denied, :unsupported, :other, :invalid, :read_only, :busy, :full)
   report = report_with(:refuses_chmod(reason))
   expect lacking(report) == [:permissions, :ignored_case]

@@ -4,17 +4,17 @@ import ./features { Feature }
 import ./ways { Way }
 import ./reliance { need_relies_on }
 
-// How a need is checked: after every step of a method, once its save is over, by a probe of the
-// folder alone, or not at all.
-pub type Checked = at_each_step | at_the_end | by_probe | not_at_all
+// How a need is checked: after every step of a method, after a kill at every step, once its save is
+// over, by a probe of the folder alone, or not at all.
+pub type Checked = at_each_step | after_kills | at_the_end | by_probe | not_at_all
 
 // `feature` has to work for the need to be met, whatever the method. Every application needs
 // `saving`, whether or not it says so.
 pub table Need         | heading: Str | checked: Checked | feature: Feature? = none {
   saving               | "saves"      | :at_the_end
   whole_for_readers    | "readers"    | :at_each_step    | :unseen_replacing
-  survives_kill        | "kill"       | :at_each_step
-  saves_after_kill     | "resave"     | :at_each_step
+  survives_kill        | "kill"       | :after_kills
+  saves_after_kill     | "resave"     | :after_kills
   one_writer           | "writers"    | :at_each_step
   keeps_previous       | "backup"     | :at_the_end
   keeps_permissions    | "mode"       | :at_the_end      | :permissions
@@ -29,7 +29,7 @@ pub table Need         | heading: Str | checked: Checked | feature: Feature? = n
 
 pub Need is Json
 
-pub fn Need.is_tried(self) -> Bool { @checked is :at_each_step | :at_the_end }
+pub fn Need.is_tried(self) -> Bool { @checked is :at_each_step | :after_kills | :at_the_end }
 
 // What has to work for this way to meet the need. No trial kills a writer inside a step, so
 // renaming over the document is only trusted with a crash if no reader could see it happen.

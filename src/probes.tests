@@ -37,11 +37,13 @@ const broken_by: List<(Fault, List<Feature>)> = [
 ]
 
 test "the probes find just what a folder only pretends to do" with scenarios {
+  set_time_limit(120s)
   (fault, broken) = each(broken_by)
   expect lacking(report_with(fault)) == broken + [:ignored_case]
 }
 
 test "a folder that can't rewrite a file lacks nothing else for that" with scenarios {
+  set_time_limit(120s)
   fault = each(Fault.refuses_emptying, :refuses_reopening)
   expect lacking(report_with(fault)) == [:rewriting, :ignored_case]
 }

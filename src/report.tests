@@ -1,6 +1,6 @@
 // The proofs stop at the verdict and the sequence. These tests read them back from the report.
 import ./brief
-import ./evidence { Check }
+import ./evidence { Check, every_check }
 
 type Length = Int where 1 <= it <= 12
 
@@ -20,11 +20,7 @@ fn evidence_with(flaws: [Flaw]) -> Evidence {
   for feature in Feature.all { evidence.probes[feature] = :worked }
   for method in Method.all {
     for need in Need.all.filter(need => need.is_tried()) {
-      last = method.steps().size
-      for steps_done in (if need.checked is :at_each_step { 1 } else { last })..=last {
-        evidence.checks.get_or_insert(method.way(), [])
-          .push(Check { need, steps_done, finding: :worked })
-      }
+      evidence.checks.get_or_insert(method.way(), []) += every_check(method.way(), need, :worked)
     }
   }
 

@@ -49,6 +49,7 @@ pub type Trial {
   lab: read Lab,
   number: Int,
   writers: Map<Actor, Child> = Map(),
+  versions: Map<Actor, Version> = Map(),
   events: Sequence = [],
   lapses: List<Lapse> = [],
 }
@@ -126,11 +127,15 @@ pub fn Trial.check_mode(self, mode: Mode) -> Mishap? {
   @ending_in("reader: finds that its permissions are {metadata.mode.to_radix(8)}")
 }
 
+// Has a writer save this version from now on.
+pub fn Trial.assign(edit self, actor: Actor, version: Version) { @versions[actor] = version }
+
 // Asks a writer for one step, and starts the writer if need be. It isn't recorded as an event.
 pub fn Trial.ask(edit self, actor: Actor, step: Step) -> Answer {
   if not @writers.has(actor) { @writers[actor] = Child.start(@lab.parent, @lab.scratch.run) }
   edit writer = @writers.get(actor) else panic("it has been started")
-  answer = writer.ask(Order { trial: @number, actor, step })
+  version = @versions.get(actor) else actor.version
+  answer = writer.ask(Order { trial: @number, actor, version, step })
   answer else fail @ending_in("{describe(actor, step)}: no answer in {child.patience}")
 }
 

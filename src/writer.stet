@@ -13,7 +13,8 @@ import ./samples { Version }
 import ./scratch { Scratch }
 import ./steps { Half, Lock, Step }
 
-// The two writers of a trial, which save different versions through drafts of their own.
+// The two writers of a trial, which save through drafts of their own. Each saves its `version`
+// unless the trial gives it another.
 pub table Actor | title: Str      | version: Version | draft: Role {
   first         | "writer"        | :first           | :draft
   second        | "second writer" | :second          | :second_draft
@@ -24,7 +25,7 @@ pub fn Actor.file(self, role: Role) -> Role {
   if role is :draft { @draft } else { role }
 }
 
-pub data Order is Json { trial: Int, actor: Actor, step: Step }
+pub data Order is Json { trial: Int, actor: Actor, version: Version, step: Step }
 
 // `held` means that someone else has the lock or the name. Both say what the system answered.
 pub type Answer = done | held(Text) | failed(Text)
@@ -107,7 +108,7 @@ fn Writer.carry_out(edit self, order: Order) {
     :create(role) => @file = @open(@name(order, role), :create_new)
     :open(role) => @file = @open(@follow(@name(order, role)), :write)
     :truncate => @open_file().resize(0)
-    :write(half) => @write(order.actor.version.bytes(), half)
+    :write(half) => @write(order.version.bytes(), half)
     :write_copy(role, half) => @write(@scratch.folder.read(@follow(@name(order, role))), half)
     :adopt_permissions => @adopt_permissions(@name(order, :document))
     :flush => sync(@open_file())

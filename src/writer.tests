@@ -20,7 +20,9 @@ fn new_writer() -> Writer {
   start_writer()
 }
 
-fn Writer.ask(edit self, step: Step) -> Answer { @answer(Order { trial: 1, actor: :first, step }) }
+fn Writer.ask(edit self, step: Step) -> Answer {
+  @answer(Order { trial: 1, actor: :first, version: :first, step })
+}
 
 fn Writer.run(edit self, steps: [Step]) {
   for step in steps { expect @ask(step) == :done }
@@ -232,7 +234,12 @@ test "whatever the steps, cleanup removes all that they made and nothing else ch
   steps = wording.list_statable()
   for (actor, pick) in picks {
     edit writer = if actor is :first { first } else { second }
-    _ = writer.answer(Order { trial: 1, actor, step: steps[Int(pick) % steps.size] })
+    _ = writer.answer(Order {
+      trial: 1,
+      actor,
+      version: actor.version,
+      step: steps[Int(pick) % steps.size],
+    })
   }
 
   // As in a trial, the writers end first. The disk would keep a file that's still open.
