@@ -118,6 +118,7 @@ fn kill_after(edit trial: Trial, history: History, steps_done: Size, edit result
   })
 
   results.add(:saves_after_kill, steps_done, save_mishap, history)
+  if save_mishap is none { trial.release(:second) }
 }
 
 // A Mishap that ends one of these trials came before the kill, so the save itself is at fault.

@@ -39,6 +39,7 @@ pub type Lab {
   parent: Path,  // The folder under test, which child writers open again.
   scratch: Scratch,
   trial_count: Int = 0,
+  spare: Child? = none,             // A writer that the last trial released.
   pub trusted: List<Feature> = [],  // Trials look out for lapses of these.
   pub readonly lapses: List<Lapse> = [],
 }
@@ -49,6 +50,7 @@ pub type Trial {
   lab: read Lab,
   number: Int,
   writers: Map<Actor, Child> = Map(),
+  spare: Child?,
   versions: Map<Actor, Version> = Map(),
   events: Sequence = [],
   lapses: List<Lapse> = [],
@@ -60,17 +62,20 @@ pub fn mishap_in<E>(script: fn() fails E | Mishap) -> Mishap? {
 }
 
 // Runs a trial that starts with the old version of the document, and returns the sequence that
-// ended it, if something went wrong. Its writers and files are gone afterward.
+// ended it, if something went wrong. Its files are gone afterward, and so is any writer that it
+// didn't release.
 pub fn Lab.attempt<E>(edit self, script: fn(edit Trial) fails E | Mishap) -> Mishap? {
   @trial_count += 1
-  var trial = Trial { lab: self, number: @trial_count }
+  spare = @spare.take()
+  var trial = Trial { lab: self, number: @trial_count, spare }
   trial.put(:witness, [])
   trial.put(:document, Version.original.bytes())
   failure = mishap_in(() => script(edit trial))
   for actor in Actor.all { trial.end_writer(actor) }
   if not trial.folder().exists(trial.name(:witness)) { fail Disturbed {} }
-  lapses = take trial.lapses
+  (lapses, released) = (take trial.lapses, take trial.spare)
   @lapses += lapses
+  @spare = released
   _ = @scratch.sweep()
   failure
 }
@@ -132,7 +137,10 @@ pub fn Trial.assign(edit self, actor: Actor, version: Version) { @versions[actor
 
 // Asks a writer for one step, and starts the writer if need be. It isn't recorded as an event.
 pub fn Trial.ask(edit self, actor: Actor, step: Step) -> Answer {
-  if not @writers.has(actor) { @writers[actor] = Child.start(@lab.parent, @lab.scratch.run) }
+  if not @writers.has(actor) {
+    @writers[actor] = @spare.take() else Child.start(@lab.parent, @lab.scratch.run)
+  }
+
   edit writer = @writers.get(actor) else panic("it has been started")
   version = @versions.get(actor) else actor.version
   answer = writer.ask(Order { trial: @number, actor, version, step })
@@ -210,6 +218,10 @@ pub fn Trial.run_watched(edit self, step: Step) -> Mishap? {
 fn Trial.end_writer(edit self, actor: Actor) {
   if take @writers.swap_remove(actor) is some(writer) { writer.kill() }
 }
+
+// Keeps a writer for the next trial, which saves starting one. It has to have finished its steps,
+// so that it holds no file and no lock.
+pub fn Trial.release(edit self, actor: Actor) { @spare = @writers.swap_remove(actor) }
 
 pub fn Trial.kill(edit self, actor: Actor) {
   @end_writer(actor)

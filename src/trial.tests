@@ -82,6 +82,18 @@ test "a second writer that fails for another reason wasn't kept out" {
   expect mishap?.sequence == ["second writer: take a whole-file lock: fails, not supported"]
 }
 
+test "the next trial takes over a writer only if it was released" {
+  second_answer: List<ScriptStep> = [:read_until("\n"), :stdout("\{\"failed\":\"again\"}\n")]
+  var lab = lab_with_writers([:stdout("\"done\"\n")] + second_answer + [:read_to_end])
+  is_released = each(true, false)
+  _ = lab.attempt(trial => {
+    trial.run(:second, [:flush_folder])
+    if is_released { trial.release(:second) }
+  })
+
+  expect (lab.attempt(trial => trial.run(:first, [:flush_folder])) is not none) == is_released
+}
+
 test "a step that hangs has failed" {
   var lab = lab_with_writers([:sleep(1h)])
   mishap = lab.attempt(trial => trial.run(:first, [:lock(:flock)]))
