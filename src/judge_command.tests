@@ -262,6 +262,33 @@ test "a stated recovery runs after each kill" with scenarios {
   expect judged(entries) == report(1, expected)
 }
 
+test "an undo copy gets the document's permissions before it gets its text" with scenarios {
+  set_time_limit(120s)
+  entry = `{"name": "Register", "needs": ["whole_for_readers"], "method": "undo-copy"}`
+  expected = """
+    == Register: DOESN'T FIT
+      Unmet:     whole_for_readers
+        Fails whole_for_readers (a reader always finds a whole version, even during a save):
+          1. writer: create a draft
+          2. writer: try to give it the document's permissions
+          3. writer: copy in the first half of the document
+          4. writer: copy in the second half of the document
+          5. writer: flush it
+          6. writer: close it
+          7. writer: rename the draft to the undo copy
+          8. writer: flush the folder
+          9. writer: open the document
+         10. writer: empty it
+         11. reader: reads the document and finds it empty
+      Instead:   recommended: rename
+
+    SUMMARY
+      Register  DOESN'T FIT
+    """
+
+  expect judged(entry) == report(1, expected)
+}
+
 // An entry for the needs file. Its steps have commas between them.
 fn stating(take needs: List<Need>, steps: Str, recovery: Str? = none) -> Text {
   json.encode(Entry {
