@@ -93,6 +93,22 @@ test "a close that fails is reported" {
   expect writer.ask(:close) is :failed(_)
 }
 
+// A new file's permissions come from the umask, so any that it keeps could expose the document.
+// move-aside keeps them for the document itself, and the report says that it fails.
+test "whatever a method has written in has the document's permissions, after every step" {
+  method = each(Method.all.filter(method => method is not :move_aside))
+  mode = each(0o640, 0o660)
+  var writer = new_writer()
+  file_details.set_metadata(writer.scratch.folder, test_run().file_name(1, :document), mode: mode)
+  for step in method.steps() {
+    writer.run([step])
+    for name in writer.scratch.folder.list_names() {
+      file = file_details.metadata_in(writer.scratch.folder, name) else panic("it was just listed")
+      expect file.size == 0 or file.mode == mode
+    }
+  }
+}
+
 // The simulated disk honors flushes, and a power cut loses a different part of the rest for each
 // seed. So these show that a candidate's steps are right, and nothing about a real disk.
 const power_cut_seeds = 12
