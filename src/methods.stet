@@ -37,6 +37,7 @@ const rewrite: List<Step> = [:open(:document), :truncate] + fill
 // The undo copy only gets its name once it's whole, so a restart can trust one that it finds.
 const make_undo_copy: List<Step> = [
   :create(:draft),
+  :adopt_permissions,
   :write_copy(:document, :first),
   :write_copy(:document, :second),
   :flush,

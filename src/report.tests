@@ -156,7 +156,8 @@ const instructions: List<(Method, Text)> = [
   (
     :range_lock_undo_copy,
     """
-      Steps: take a byte-range lock, create a draft, copy in the first half of the document,
+      Steps: take a byte-range lock, create a draft, try to give it the document's permissions,
+        copy in the first half of the document,
         copy in the second half of the document, flush it, close it,
         rename the draft to the undo copy, flush the folder, open the document, empty it,
         write the first half, write the second half, flush it, close it,
