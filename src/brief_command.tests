@@ -140,6 +140,31 @@ test "a recovery has to cope with a shorter version, and with an earlier save" w
   expect_lines(judge, entries, 1, lines)
 }
 
+test "a recovery after a kill has to leave the links and the permissions" with scenarios {
+  set_time_limit(120s)
+  needs = `["survives_kill", "keeps_hard_links", "keeps_symbolic_links", "keeps_permissions"]`
+  steps = "[{save}, \"remove the undo copy\"]"
+  with_mode = steps.replace(
+    `"create a draft"`,
+    `"create a draft", "try to give it the document's permissions"`,
+  )
+  rename_back = `["rename the undo copy over the document"]`
+  entries = """
+    \{"name": "Casework", "needs": {needs}, "steps": {steps}, "recovery": {rename_back}},
+    \{"name": "Links alone", "needs": ["keeps_hard_links"],
+     "steps": {steps}, "recovery": {rename_back}},
+    \{"name": "Copies the mode", "needs": {needs}, "steps": {with_mode}, "recovery": {rename_back}},
+    \{"name": "Copies back", "needs": {needs}, "steps": {steps}, "recovery": [{roll_back}]},
+    \{"name": "By name", "needs": {needs}, "method": "flock-undo-copy"}
+    """
+
+  lines = "Casework\tno\tkeeps_hard_links,keeps_symbolic_links,keeps_permissions\n"
+    + "Links alone\tno\tkeeps_hard_links\n"
+    + "Copies the mode\tno\tkeeps_hard_links,keeps_symbolic_links\n"
+    + "Copies back\tyes\t-\nBy name\tyes\t-\n"
+  expect_lines(judge, entries, 1, lines)
+}
+
 test "a way that renames half a version into place costs no one else their yes" with scenarios {
   set_time_limit(120s)
   entries = """
