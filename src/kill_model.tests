@@ -6,7 +6,7 @@ import ./names { Role }
 import ./steps { Half, Step }
 import ./ways { Way }
 
-data File { bytes: List<u8> }
+data File { bytes: List<u8>, has_old_mode: Bool = false }
 
 // A name leads to a position in `files`, and so does `open`.
 data Model { files: List<File>, names: Map<Role, Size>, open: Size = 0 }
@@ -15,7 +15,10 @@ data Model { files: List<File>, names: Map<Role, Size>, open: Size = 0 }
 data Refused {}
 
 fn Model.new(contents: Str) -> Model {
-  Model { files: [File { bytes: contents.bytes }], names: Map.of_pairs([(Role.document, 0)]) }
+  Model {
+    files: [File { bytes: contents.bytes, has_old_mode: true }],
+    names: Map.of_pairs([(Role.document, 0)]),
+  }
 }
 
 fn Model.find(self, role: Role) -> Size { @names.get(role) else fail Refused {} }
@@ -51,7 +54,8 @@ fn Model.carry_out(edit self, step: Step, version: Str) {
     }
     :link(from, to) => @give_free_name(to, @find(from))
     :remove(role) => @names.swap_remove(role)
-    :adopt_permissions | :close => {}
+    :adopt_permissions => @files[@open].has_old_mode = @files[@find(:document)].has_old_mode
+    :close => {}
     else => panic("no way here takes that step")
   }
 }
@@ -117,6 +121,14 @@ fn saves_after(way: Way, kill: Kill) -> Bool {
   })
 }
 
+// Returns the model after each recovery that runs and finishes.
+fn all_recovered(way: Way) -> List<Model> {
+  all_kills(way).filter_map(kill => {
+    var model = copy kill.model
+    if model.names.has(:undo) and model.recover(way) { model } else { none }
+  })
+}
+
 const fill: List<Step> = [:write(:first), :write(:second), :close]
 const overwrite: List<Step> = [:open(:document), :truncate] + fill
 
@@ -154,4 +166,17 @@ test "a way is said to come through a kill just if it does so in the model" with
   expect evidence.passed(way, :saving)
   expect evidence.passed(way, :survives_kill) == kills.all(kill => survives(way, kill))
   expect evidence.passed(way, :saves_after_kill) == kills.all(kill => saves_after(way, kill))
+}
+
+test "a way is said to keep links and permissions just if its recoveries do" with scenarios {
+  way = Way { steps: some_save(), recovery: some_recovery() }
+  (evidence, _) = trials_with(:sound, [way])
+  documents = all_recovered(way).map(model => (model.find(:document), model))
+
+  // Links of either kind belong to the file that the document began as.
+  keeps_links = documents.all(((file, _)) => file == 0)
+  expect evidence.passed(way, :keeps_hard_links) == keeps_links
+  expect evidence.passed(way, :keeps_symbolic_links) == keeps_links
+  expect evidence.passed(way, :keeps_permissions)
+    == documents.all(((file, model)) => model.files[file].has_old_mode)
 }
