@@ -3,6 +3,7 @@ import file_details
 import ./evidence { Check, Evidence, Finding }
 import ./features { Feature }
 import ./histories { History }
+import ./names { Role }
 import ./needs { Need }
 import ./reader { Sighting }
 import ./samples { Version }
@@ -13,8 +14,10 @@ import ./writer { Actor }
 // The writers' new files start as 0o600, so this can only come from the old document.
 const unusual_mode = 0o640
 
-// The checks of one way so far.
-type Results { way: Way, checks: List<Check> = [] }
+data Kill { history: History, steps_done: Size }
+
+// The checks of one way so far, and the kills that left its recovery something to do.
+type Results { way: Way, checks: List<Check> = [], to_recover: List<Kill> = [] }
 
 fn Results.add(
   edit self,
@@ -83,11 +86,11 @@ fn begin_save(edit trial: Trial, version: Version, previous: Version) {
 
 // Brings a trial to where the save that will be killed begins. Every trial starts as
 // `first_longer`.
-fn play_history(edit trial: Trial, way: Way, history: History) {
+fn play_history(edit trial: Trial, way: Way, history: History, contents_at: Role = :document) {
   if history is :first_longer { return }
   if history.earlier is some(earlier) {
     begin_save(edit trial, earlier, previous: :original)
-    save(edit trial, :first, way, saved => saved.confirm(:document, :whole(earlier)))
+    save(edit trial, :first, way, saved => saved.confirm(contents_at, :whole(earlier)))
     discard_draft(edit trial, :first)
   }
 
@@ -110,6 +113,7 @@ fn kill_after(edit trial: Trial, history: History, steps_done: Size, edit result
   if steps_done < way.steps.size { allowed.push(:whole(history.previous())) }
 
   trial.kill(:first)
+  if needs_recovery(trial, way) { results.to_recover.push(Kill { history, steps_done }) }
   recovery_mishap = mishap_in(() => recover(edit trial, way))
   damage = recovery_mishap else trial.check(:document, allowed)
   results.add(:survives_kill, steps_done, damage, history)
@@ -159,19 +163,60 @@ fn race_writers(edit trial: Trial, edit results: Results) {
   }
 }
 
-fn save_with_permissions(edit trial: Trial, way: Way) {
-  trial.set_mode(unusual_mode)
-  save(edit trial, :first, way, saved => {
-    if saved.check_mode(unusual_mode) is some(mishap) { fail mishap }
+// What a document has apart from its contents. A reader finds those at `contents_at`.
+table Asset     | need: Need            | feature: Feature | contents_at: Role {
+  permissions   | :keeps_permissions    | :permissions     | :document
+  hard_link     | :keeps_hard_links     | :hard_links      | :document
+  symbolic_link | :keeps_symbolic_links | :symbolic_links  | :other_name
+}
+
+fn give_asset(edit trial: Trial, asset: Asset) {
+  (document, other) = (trial.name(:document), trial.name(:other_name))
+  match asset {
+    :permissions => trial.set_mode(unusual_mode)
+    :hard_link => trial.set_up("give the document another name, by a hard link", folder => {
+      file_details.make_hard_link_in(folder, document, other)
+    })
+    :symbolic_link => {
+      trial.set_up(
+        "move the document to another name",
+        folder => folder.rename(document, other, durable: false),
+      )
+      trial.make_symlink(:document, to: :other_name)
+    }
+  }
+}
+
+fn confirm_permissions(trial: Trial) {
+  if trial.check_mode(unusual_mode) is some(mishap) { fail mishap }
+}
+
+fn confirm_symbolic_link(trial: Trial) {
+  if trial.folder().stat(trial.name(:document))?.kind is not some(:link) {
+    fail trial.ending_in("reader: finds that the link is gone")
+  }
+}
+
+// Not every share gives a file's names one inode number, so this looks for the link's effect.
+fn confirm_hard_link(edit trial: Trial) {
+  version: Version = if trial.check(:other_name, [:whole(:second)]) is none {
+    :first
+  } else {
+    :second
+  }
+
+  document = trial.name(:document)
+  trial.set_up("write {version.title} in the document", folder => {
+    file = folder.open_to_write(document, durable: false)
+    file.resize(0)
+    file.write_at(0, version.bytes())
+    file.close()
   })
+
+  trial.confirm(:other_name, :whole(version))
 }
 
 fn save_with_hard_link(edit trial: Trial, way: Way) {
-  (document, other) = (trial.name(:document), trial.name(:other_name))
-  trial.set_up("give the document another name, by a hard link", folder => {
-    file_details.make_hard_link_in(folder, document, other)
-  })
-
   trial.run(:first, way.steps)
   trial.confirm(:other_name, :whole(:first))
 
@@ -183,19 +228,44 @@ fn save_with_hard_link(edit trial: Trial, way: Way) {
   }
 }
 
-fn save_through_symlink(edit trial: Trial, way: Way) {
-  (document, other) = (trial.name(:document), trial.name(:other_name))
-  trial.set_up(
-    "move the document to another name",
-    folder => folder.rename(document, other, durable: false),
-  )
-  trial.make_symlink(:document, to: :other_name)
-  save(edit trial, :first, way, saved => {
-    saved.confirm(:other_name, :whole(:first))
-    if saved.folder().stat(document)?.kind is not some(:link) {
-      fail saved.ending_in("reader: finds that the link is gone")
-    }
-  })
+fn save_with(edit trial: Trial, asset: Asset, way: Way) {
+  give_asset(edit trial, asset)
+  match asset {
+    :permissions => save(edit trial, :first, way, saved => confirm_permissions(saved))
+    :hard_link => save_with_hard_link(edit trial, way)
+    :symbolic_link => save(edit trial, :first, way, saved => {
+      saved.confirm(:other_name, :whole(:first))
+      confirm_symbolic_link(saved)
+    })
+  }
+}
+
+fn recover_with(edit trial: Trial, asset: Asset, way: Way, kill: Kill) {
+  give_asset(edit trial, asset)
+  play_history(edit trial, way, kill.history, asset.contents_at)
+  trial.run(:first, way.steps[..kill.steps_done])
+  trial.kill(:first)
+
+  // A recovery that doesn't finish counts against the needs that are about kills.
+  if mishap_in(() => recover(edit trial, way)) is not none { return }
+  trial.release(:second)
+  match asset {
+    :permissions => confirm_permissions(trial)
+    :hard_link => confirm_hard_link(edit trial)
+    :symbolic_link => confirm_symbolic_link(trial)
+  }
+}
+
+// A finished save has to leave the document this, and so does each recovery that finishes.
+fn try_keeping(edit lab: Lab, asset: Asset, edit results: Results) {
+  way = results.way
+  results.add(asset.need, way.steps.size, lab.attempt(trial => save_with(edit trial, asset, way)))
+
+  // What a step does to names and permissions doesn't depend on the versions' lengths.
+  for kill in results.to_recover.filter(kill => kill.history is :first_longer | :later_longer) {
+    mishap = lab.attempt(trial => recover_with(edit trial, asset, way, kill))
+    results.add(asset.need, kill.steps_done, mishap, kill.history)
+  }
 }
 
 fn try_way(edit lab: Lab, way: Way, evidence: Evidence) -> List<Check> {
@@ -216,24 +286,8 @@ fn try_way(edit lab: Lab, way: Way, evidence: Evidence) -> List<Check> {
     results.add(:one_writer, last, mishap)
   }
 
-  if evidence.shows(:permissions) {
-    results.add(
-      :keeps_permissions,
-      last,
-      lab.attempt(trial => save_with_permissions(edit trial, way)),
-    )
-  }
-
-  if evidence.shows(:hard_links) {
-    results.add(:keeps_hard_links, last, lab.attempt(trial => save_with_hard_link(edit trial, way)))
-  }
-
-  if evidence.shows(:symbolic_links) {
-    results.add(
-      :keeps_symbolic_links,
-      last,
-      lab.attempt(trial => save_through_symlink(edit trial, way)),
-    )
+  for asset in Asset.all {
+    if evidence.shows(asset.feature) { try_keeping(edit lab, asset, edit results) }
   }
 
   results.checks

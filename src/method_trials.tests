@@ -4,7 +4,7 @@ import system { FsError }
 import server/scenarios { read_file_bytes, run_command, write_file }
 import ./faulty_folder { Fault, Swap, lacking, report_with, rows, trials_with, with_fault }
 import ./methods { Method }
-import ./names { Owner, Role, Run }
+import ./names { Owner, Run }
 import ./steps { Step }
 import ./writer { Actor, Order }
 
