@@ -560,6 +560,53 @@ test "a recovery holds the save's lock, wherever the save takes it" with scenari
     .contains("6. writer: is killed\n      7. second writer: take a lock file: fails, ")
 }
 
+test "a recovery is told to hold the lock only if that covers the whole save" with scenarios {
+  set_time_limit(120s)
+  (lock, unlock) = ("take a whole-file lock", "give up the lock")
+  (prepare, tidy_up) =
+    ("create a draft, {copy_document}, rename the draft to the undo copy", "remove the undo copy")
+  recovery = "open the document, empty it, copy in the first half of the undo copy, "
+    + "copy in the second half of the undo copy, close it, remove the undo copy"
+  entries = [
+    ("Diary", "{prepare}, {lock}, {overwrite}, {unlock}, {tidy_up}"),
+    ("Locks late", "{prepare}, {lock}, {overwrite}, {tidy_up}, {unlock}"),
+    ("Locks throughout", "{lock}, {prepare}, {overwrite}, {tidy_up}, {unlock}"),
+  ].map(((name, steps)) => stating([:survives_kill], steps, recovery).replace("App", name))
+
+  unlocked = """
+      Recovery:  before each open or save, only while no save is under way, if there's an undo copy,
+                 open the document, empty it, copy in the first half of the undo copy,
+                 copy in the second half of the undo copy, close it, remove the undo copy
+      Provided:  each save's draft has a new name,
+                 all the document's names and links share one undo copy,
+                 the lock is on a file of its own that is never removed,
+                 all the document's names and links share one lock
+    """
+
+  expected = """
+    == Diary: fits
+    {unlocked}
+
+    == Locks late: fits
+    {unlocked}
+
+    == Locks throughout: fits
+      Recovery:  before each open or save, holding the lock, if there's an undo copy, open the document,
+                 empty it, copy in the first half of the undo copy,
+                 copy in the second half of the undo copy, close it, remove the undo copy
+      Provided:  the lock is on a file of its own that is never removed,
+                 all the document's names and links share one lock, each save's draft has a new name,
+                 all the document's names and links share one undo copy
+
+    SUMMARY
+      Diary             fits
+      Locks late        fits
+      Locks throughout  fits
+    """
+
+  expect judged(entries.join(",")) == report(0, expected)
+}
+
 test "each condition is given once, whichever step calls for it" with scenarios {
   set_time_limit(120s)
   entry = stating(
