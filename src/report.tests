@@ -1,6 +1,7 @@
 // The proofs stop at the verdict and the sequence. These tests read them back from the report.
 import ./brief
 import ./evidence { Check, every_check }
+import ./steps { Lock }
 
 type Length = Int where 1 <= it <= 12
 
@@ -205,6 +206,21 @@ fn instructions_for(method: Method) -> Text {
 test "a report doesn't have a save rolled back while it's under way" {
   expect instructions_for(:undo_copy)
     .contains("Recovery: before each open or save, only while no save is under way,")
+}
+
+test "a lock is offered as a recovery's guard just if nobody can get it during a save" {
+  lock = each(Lock.all)
+  var steps = Method.undo_copy.steps()
+  taken_at = each(0..=steps.size)
+  steps.insert(taken_at, :lock(lock))
+  steps.insert(each(taken_at + 1..=steps.size), :unlock(lock))
+  can_get_in = any steps_done in 1..steps.size {
+    not steps[..steps_done].has(:lock(lock)) or steps[..steps_done].has(:unlock(lock))
+  }
+
+  text = conditions(Way { steps, recovery: Method.undo_copy.recovery() })
+  expect text.contains("holding the lock") == not can_get_in
+  expect text.contains("only while no save is under way") == can_get_in
 }
 
 test "a report says which file to lock" {
