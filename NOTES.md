@@ -51,6 +51,7 @@
 - A save takes at most one lock in all, even if it has given the first up.
 - A recovery also runs after each finished save that leaves an undo copy, before the next save. If it then fails or undoes the save, `saving` is unmet. If it only spoils the backup, the permissions, a link or a save that follows a kill, just that need is.
 - A save has to meet each need by itself, before any recovery. One that leaves the new version for the recovery to move into place fails `saving`. So does one of `check`'s own methods, in a folder where its recovery would undo it.
+- `Recovery:` says "holding the lock" only if the save's first step takes it and its last gives it up, and otherwise "only while no save is under way". The trials' recoveries take the save's lock either way, except that links and permissions are checked after recovering just as that line says.
 - A recovery's lock is taken and given up for it, so it may do neither. An empty recovery is the same as none, but still needs steps.
 - A rename is a replacement if it says "over", or if its new name may be taken, even if only in a later save, after a kill or in the recovery. The undo copy's name is free at the start of a save if the recovery leaves it so. A replacement relies on replacing, and onto the document it needs replacing not to disturb readers before it's trusted with a kill or a power cut. Sequences keep the stated wording.
 - Each save and each recovery has a draft of its own, so a recovery can't reach a save's, whether that was killed or finished.

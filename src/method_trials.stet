@@ -7,6 +7,7 @@ import ./names { Role }
 import ./needs { Need }
 import ./reader { Sighting }
 import ./samples { Version }
+import ./steps { Lock }
 import ./trial { Lab, Mishap, Trial, mishap_in }
 import ./ways { Way }
 import ./writer { Actor }
@@ -40,14 +41,16 @@ fn discard_draft(edit trial: Trial, actor: Actor) {
   if trial.folder().exists(trial.name(actor.draft)) { _ = trial.ask(actor, :remove(:draft)) }
 }
 
-fn recover(edit trial: Trial, way: Way) {
+fn recover_holding(edit trial: Trial, way: Way, held: Lock?) {
   if way.recovery.is_empty() { return }
   discard_draft(edit trial, :second)
-  if way.lock() is some(lock) { trial.run(:second, [:lock(lock)]) }
+  if held is some(lock) { trial.run(:second, [:lock(lock)]) }
   if trial.folder().exists(trial.name(:undo)) { trial.run(:second, way.recovery) }
-  if way.lock() is some(lock) { trial.run(:second, [:unlock(lock)]) }
+  if held is some(lock) { trial.run(:second, [:unlock(lock)]) }
   discard_draft(edit trial, :second)
 }
+
+fn recover(edit trial: Trial, way: Way) { recover_holding(edit trial, way, way.lock()) }
 
 // An application can't tell a finished save's undo copy from a killed one's.
 fn needs_recovery(trial: Trial, way: Way) -> Bool {
@@ -246,8 +249,9 @@ fn recover_with(edit trial: Trial, asset: Asset, way: Way, kill: Kill) {
   trial.run(:first, way.steps[..kill.steps_done])
   trial.kill(:first)
 
-  // A recovery that doesn't finish counts against the needs that are about kills.
-  if mishap_in(() => recover(edit trial, way)) is not none { return }
+  // A lock that the report doesn't tell a recovery to take can't be trusted to hold it back. One
+  // that doesn't finish counts against the needs that are about kills.
+  if mishap_in(() => recover_holding(edit trial, way, way.covering_lock())) is not none { return }
   trial.release(:second)
   match asset {
     :permissions => confirm_permissions(trial)

@@ -164,6 +164,13 @@ test "whatever a way swaps, and in whatever state, a sound folder isn't blamed" 
   expect broken(trials_with(:sound, ways).0) == []
 }
 
+test "a stale lock file only holds back a recovery that's told to take it" with scenarios {
+  locked: List<Step> = [:lock(:file)] + Method.undo_copy.steps() + [:unlock(:file)]
+  (steps, is_held_back) = each((locked, true), (locked + [:flush_folder], false))
+  way = Way { steps, recovery: [:replace(:undo, :document)] }
+  expect trials_with(:sound, [way]).0.passed(way, :keeps_hard_links) == is_held_back
+}
+
 test "a method that only works while there's no backup yet isn't recommended" with scenarios {
   set_time_limit(120s)
   report = report_with(:ignores_removal(:backup), needs: [:keeps_previous])

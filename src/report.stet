@@ -118,7 +118,12 @@ fn provisos(step: Step) -> List<Text> {
 fn conditions(way: Way) -> Text {
   var text = ""
   if not way.recovery.is_empty() {
-    guard = if way.lock() is none { "only while no save is under way" } else { "holding the lock" }
+    guard = if way.covering_lock() is none {
+      "only while no save is under way"
+    } else {
+      "holding the lock"
+    }
+
     condition = "before each open or save, {guard}, if there's an undo copy"
     text.add(listing("  Recovery: ", [condition] + way.recovery.map(step => step.title())))
   }

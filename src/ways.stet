@@ -8,8 +8,8 @@ import ./tracking { Names, is_action_of, keeps_document }
 
 pub type Save = List<Step> where it.size > 0
 
-// `recovery` is what the application does if it finds an undo copy. It has to take the save's lock
-// before it looks, or it could roll back a save that's still under way.
+// `recovery` is what the application does if it finds an undo copy. It mustn't look during a save,
+// or it could roll that back.
 pub data Way { steps: Save, recovery: List<Step> = [] }
 
 pub fn Way.lock(self) -> Lock? {
@@ -18,6 +18,16 @@ pub fn Way.lock(self) -> Lock? {
   }
 
   none
+}
+
+// Returns the save's lock if it's held throughout, so that whoever has it knows of no save under
+// way.
+pub fn Way.covering_lock(self) -> Lock? {
+  if @steps.first() is some(:lock(_)) and @steps.last() is some(:unlock(_)) {
+    @lock()
+  } else {
+    none
+  }
 }
 
 pub fn Way.flushes(self) -> Bool { @steps.any(step => step is :flush | :flush_folder) }
