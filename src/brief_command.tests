@@ -189,6 +189,20 @@ test "an application that has to survive a power cut never gets a yes" with scen
   expect_lines(command, entries, 1, "Payroll\tno\tnot confirmed\nRota\tno\t{detail}\n")
 }
 
+test "setting a draft's permissions doesn't make its flush late" with scenarios {
+  set_time_limit(120s)
+  write = `"create a draft", "write the first half", "write the second half", `
+    + `"try to give it the document's permissions"`
+  commit = `"close it", "rename the draft over the document", "flush the folder"`
+  entries = """
+    \{"name": "Payroll", "needs": ["survives_power_cut"], "steps": [{write}, "flush it", {commit}]},
+    \{"name": "Unflushed data", "needs": ["survives_power_cut"], "steps": [{write}, {commit}]}
+    """
+
+  lines = "Payroll\tno\tnot confirmed\nUnflushed data\tno\tsurvives_power_cut\n"
+  expect_lines(judge, entries, 1, lines)
+}
+
 test "with no applications, nothing is printed" with scenarios {
   set_time_limit(120s)
   expect_lines(each(check, judge), "", 0, "")
