@@ -57,3 +57,20 @@ test "a draft may be opened again without an undo copy" {
   reopen: List<Step> = [:create(:draft), :close, :link(:document, :backup), :open(:draft)]
   expect is_right(Way { steps: reopen + fill + [:replace(:draft, :document), :flush_folder] })
 }
+
+test "setting permissions never changes whether flushes are in order" {
+  way = each(Method.all).way()
+  for left_out in 0..=way.steps.size {
+    steps = way.steps[..left_out] + way.steps[min(left_out + 1, way.steps.size)..]
+    expected = is_right(Way { ..way, steps })
+    for at in 1..=steps.size {
+      expect is_right(Way { ..way, steps: steps[..at] + [:adopt_permissions] + steps[at..] })
+        == expected
+    }
+  }
+
+  for at in 1..=way.recovery.size {
+    recovery = way.recovery[..at] + [:adopt_permissions] + way.recovery[at..]
+    expect is_right(Way { ..way, recovery }) == is_right(way)
+  }
+}
