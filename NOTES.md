@@ -57,5 +57,5 @@
 - Each save and each recovery has a draft of its own, so a recovery can't reach a save's, whether that was killed or finished.
 - `one_writer` is only met if the very first step keeps a second writer out, until the last step is done.
 - For a stated way, `survives_power_cut` is unmet if `survives_kill` would be, if the steps flush neither a file nor the folder, or if they or the recovery break the order that README.md promises of a candidate.
-- In that order, opening the document counts as writing in it, and so does writing in a file that's the document under another name or has become it. Only a rename makes an undo copy that counts, and a recovery has to begin by flushing the folder.
+- In that order, setting permissions doesn't count. Opening the document counts as writing in it, and so does writing in a file that's the document under another name or has become it. Only a rename makes an undo copy that counts, and a recovery has to begin by flushing the folder.
 - Each condition under `Provided:` is given once, whichever step of the save or the recovery makes the draft or the undo copy.

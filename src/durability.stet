@@ -1,6 +1,5 @@
 // What a way has to do to be a candidate for surviving a power cut, for the claims alone. It's
 // about the order of its flushes. Whether a disk honors them is something that no run can show.
-import ./flush_order
 import ./methods { Method }
 import ./steps { Step }
 import ./tracking
@@ -12,13 +11,20 @@ spec fn changes_names(step: Step) -> Bool {
   step is :create(_) | :rename(_, _) | :replace(_, _) | :exchange(_, _) | :link(_, _) | :remove(_)
 }
 
-// Once a file's data has changed, nothing else is done until that has been flushed. So a file is
-// never closed, renamed or relied on while a power cut could still take its data.
+pub spec fn flushes_next(steps: [Step], start: Int) -> Bool {
+  any flush_at, flush in steps {
+    flush is :flush and start <= flush_at and every at, step in steps {
+      if start <= at < flush_at { changes_data(step) or step is :adopt_permissions }
+    }
+  }
+}
+
+// Once a file's data has changed, nothing else is done until that has been flushed, apart from
+// setting its permissions. So a file is never closed, renamed or relied on while a power cut could
+// still take its data.
 pub spec fn flushes_data_first(steps: [Step]) -> Bool {
   every at, step in steps {
-    if changes_data(step) {
-      at + 1 < steps.size and (changes_data(steps[at + 1]) or steps[at + 1] is :flush)
-    }
+    if changes_data(step) { flushes_next(steps, at) }
   }
 }
 
@@ -60,12 +66,32 @@ pub spec fn flushes_in_time(way: Way) -> Bool {
     and flushes_names_before(recovery, recovery.size)
 }
 
-// The build works this out, since a proof can't follow a file through a long list of steps.
-const methods_in_order = Method.all.filter(method => flush_order.is_right(method.way()))
+// These methods write twice before there's an undo copy, but only in the draft that becomes it.
+proof fn undo_copy_comes_first(method: Method) {
+  require method.technique is :undo_copy
+  claim never_risks_only_copy(method.steps())
+
+  spec start = if method.lock is none { 0 } else { 1 }
+  prove not tracking.is_document_open(method.steps()[..start + 2]) by { cases method }
+  prove not tracking.is_document_open(method.steps()[..start + 3]) by { cases method }
+  prove method.steps()[start + 6] == :rename(:draft, :undo) by { cases method }
+  prove method.steps()[start + 7] == :flush_folder by { cases method }
+}
 
 pub proof fn flushing_methods_flush_in_time(method: Method) {
   claim method.flushes == flushes_in_time(method.way())
 
-  prove methods_in_order.has(method) == method.flushes
-  prove methods_in_order.has(method) == flush_order.is_right(method.way())
+  if method.flushes {
+    prove flushes_data_first(method.steps()) by { cases method }
+    prove flushes_data_first(method.recovery()) by { cases method }
+    prove flushes_names_before(method.steps(), method.steps().size) by { cases method }
+    prove flushes_names_before(method.recovery(), method.recovery().size) by { cases method }
+    if method.technique is :undo_copy {
+      undo_copy_comes_first(method)
+    } else {
+      prove never_risks_only_copy(method.steps()) by { cases method }
+    }
+  } else {
+    prove not flushes_data_first(method.steps()) by { cases method }
+  }
 }

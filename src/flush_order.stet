@@ -7,13 +7,22 @@ import ./ways { Way }
 
 fn changes_data(step: Step) -> Bool { step is :truncate | :write(_) | :write_copy(_, _) }
 
+fn is_flush_next(steps: [Step], start: Size) -> Bool {
+  claim result == durability.flushes_next(steps, start)
+
+  for at in start..steps.size {
+    step = steps[at]
+    if not changes_data(step) and step is not :adopt_permissions { return step is :flush }
+  }
+
+  false
+}
+
 fn is_data_flushed(steps: [Step]) -> Bool {
   claim result == durability.flushes_data_first(steps)
 
   for at, step in steps {
-    if not changes_data(step) { continue }
-    next = steps.get(at + 1) else return false
-    if not changes_data(next) and next is not :flush { return false }
+    if changes_data(step) and not is_flush_next(steps, at) { return false }
   }
 
   true
