@@ -203,6 +203,17 @@ test "setting a draft's permissions doesn't make its flush late" with scenarios 
   expect_lines(judge, entries, 1, lines)
 }
 
+test "a save may flush a file that has lost its last name" with scenarios {
+  set_time_limit(120s)
+  entry = """
+    \{"name": "Scanner", "needs": ["survives_kill"],
+     "steps": ["create a draft", "write the first half", "write the second half", "close it",
+       "open the document", "rename the draft over the document", "flush it", "close it"]}
+    """
+
+  expect_lines(judge, entry, 0, "Scanner\tyes\t-\n")
+}
+
 test "with no applications, nothing is printed" with scenarios {
   set_time_limit(120s)
   expect_lines(each(check, judge), "", 0, "")
