@@ -234,6 +234,32 @@ test "every rename that lands on a taken name was foreseen as a replacement" (
   }
 }
 
+table FileUse | step: Step {
+  write       | :write(:first)
+  empty       | :truncate
+  flush       | :flush
+}
+
+type WhileOpen = use(FileUse) | remove(Named) | rename(Named, Named) | link(Named, Named)
+
+test "an open file can be written, flushed and closed, whatever happens to its names" (
+  events: List<WhileOpen>,
+) {
+  var writer = new_writer()
+  writer.run([:create(:backup), :close, each(Step.open(:document), :create(:draft))])
+  for event in events {
+    match event {
+      :use(file_use) => writer.run([file_use.step])
+      :remove(file) => _ = writer.ask(:remove(file.role))
+      :rename(from, to) => _ = writer.ask(:rename(from.role, to.role))
+      :link(from, to) => _ = writer.ask(:link(from.role, to.role))
+    }
+  }
+
+  writer.run([:flush, :write(:second), :close])
+  expect Disk.sync.calls.size == events.count(event => event is :use(:flush)) + 1
+}
+
 test "whatever the steps, cleanup removes all that they made and nothing else changes" (
   picks: List<(Actor, u8)>,
   is_link: Bool,
