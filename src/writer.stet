@@ -32,7 +32,12 @@ pub type Answer = done | held(Text) | failed(Text)
 
 pub Answer is Json
 
-type Writer { scratch: Scratch, file: OpenFile? = none, lock: OpenFile? = none }
+type Writer {
+  scratch: Scratch,
+  file: OpenFile? = none,
+  flush_handle: OpenFile? = none,  // `file` again, opened to read, if it has lost a name.
+  lock: OpenFile? = none,
+}
 
 fn half_of(bytes: [u8], half: Half) -> (Size, [u8]) {
   middle = bytes.size / 2
@@ -63,6 +68,16 @@ fn Writer.follow(self, name: Str) -> Text {
 }
 
 fn Writer.open_file(self) -> read OpenFile { @file else fail FsError.closed }
+
+// Linux flushes a file that has no name left. Disk.sync only does so through a handle that can't
+// write, and refuses any further use of one that can. So this opens one before the name goes.
+fn Writer.prepare_to_lose(edit self, name: Str) {
+  file = @file else return
+  :ok(stat) = Disk.stat_file(file) else return
+  if @scratch.folder.stat(name) is some(named) and named.is_same_file(stat) {
+    @flush_handle = @open(name, :read)
+  }
+}
 
 fn Writer.write(self, bytes: [u8], half: Half) {
   (at, part) = half_of(bytes, half)
@@ -104,6 +119,10 @@ fn Writer.remove(self, name: Str) {
 
 fn Writer.carry_out(edit self, order: Order) {
   folder = @scratch.folder.handle.id()
+  if order.step is :remove(lost) | :rename(_, lost) | :replace(_, lost) {
+    @prepare_to_lose(@name(order, lost))
+  }
+
   match order.step {
     :create(role) => @file = @open(@name(order, role), :create_new)
     :open(role) => @file = @open(@follow(@name(order, role)), :write)
@@ -111,8 +130,11 @@ fn Writer.carry_out(edit self, order: Order) {
     :write(half) => @write(order.version.bytes(), half)
     :write_copy(role, half) => @write(@scratch.folder.read(@follow(@name(order, role))), half)
     :adopt_permissions => @adopt_permissions(@name(order, :document))
-    :flush => sync(@open_file())
-    :close => close(@file.take())
+    :flush => if @flush_handle is some(handle) { sync(handle) } else { sync(@open_file()) }
+    :close => {
+      @flush_handle = none
+      close(@file.take())
+    }
     :flush_folder => sync(@scratch.folder.handle)
     :rename(from, to) | :replace(from, to) => {
       result = Fs.rename(
