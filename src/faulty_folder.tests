@@ -30,6 +30,7 @@ pub type Fault =
   | ignores_removal(Role)
   | renames_by_copying  // The old name stays.
   | renames_to_nowhere
+  | refuses_renames
   | refuses_to_replace
   | replaces_in_place
   | has_gap(one_trial_in: Period)  // A reader finds no document just before it's replaced.
@@ -196,6 +197,7 @@ FaultyFolder is Fs {
         copy_file(from, to)
         return :done
       }
+      :refuses_renames => return :failed(:denied)
       :refuses_to_replace if is_file(to) => return :failed(:exists)
       :replaces_in_place if is_file(to) => {
         copy_file(from, to)

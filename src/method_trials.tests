@@ -74,6 +74,11 @@ test "a method isn't recommended where its recovery would undo every save" with 
   expect report.contains("== keeps_hard_links: recommended: overwrite\n")
 }
 
+test "where every rename is refused, overwriting still keeps symbolic links" with scenarios {
+  report = report_with(:refuses_renames, needs: [:keeps_symbolic_links])
+  expect report.contains("== keeps_symbolic_links: recommended: overwrite\n")
+}
+
 test "a method whose features don't all work isn't tried" with scenarios {
   set_time_limit(120s)
   found = rows(report_with(:locks(:range, :grants_everyone)))

@@ -22,6 +22,7 @@ nothing='NO METHOD meets its needs here'
 expect_advice flock:retval=0 one_writer 'recommended: range-lock-rename'
 expect_advice linkat:retval=0 keeps_previous 'recommended: exchange'
 expect_advice renameat,renameat2:retval=0 survives_kill "$nothing"
+expect_advice renameat,renameat2:error=EACCES keeps_symbolic_links 'recommended: overwrite'
 expect_advice ftruncate:retval=0 keeps_hard_links "$nothing"
 expect_advice ftruncate:error=EOPNOTSUPP times_show_changes 'recommended: rename'
 expect_advice ftruncate:error=EOPNOTSUPP keeps_previous 'recommended: link-backup'
