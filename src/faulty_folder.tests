@@ -6,7 +6,7 @@ import tasks
 import unix
 import server/scenarios { main_host, run_command, write_file }
 import ./applications { Entry }
-import ./evidence { Evidence, Finding }
+import ./evidence { Evidence }
 import ./features { Feature }
 import ./main
 import ./method_trials
@@ -399,26 +399,39 @@ pub fn with_fault(fault: Fault, scene: fn()) {
   )
 }
 
-fn new_lab() -> Lab {
-  parent = open_share()
-  Lab("share", Scratch.occupy(parent, scratch.create(parent)))
-}
+// A part of a run, which is much quicker than the whole. Trials go on as if every probe had passed.
+type Part = probes | trials(List<Way>)
 
-fn try_unprobed(ways: [Way]) -> Evidence {
-  var evidence = Evidence { probes: Map.of(Feature.all, feature => (feature, Finding.worked)) }
-  var lab = new_lab()
-  method_trials.try_all(edit lab, edit evidence, ways)
+fn gather(part: Part) -> Evidence {
+  parent = open_share()
+  var lab = Lab("share", Scratch.occupy(parent, scratch.create(parent))), evidence = Evidence {}
+  match part {
+    :probes => probes.probe_all(edit lab, edit evidence)
+    :trials(ways) => {
+      for feature in Feature.all { evidence.probes[feature] = :worked }
+      method_trials.try_all(edit lab, edit evidence, ways)
+    }
+  }
+
   evidence
 }
 
-// Tries just these ways, as if every probe had passed, which is much quicker than a whole run.
-// It also returns how many swaps a `pauses_in` folder has counted.
+fn gather_in(folder: FaultyFolder, part: Part) -> Evidence {
+  with Disk = folder { gather_with_names_in(folder, part) }
+}
+
+fn gather_with_names_in(folder: FaultyFolder, part: Part) -> Evidence {
+  with FileInfo = folder, FileControl = folder, Fs = folder {
+    gather(part) catch e { panic("it ended early: {e}") }
+  }
+}
+
+// Tries just these ways. It also returns how many swaps a `pauses_in` folder has counted.
 pub fn trials_with(fault: Fault, ways: [Way]) -> (Evidence, Int) {
+  folder = FaultyFolder { fault, is_writer: false }
   var outcome = (Evidence {}, 0)
   with_fault(fault, () => {
-    outcome = main_host().run_function(() => with Disk = FaultyFolder { fault, is_writer: false } {
-      (try_unprobed(ways) catch e { panic("the trials ended early: {e}") }, number(swap_count))
-    })
+    outcome = main_host().run_function(() => (gather_in(folder, :trials(ways)), number(swap_count)))
   })
 
   outcome
@@ -426,29 +439,14 @@ pub fn trials_with(fault: Fault, ways: [Way]) -> (Evidence, Int) {
 
 // Returns the report of a check that ends after its probes.
 pub fn probed_with(fault: Fault, start_after: Duration = 0s) -> Text {
+  folder = FaultyFolder { fault, is_writer: false }
   var text = ""
   with_fault(fault, () => {
     _ = tasks.sleep(start_after)
-    text = main_host().run_function(() => probe_in(FaultyFolder { fault, is_writer: false }))
+    text = render(main_host().run_function(() => gather_in(folder, :probes)), [])
   })
 
   text
-}
-
-fn probe_in(folder: FaultyFolder) -> Text {
-  with Disk = folder { probe_with_names_in(folder) }
-}
-
-fn probe_with_names_in(folder: FaultyFolder) -> Text {
-  with FileInfo = folder, FileControl = folder, Fs = folder {
-    probe() catch e { panic("the probes ended early: {e}") }
-  }
-}
-
-fn probe() -> Text {
-  var evidence = Evidence {}, lab = new_lab()
-  probes.probe_all(edit lab, edit evidence)
-  render(evidence, [])
 }
 
 // Checks a folder that has this fault, with one application for each need, and returns the report.

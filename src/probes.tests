@@ -1,6 +1,9 @@
 // Each thing that a probe looks for has a fault here which only that look would notice.
 import server/scenarios
-import ./faulty_folder { Fault, LockFault, lacking, probed_with, report_with, rows }
+import ./faulty_folder { Fault, LockFault, lacking, probed_with, report_with, rows, trials_with }
+import ./methods { Method }
+import ./needs { Need }
+import ./ways { Way }
 
 // These are worked out by hand. None of the folders ignores case, so that's left out.
 const broken_by: List<(Fault, List<Feature>)> = [
@@ -22,6 +25,7 @@ const broken_by: List<(Fault, List<Feature>)> = [
   (:ignores_removal(:document), [:removing]),
   (:renames_by_copying, [:renaming, :replacing]),
   (:renames_to_nowhere, [:renaming, :replacing, :unseen_replacing]),
+  (:refuses_renames, [:renaming, :replacing, :unseen_replacing]),
   (:refuses_to_replace, [:replacing, :unseen_replacing]),
   (:replaces_in_place, [:unseen_replacing]),
   (:has_gap(1), [:unseen_replacing, :exchanging]),
@@ -40,6 +44,28 @@ test "the probes find just what a folder only pretends to do" with scenarios {
   set_time_limit(120s)
   (fault, broken) = each(broken_by)
   expect lacking(report_with(fault)) == broken + [:ignored_case]
+}
+
+test "a broken feature costs a way nothing, unless the way or the need relies on it"
+    with scenarios {
+  copy_to_undo: List<Step> = [
+    :create(:undo),
+    :write_copy(:document, :first),
+    :write_copy(:document, :second),
+    :close,
+  ]
+  with_undo_copy = Way {
+    steps: copy_to_undo + rewrite + [:remove(:undo)],
+    recovery: [:remove(:undo)],
+  }
+
+  way = each(Method.overwrite.way(), with_undo_copy)
+  (fault, broken) = each(broken_by.filter(case => not case.1.any(one => way.features().has(one))))
+  (faulty, sound) = (trials_with(fault, [way]).0, trials_with(:sound, [way]).0)
+  for need in Need.all.filter(need => need.is_tried()) {
+    if need.feature_for(way) is some(feature) and broken.has(feature) { continue }
+    expect faulty.passed(way, need) == sound.passed(way, need)
+  }
 }
 
 test "a folder that can't rewrite a file lacks nothing else for that" with scenarios {
