@@ -166,7 +166,7 @@ fn race_writers(edit trial: Trial, edit results: Results) {
   }
 }
 
-// What a document has apart from its contents. A reader finds those at `contents_at`.
+// What a document has apart from its contents. Its trials start with those at `contents_at`.
 table Asset     | need: Need            | feature: Feature | contents_at: Role {
   permissions   | :keeps_permissions    | :permissions     | :document
   hard_link     | :keeps_hard_links     | :hard_links      | :document
@@ -180,11 +180,9 @@ fn give_asset(edit trial: Trial, asset: Asset) {
     :hard_link => trial.set_up("give the document another name, by a hard link", folder => {
       file_details.make_hard_link_in(folder, document, other)
     })
+    // The trial starts with it moved, since the folder may refuse renames.
     :symbolic_link => {
-      trial.set_up(
-        "move the document to another name",
-        folder => folder.rename(document, other, durable: false),
-      )
+      trial.note("move the document to another name")
       trial.make_symlink(:document, to: :other_name)
     }
   }
@@ -263,11 +261,12 @@ fn recover_with(edit trial: Trial, asset: Asset, way: Way, kill: Kill) {
 // A finished save has to leave the document this, and so does each recovery that finishes.
 fn try_keeping(edit lab: Lab, asset: Asset, edit results: Results) {
   way = results.way
-  results.add(asset.need, way.steps.size, lab.attempt(trial => save_with(edit trial, asset, way)))
+  save_mishap = lab.attempt(trial => save_with(edit trial, asset, way), asset.contents_at)
+  results.add(asset.need, way.steps.size, save_mishap)
 
   // What a step does to names and permissions doesn't depend on the versions' lengths.
   for kill in results.to_recover.filter(kill => kill.history is :first_longer | :later_longer) {
-    mishap = lab.attempt(trial => recover_with(edit trial, asset, way, kill))
+    mishap = lab.attempt(trial => recover_with(edit trial, asset, way, kill), asset.contents_at)
     results.add(asset.need, kill.steps_done, mishap, kill.history)
   }
 }

@@ -49,6 +49,7 @@ test "the probes find just what a folder only pretends to do" with scenarios {
 test "a broken feature costs a way nothing, unless the way or the need relies on it"
     with scenarios {
   copy_to_undo: List<Step> = [
+    :remove(:undo),  // Or creating it would serve as a lock, and so rely on the name being refused.
     :create(:undo),
     :write_copy(:document, :first),
     :write_copy(:document, :second),

@@ -61,15 +61,19 @@ pub fn mishap_in<E>(script: fn() fails E | Mishap) -> Mishap? {
   none
 }
 
-// Runs a trial that starts with the old version of the document, and returns the sequence that
-// ended it, if something went wrong. Its files are gone afterward, and so is any writer that it
-// didn't release.
-pub fn Lab.attempt<E>(edit self, script: fn(edit Trial) fails E | Mishap) -> Mishap? {
+// Runs a trial that starts with the old version of the document at `start_at`, and returns the
+// sequence that ended it, if something went wrong. Its files are gone afterward, and so is any
+// writer that it didn't release.
+pub fn Lab.attempt<E>(
+  edit self,
+  script: fn(edit Trial) fails E | Mishap,
+  start_at: Role = :document,
+) -> Mishap? {
   @trial_count += 1
   spare = @spare.take()
   var trial = Trial { lab: self, number: @trial_count, spare }
   trial.put(:witness, [])
-  trial.put(:document, Version.original.bytes())
+  trial.put(start_at, Version.original.bytes())
   failure = mishap_in(() => script(edit trial))
   for actor in Actor.all { trial.end_writer(actor) }
   if not trial.folder().exists(trial.name(:witness)) { fail Disturbed {} }
