@@ -121,9 +121,11 @@ fn set_number(attribute: Str, value: Int) {
   expect FileControl.set_attribute(open_share().handle, attribute, "{value}") is :done
 }
 
-fn FaultyFolder.pause_if_due(self, swap: Swap, at: At) {
+// Only a swap of two files counts, and a symbolic link isn't one.
+fn FaultyFolder.pause_if_due(self, swap: Swap, from: At, to: At) {
   :pauses_in(faulty, first, last) = @fault else return
-  if swap != faulty or not is_document(at) or contents(at) is none { return }
+  lacks_a_file = contents(from) is none or contents(to) is none
+  if swap != faulty or not is_document(to) or lacks_a_file { return }
   set_number(swap_count, number(swap_count) + 1)
   if first <= number(swap_count) <= last { set_number(paused, 1) }
 }
@@ -211,7 +213,7 @@ FaultyFolder is Fs {
       else => {}
     }
 
-    @pause_if_due(:rename, to)
+    @pause_if_due(:rename, from, to)
     Fs.rename(from, to)
   }
 
@@ -307,7 +309,8 @@ FaultyFolder is FileControl {
 
   fn swap_in(self, folder: OpenFile, from: [u8], other: OpenFile, to: [u8]) -> FileControl.swap_in {
     if @fault is :ignores_exchange { return :done }
-    for name in [from, to] { @pause_if_due(:exchange, folder.entry(name)) }
+    @pause_if_due(:exchange, folder.entry(from), folder.entry(to))
+    @pause_if_due(:exchange, folder.entry(to), folder.entry(from))
     result = FileControl.swap_in(folder, from, other, to)
     if @fault is :exchanges_one_way { remove(folder.entry(from)) }
     result

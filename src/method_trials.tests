@@ -146,17 +146,19 @@ const swapping_ways: List<(Swap, Way)> = [
   ),
 ]
 
-test "one gap in any swap of any trial counts against that feature" (pick: u16) with scenarios {
+test "one gap in any swap of any trial counts against that feature" with scenarios {
+  set_time_limit(10m)
   (swap, way) = each(swapping_ways)
   (untroubled, swap_count) = trials_with(:pauses_in(swap, 0, 0), [way])
-  expect broken(untroubled) == []
+  expect broken(untroubled) == [] and swap_count > 0
 
-  gap_at = 1 + Int(pick) % swap_count
-  (evidence, _) = trials_with(:pauses_in(swap, gap_at, gap_at), [way])
   feature: Feature = if swap is :rename { :unseen_replacing } else { :exchanging }
-  expect broken(evidence) == [feature]
-  expect evidence.probes[feature] is :failed(sequence)
-    and sequence.last() == "reader: reads the document during that step and finds it missing"
+  for gap_at in 1..=swap_count {
+    (evidence, _) = trials_with(:pauses_in(swap, gap_at, gap_at), [way])
+    expect broken(evidence) == [feature]
+    expect evidence.probes[feature] is :failed(sequence)
+      and sequence.last() == "reader: reads the document during that step and finds it missing"
+  }
 }
 
 test "whatever a way swaps, and in whatever state, a sound folder isn't blamed" with scenarios {
