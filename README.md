@@ -1,7 +1,7 @@
 # Will Saves Work Here
 Tells you how a folder treats saved files, and which way of saving suits each of your applications there. It runs on Linux.
 
-In a test subfolder, it probes replacement, links, locks, flushing, time precision and names that differ only by case. It then runs 15 saving methods in child processes, and kills the writer after each step while a reader watches. For each application it recommends a method, and prints the shortest failing sequence that it saw for each one that it rejects. It can also judge the way that each application already saves.
+In a test subfolder, it probes replacement, links, locks, flushing, time precision and names that differ only by case. It then runs 15 saving methods in child processes, and kills the writer after each step while a reader watches. It repeats the kills in a document's first save and its second, each making it longer and making it shorter. For each application it recommends a method, and prints the shortest failing sequence that it saw for each one that it rejects. It can also judge the way that each application already saves.
 
 ## Running it
     stet release -o out/will-saves-work
@@ -10,7 +10,7 @@ In a test subfolder, it probes replacement, links, locks, flushing, time precisi
     out/will-saves-work judge /tmp/new-folder --needs examples/ways.json
     out/will-saves-work clean /tmp/new-folder
 
-Run it from one of the new desktops, as one of the staff. A check takes about a second on a local disk. Without `--needs`, it prints just the evidence. Part of a report:
+Run it from one of the new desktops, as one of the staff. A check takes several seconds on a local disk. Without `--needs`, it prints just the evidence. Part of a report:
 
     == Case register: recommended: flock-undo-copy
       ...
@@ -36,8 +36,8 @@ An application has to keep the conditions under `Provided:` and `Recovery:`, as 
 |-|-|
 | `saving` | A save finishes, and leaves the new version, and so does the next. Every application is taken to need this |
 | `whole_for_readers` | A reader, which takes no lock, always finds a whole version, even during a save |
-| `survives_kill` | After a kill and a restart, the document is whole, and a finished save is still there |
-| `saves_after_kill` | After a kill and a restart, the next save works |
+| `survives_kill` | After a kill and a restart, the document is whole, and a finished save is still there. That goes for a longer or a shorter version, and for a document that was saved before |
+| `saves_after_kill` | After any of those kills and a restart, the next save works |
 | `one_writer` | A second writer is kept out until the save is over |
 | `keeps_previous` | A finished save leaves the previous version as a backup |
 | `keeps_permissions` | The document keeps its permission bits. Owners and ACLs aren't checked |
@@ -48,13 +48,17 @@ An application has to keep the conditions under `Provided:` and `Recovery:`, as 
 | `case_sensitive`, `case_insensitive` | Names that differ only by case are different files, or the same one |
 | `survives_power_cut` | **Never confirmed.** The report names a candidate that flushes, and says that it's untested |
 
+The three needs about permissions and links have to hold after a finished save, and also after any recovery that runs and finishes after a kill, whether or not `survives_kill` is stated.
+
+If a reader is ever disturbed while one whole version is renamed over another as the document, "replacing without disturbing readers" is `NO` for the whole run, even if its probe passed. The same goes for "exchanging two names". A way that swaps in half a version only fails by itself.
+
 ## Judging the way that an application saves
 Give the application a `"method"`, which is a name from `check`'s report, or 1 to 40 `"steps"`:
 
     { "name": "Notes", "needs": ["survives_kill", "keeps_hard_links"],
       "steps": ["open the document", "empty it", "write the first half", "write the second half", "close it"] }
 
-With steps it may have a `"recovery"` of up to 40 more. Those run after a kill and after each finished save, if there's an undo copy, holding any lock that the save takes. If they fail after a finished save, or undo it, `saving` is unmet.
+With steps it may have a `"recovery"` of up to 40 more. Those run after a kill and after each finished save, if there's an undo copy, holding any lock that the save takes. If they fail after a finished save, or undo it, `saving` is unmet. The report's `Recovery:` line says "holding the lock" only if the save's first step takes it and its last gives it up. Otherwise it says "only while no save is under way".
 
 In these wordings, FILE and OTHER are two different ones of `the document`, `the draft`, `the backup` and `the undo copy`.
 
@@ -106,15 +110,15 @@ With `--brief`, `check` and `judge` test the folder as usual, and print just one
 | `NOT JUDGED` | `no` | `not judged` |
 | `NOT CONFIRMED` | `no` | `not confirmed`, since a power cut is never tested |
 
-A `yes` still depends on the full report's `Recovery:` and `Provided:` lines. As in the report, a tab, a line break or another control character in a name is printed as U+FFFD. Names aren't quoted, so import them as plain text if one begins with `=` or `"`.
+A `yes` still depends on the full report's `Recovery:` and `Provided:` lines. As in the report, a tab, a line break or another control character in a name is printed as U+FFFD. Names aren't quoted, so import them as plain text if one begins with `=` or `"`. Otherwise a spreadsheet may take it for a formula, or swallow the lines after it.
 
 ## Cleanup
-A run removes its subfolder when it ends, even after Ctrl-C. After a crash, the next `check`, `judge` or `clean` on that machine does. A file is removed only if its name has that run's checksum, and it holds nothing but the tester's sample data or is a link to another such name. Anything else stays, along with the subfolder, and is reported. If another desktop crashed, and no check is running elsewhere, use `clean --other-machines`.
+A run removes its subfolder when it ends, even after Ctrl-C. After a crash, the next `check`, `judge` or `clean` on that machine does. A file is removed only if its name has that run's checksum, and it holds nothing but the tester's sample data or is a link to another such name. Anything else stays, along with the subfolder, and is reported. But text that someone saves in one of those files just as it's being removed is lost. If another desktop crashed, and no check is running elsewhere, use `clean --other-machines`.
 
 ## What's proved
 These rules hold whatever the probes and trials record:
-- A method is recommended, or named as a candidate for a power cut, only if the probe of each feature that its steps and the application's needs rely on has passed. src/reliance.stet lists what relies on what.
-- It also has to have passed the trials of `saving`, and of each stated need that depends on the method. `whole_for_readers`, `survives_kill`, `saves_after_kill` and `one_writer` have to pass after every step of a save, and the others at its end. One failure rules it out.
+- A method is recommended, or named as a candidate for a power cut, only if the probe of each feature that its steps and the application's needs rely on has passed. src/reliance.stet lists what relies on what. Recording a trial's failure of a feature takes that pass away, and changes no other feature. That the trials notice and record such a failure is only tested.
+- It also has to have passed the trials of `saving`, and of each stated need that depends on the method. `whole_for_readers`, `survives_kill`, `saves_after_kill` and `one_writer` have to pass after every step of a save, and the others at its end. For `survives_kill` and `saves_after_kill`, that's in each of the four saves that src/histories.stet lists. One failure rules it out. That links and permissions are also checked after each recovery is only tested.
 - An application that has to come through a kill or a power cut is only advised to rename over its document if the probe found that replacing doesn't disturb readers.
 - If some method qualifies, the application isn't turned away. But one that has to survive a power cut only ever gets a candidate, and never a recommendation.
 - A stated way fits just if it passes the same probes and trials that a method has to, and the application doesn't have to survive a power cut. If it does have to, the way is "not confirmed" just if it also meets `survives_kill` and flushes in a candidate's order.
@@ -123,10 +127,10 @@ These rules hold whatever the probes and trials record:
 - The sequence that's chosen for a rejected method or an unmet need was recorded, and no shorter one that counts against it was.
 - A save's rename onto the document counts as a replacement in either wording, if no earlier step has removed or moved the document. Finding the other renames that land on a taken name is only tested.
 
-**It isn't proved that a way which passes the trials always meets the need.** Writers are only killed in a document's first save, which makes it longer. No reader watches a recovery. Links and permissions aren't checked after a kill, and a hard link may be checked after just one save. So `judge` can say `fits` of steps that damage a document, and REVIEWS.md has examples.
+**It isn't proved that a way which passes the trials always meets the need.** `judge` can say `fits` of steps that damage a document, in the ways that "What a report can't show" lists.
 
 A candidate for a power cut is proved to list its steps in this order (src/durability.stet). That says nothing of what a disk does with a flush.
-- It flushes a file's new data before it does anything else.
+- It flushes a file's new data before it does anything else, apart from setting its permissions.
 - It flushes the folder after its last change to a name, apart from a lock file's.
 - Its save never removes the document or renames it away, though it may exchange it with another file.
 - Its save only opens or writes in the document once an undo copy has been renamed into place, and that name is flushed. Finding the writes that reach the document under another name is only tested.
@@ -141,12 +145,15 @@ The only signal that's used to kill a writer is SIGKILL.
 
 ## What's only tested
 The proofs begin at the recorded evidence, and end at the verdict, the sequence and the exit code. These are tested:
-- **That the probes and trials see what's there.** The whole program runs on simulated folders that lack links, locks or flushes, or ignore case, and on ones that say yes to a call and then do something else (src/faulty_folder.tests). Each has to give exactly the findings that were worked out by hand.
+- **That the probes and trials see what's there.** The whole program runs on simulated folders that lack links, locks or flushes, or ignore case, and on ones that say yes to a call and then do something else (src/faulty_folder.tests). Each has to give exactly the findings that were worked out by hand. For most faults of locks and clocks, just the probes run. A fault mustn't change the results of a way that doesn't rely on it.
+- **That a gap in any rename or exchange counts against that feature,** by putting one in each swap of four ways' trials in turn, and that a way's own mistakes never do.
+- **That kills are judged rightly.** For 48 ways with an undo copy, the results for kills, links and permissions have to match a plain model's, which tries versions of three lengths in every order (src/kill_model.tests).
+- **That each method but `move-aside` gives a file the document's permissions before it writes in it.**
 - **That a writer does what a step says.** Each method's steps are carried out on a simulated disk whose power is cut after each step, and during a recovery. Just the methods that flush keep the document. A recovery is also killed after each step. That tests the methods, and is no evidence about your folder.
 - **That stated steps are read as they're worded,** that each kind of mistake is refused, and that each method is the same way by name and written out. In three faulty folders, `judge` has to say of each method and each need that can be observed just what `check` does.
 - **That a recovery is run after a finished save,** with ways whose recoveries undo the save, fail, tidy up or spoil something else.
 - **That every rename onto a taken name is foreseen,** by carrying out generated saves, kills and recoveries on a simulated disk.
-- **That the report says what was decided,** by reading it back for generated evidence, that it gives each method's conditions, and that a rejected method has a sequence to print. `judge`'s report is compared with examples.
+- **That the report says what was decided,** by reading it back for generated evidence, that it gives each method's conditions, that it only offers a lock as a recovery's guard if that covers the save, and that a rejected method has a sequence to print. `judge`'s report is compared with examples.
 - **That each application has one brief line of three fields,** and that it says what the full report does, for generated names and evidence.
 - **That nothing changes outside the test subfolder,** and that a writer only touches the run's own names, whatever steps are generated for it. At run time, the limits in package.stet also keep the program to the paths on its command line.
 - **That cleanup does remove what the tester made,** after any generated steps, and after a crash or a power cut partway, and that it tells subfolders and machines apart.
@@ -155,9 +162,25 @@ The proofs begin at the recorded evidence, and end at the verdict, the sequence 
 The scripts in test/ use real processes and signals, and strace to make system calls fail or lie. It hasn't been run on a real network share or FAT disk.
 
 ## What a report can't show
-- What a power cut would do, or how a share looks from two desktops at once.
-- A kill in the middle of a system call, or during a recovery.
-- Whether an application really takes the steps that are stated for it.
-- What a recovery that leaves the undo copy in place does when it's run again, with no save in between.
-- A gap in a replacement that's too brief for the reader to catch. On one processor, it can miss a gap of a few microseconds. The replacement is then trusted with a kill, too.
-- A clock that ticks less often than every 20 ms, if its ticks are uneven and it's only a little coarser than that, or the folder is slow.
+About the folder:
+- What a power cut would do, or how a share looks from two desktops at once, or to a second user.
+- A gap in a rename or an exchange that's too brief for the reader to catch. That can happen on any number of processors. The replacement is then trusted with a kill, too.
+- That a feature which is shown as `yes` never failed in some other way during the trials. One refused flush, say, only counts against the way that met it.
+- What a kill in the middle of a system call would do. A folder that renames by copying can be advised to use `undo-copy`, though such a kill could leave half an undo copy, which the recovery would put in the document.
+- Rules of the folder that its subfolders don't inherit. An append-only folder (`chattr +a`) is advised to rename, though it refuses that. The run does exit with 3, since it can't remove its subfolder.
+- A clock that ticks less often than every 20 ms, if its ticks are uneven and it's only a little coarser than that, or the folder is slow. And the finest time is one of seven steps, so a tick of 4 ms or 100 ms is shown as "1 s".
+
+About a way of saving, which can fit all the same:
+- **How a new document's first save goes.** Every trial starts with a document. `link-backup`, `flock-link-backup`, `exchange`, the three undo-copy methods, `move-aside` and `overwrite` all fail if there's none yet, so an application has to make it some other way.
+- **A third save, or a later one.** `saving` is tried with two, so a way whose third save always fails can meet it. No writer is killed after more than one earlier save, or after an earlier kill.
+- **What a reader finds during a recovery.** A way can meet `whole_for_readers` though its recovery empties the document.
+- **What a reader finds in a file that it already has open, or through a hard link.** A way can meet `whole_for_readers` though it swaps the old version out and then empties it.
+- **A hard link after a second save.** A way that writes in the document and then replaces it can meet `keeps_hard_links`, though the link never changes again.
+- **Links and permissions after a kill that no recovery follows,** or whose recovery fails.
+- **Who can read a stated way's drafts and backups.** `keeps_permissions` is only about the document.
+- **A kill during a recovery.** One that moves the undo copy away before it's done can lose the document.
+- **A recovery that's run twice,** with no save in between. One that leaves the undo copy in place may bring the damage back.
+- **Whether an application can keep to "only while no save is under way".** A way with no lock can meet `one_writer` by creating its undo copy first, though a second writer that recovers removes that and gets in.
+- **Whether an application really takes the steps** that are stated for it.
+
+A verdict can also be too harsh. A way with a lock file and any recovery fails `survives_kill`, even if the document stays whole, since the killed writer's lock file keeps the recovery from starting.
