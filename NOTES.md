@@ -31,7 +31,7 @@
 - A method that relies on a feature which didn't work isn't tried. Its failing sequence is the probe's.
 - Unless replacing was seen not to disturb readers, no method that renames over the document is trusted with a kill or a power cut, and no method at all with `whole_for_readers`.
 - In every trial, a reader watches each rename or exchange that puts one whole version in the place of another as the document. If it's ever disturbed, "replacing without disturbing readers" or "exchanging two names" is `NO` for the whole run, with the sequence seen. If either file wasn't whole beforehand, only that way is at fault.
-- `survives_kill` and `saves_after_kill` have to hold after a kill at each step of four saves: a document's first and its second, each making it longer and making it shorter. A way that fails `saving` is only killed in the first of those, so the table never says `ok` of its kills.
+- `survives_kill` and `saves_after_kill` have to hold after a kill at each step of four saves: a document's first and its second, each making it longer and making it shorter. Once a way has failed `saving`, it isn't killed in the rest of those, so the table never says `ok` of its kills.
 - After a kill at any step of a first or second save, a recovery that runs and finishes has to leave the document its permissions, hard links and symbolic links. Otherwise that need is unmet, whether or not `survives_kill` is stated. Where no recovery runs, or it fails, these three needs aren't affected.
 - A probe has to see a call's effect, and not just its success. Flushes are the exception, and are only reported as accepted.
 - Writes 20 ms apart have to get a new time in each of three tries, and the times mustn't all be whole ticks of a clock that's coarser than that.
