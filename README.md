@@ -159,7 +159,7 @@ The proofs begin at the recorded evidence, and end at the verdict, the sequence 
 - **That cleanup does remove what the tester made,** after any generated steps, and after a crash or a power cut partway, and that it tells subfolders and machines apart.
 - **That a live run is safe from a cleanup that can't see its process,** as in a container, since it locks its subfolder. If its files are taken all the same, it ends with no report.
 
-The scripts in test/ use real processes and signals, and strace to make system calls fail or lie. It hasn't been run on a real network share or FAT disk.
+The scripts in test/ and slow/ use real processes and signals, and strace to make system calls fail or lie. `stet test --scripts` only runs those in test/. It hasn't been run on a real network share or FAT disk.
 
 ## What a report can't show
 About the folder:

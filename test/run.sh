@@ -43,31 +43,6 @@ expect_exit 1 "$PROGRAM" check --needs many.json -- "$share"
 expect_line '^== Payroll: NOT CONFIRMED'
 expect_exit 1 "$PROGRAM" check --needs many.json --brief -- "$share"
 { printf 'App %s\tyes\trename\n' $(seq 999); printf 'Payroll\tno\tnot confirmed\n'; } | cmp - out
-
-# The longest save and recovery, in ways that differ only in where they flush the folder.
-flushes() { for _ in $(seq "$1"); do printf '"flush the folder", '; done; }
-{
-  echo '{"applications": ['
-  for n in $(seq 10); do
-    cat <<END
-{"name": "App $n", "needs": ["one_writer", "survives_kill", "saves_after_kill", "keeps_hard_links"],
- "steps": ["take a whole-file lock", $(flushes "$n") "create a draft",
-  "copy in the first half of the document", "copy in the second half of the document", "close it",
-  "rename the draft to the undo copy", "open the document", "empty it", "write the first half",
-  "write the second half", "close it", "remove the undo copy", $(flushes $((27 - n)))
-  "give up the lock"],
- "recovery": [$(flushes 34) "open the document", "empty it",
-  "copy in the first half of the undo copy", "copy in the second half of the undo copy",
-  "close it", "remove the undo copy"]},
-END
-  done
-  echo '{"name": "Notes", "needs": ["survives_kill"], "method": "overwrite"}]}'
-} > longest.json
-expect_exit 1 "$PROGRAM" judge --needs longest.json -- "$share"
-[ "$(grep -c '^== App .*: fits$' out)" = 10 ]
-expect_line "^== Notes: DOESN'T FIT$"
-expect_exit 1 "$PROGRAM" judge --needs longest.json --brief -- "$share"
-{ printf 'App %s\tyes\t-\n' $(seq 10); printf 'Notes\tno\tsurvives_kill\n'; } | cmp - out
 [ ! -s err ]
 [ "$(ls -A -- "$share")" = budget ]
 
