@@ -163,7 +163,7 @@ The scripts in test/ and slow/ use real processes and signals, and strace to mak
 
 ## What a report can't show
 About the folder:
-- What a power cut would do, or how a share looks from two desktops at once, or to a second user.
+- What a power cut would do, or how a share looks from two desktops at once, or to a second user. A colleague who can't replace the document, as in a sticky folder, or can't open its lock file or undo copy, goes unnoticed.
 - A gap in a rename or an exchange that's too brief for the reader to catch. That can happen on any number of processors. The replacement is then trusted with a kill, too.
 - That a feature which is shown as `yes` never failed in some other way during the trials. One refused flush, say, only counts against the way that met it.
 - What a kill in the middle of a system call would do. A folder that renames by copying can be advised to use `undo-copy`, though such a kill could leave half an undo copy, which the recovery would put in the document.
