@@ -1,28 +1,15 @@
 // These tests run `check` and `judge` with --brief on a simulated machine.
-import io
-import server/scenarios { CommandResult, main_host, read_file, run_command, write_file }
-import ./main
-import ./names { Owner, Run }
+import server/scenarios { CommandResult, read_file, run_command, write_file }
+import ./test_machine { crashed_run, expect_share_as_it_began, leave_file, with_share }
 
-fn with_applications(entries: Str, scene: fn()) {
-  scenarios.run(
-    main.main,
-    autostart: false,
-    files: [("share/budget", "figures")],
-    other_programs: _ => main.main(),
-    () => {
-      write_file("needs.json", "\{\"applications\": [{entries}]}")
-      scene()
-    },
-  )
-}
+fn write_needs(entries: Str) { write_file("needs.json", "\{\"applications\": [{entries}]}") }
 
 // Runs a command in an ordinary folder, which has to be left as it was.
 fn expect_lines(command: Str, entries: Str, exit_code: u8, stdout: Str) {
-  with_applications(entries, () => {
+  with_share(() => {
+    write_needs(entries)
     expect run_command(command) == CommandResult { exit_code, stdout }
-    names = main_host().run_function(() => io.list_names("share") catch _ { panic("it exists") })
-    expect names == ["budget"] and read_file("share/budget") == "figures"
+    expect_share_as_it_began()
   })
 }
 
@@ -229,10 +216,10 @@ test "a mistake stops a brief run before it touches the folder" with scenarios {
 
   entry =
     `{"name": "Payroll", "needs": [], "steps": ["create a draft", "write it all", "close it"]}`
-  with_applications(entry, () => {
-    crashed = Run(Owner { machine: names.machine_tag("server"), pid: 99_999, start_time: 1 }, 7)
-    leftover = "share/{crashed.folder_name}/{crashed.file_name(1, :lock)}"
-    write_file(leftover, "")
+  with_share(() => {
+    write_needs(entry)
+    crashed = crashed_run("server")
+    leftover = leave_file(crashed, crashed.file_name(1, :lock), "")
     result = run_command(command)
     expect result.exit_code == 2 and result.stdout == "" and result.stderr.contains(message)
     expect read_file(leftover) == ""
@@ -241,7 +228,8 @@ test "a mistake stops a brief run before it touches the folder" with scenarios {
 
 test "a run that can't finish ends as it does without --brief" with scenarios {
   command = each(check, judge)
-  with_applications(`{"name": "Letters", "needs": []}`, () => {
+  with_share(() => {
+    write_needs(`{"name": "Letters", "needs": []}`)
     result = run_command(command.replace("share", "nowhere"))
     expect result.exit_code == 3 and result.stdout == ""
     expect result == run_command(command.replace("share", "nowhere").trim_suffix(" --brief"))

@@ -17,6 +17,7 @@ import ./report as reports { render }
 import ./samples { Version }
 import ./scratch { Scratch }
 import ./steps { Lock }
+import ./test_machine { with_programs }
 import ./trial { Lab, Mode }
 import ./ways { Way }
 
@@ -393,11 +394,9 @@ fn main_with_names_in(folder: FaultyFolder) -> u8 {
 
 // Runs a test's commands on a machine whose folder "share" has this fault.
 pub fn with_fault(fault: Fault, scene: fn()) {
-  scenarios.run(
+  with_programs(
     () => main_in(FaultyFolder { fault, is_writer: false }),
-    autostart: false,
-    files: [("share/budget", "figures")],
-    other_programs: _ => main_in(FaultyFolder { fault, is_writer: true }),
+    _ => main_in(FaultyFolder { fault, is_writer: true }),
     scene,
   )
 }

@@ -1,12 +1,11 @@
 // These tests run `judge` on a simulated machine.
-import io
 import json
-import server/scenarios { CommandResult, main_host, read_file, run_command, write_file }
+import server/scenarios { CommandResult, run_command, write_file }
 import ./applications { Entry }
 import ./faulty_folder { Fault, trials_with, with_fault }
-import ./main
 import ./methods { Method }
 import ./needs { Need }
+import ./test_machine { expect_share_as_it_began, with_share }
 
 const scope = """
   WHAT THIS DOESN'T SHOW
@@ -27,17 +26,10 @@ fn run_judge(entries: Str) -> CommandResult {
 // Judges some applications in an ordinary folder, which has to be left as it was.
 fn judged(entries: Str) -> CommandResult {
   var result = CommandResult {}
-  scenarios.run(
-    main.main,
-    autostart: false,
-    files: [("share/budget", "figures")],
-    other_programs: _ => main.main(),
-    () => {
-      result = run_judge(entries)
-      names = main_host().run_function(() => io.list_names("share") catch _ { panic("it exists") })
-      expect names == ["budget"] and read_file("share/budget") == "figures"
-    },
-  )
+  with_share(() => {
+    result = run_judge(entries)
+    expect_share_as_it_began()
+  })
 
   result
 }

@@ -4,7 +4,6 @@ import json
 import sim
 import system { FakeDisk }
 import tasks
-import unix
 import server/scenarios {
   CommandResult, HostProcess, main_host, read_file, run_command, start_command, write_file,
 }
@@ -12,33 +11,7 @@ import ./faulty_folder { lacking, rows }
 import ./features { Feature }
 import ./names { Owner, Role, Run }
 import ./samples { Version }
-
-// Runs a test's commands on a machine whose folder "share" has one file of a user's.
-fn with_share(scene: fn()) {
-  scenarios.run(
-    main,
-    autostart: false,
-    files: [("share/budget", "figures")],
-    other_programs: _ => main(),
-    scene,
-  )
-}
-
-fn names_in(folder: Path) -> List<Text> {
-  main_host()
-    .run_function(() => io.list_names(folder) catch _ { panic("the test made this folder") })
-}
-
-// A run whose process is gone.
-fn crashed_run(host: Str) -> Run {
-  Run(Owner { machine: names.machine_tag(host), pid: 99_999, start_time: 1 }, 7)
-}
-
-fn leave_file(run: Run, name: Str, contents: [u8]) -> Text {
-  path = "share/{run.folder_name}/{name}"
-  write_file(path, contents)
-  path
-}
+import ./test_machine { crashed_run, expect_share_as_it_began, leave_file, names_in, with_share }
 
 test "clean removes what a crashed run left" with scenarios {
   with_share(() => {
@@ -47,7 +20,7 @@ test "clean removes what a crashed run left" with scenarios {
     _ = leave_file(run, run.file_name(1, :draft), Version.first.bytes()[..100])
     _ = leave_file(run, run.file_name(1, :lock), "")
     expect run_command("clean share") == CommandResult { stdout: "removed {run.folder_name}\n" }
-    expect names_in("share") == ["budget"]
+    expect_share_as_it_began()
   })
 }
 
@@ -76,7 +49,7 @@ test "clean leaves another machine's run alone, unless it's told otherwise" with
     expect run_command("clean share").exit_code == 1
     expect read_file(path) == ""
     expect run_command("clean share --other-machines").exit_code == 0
-    expect names_in("share") == ["budget"]
+    expect_share_as_it_began()
   })
 }
 
@@ -97,7 +70,7 @@ test "check probes in a subfolder, and removes it" with scenarios {
     result = run_command("check share")
     expect result.exit_code == 0 and result.stderr == ""
     expect lacking(result.stdout) == [:ignored_case]
-    expect names_in("share") == ["budget"]
+    expect_share_as_it_began()
   })
 }
 
@@ -130,7 +103,7 @@ test "the probes find just what a folder lacks" with scenarios {
   with_share(() => {
     main_host().edit_disk(disk => give_quirk(edit disk, quirk))
     expect lacking(run_command("check share").stdout) == lacking_with(quirk)
-    expect names_in("share") == ["budget"]
+    expect_share_as_it_began()
   })
 }
 
@@ -371,7 +344,7 @@ test "after a crash, clean removes all that the tester made" with scenarios {
 
     main_host().start()
     expect run_command("clean share").exit_code == 0
-    expect names_in("share") == ["budget"] and read_file("share/budget") == "figures"
+    expect_share_as_it_began()
   })
 }
 
@@ -383,7 +356,7 @@ test "Ctrl-C ends a check with no report, and leaves nothing behind" with scenar
     process.signal(:int)
     _ = process.wait_for_exit(1m)
     expect process.stdout() == "" and process.stderr() == "will-saves-work: interrupted\n"
-    expect names_in("share") == ["budget"]
+    expect_share_as_it_began()
   })
 }
 
@@ -413,7 +386,7 @@ test "Ctrl-C ends judge with no report, and leaves nothing behind" with scenario
     process.signal(:int)
     _ = process.wait_for_exit(1m)
     expect process.stdout() == "" and process.stderr() == "will-saves-work: interrupted\n"
-    expect names_in("share") == ["budget"]
+    expect_share_as_it_began()
   })
 }
 
@@ -426,7 +399,7 @@ test "two judges and a check at once leave each other alone, and clear up a cras
     expect run_command("check share").exit_code == 0
     expect first.wait_for_exit(10m) == 1 and second.wait_for_exit(10m) == 1
     expect first.stdout() == second.stdout() and first.stdout().contains("Unmet:     saving\n")
-    expect names_in("share") == ["budget"]
+    expect_share_as_it_began()
   })
 }
 
@@ -438,7 +411,7 @@ test "two checks and a clean at once leave each other alone" with scenarios {
     expect run_command("clean share").stdout.count("that run is still going") == 2
     expect first.wait_for_exit(10m) == 0 and second.wait_for_exit(10m) == 0
     expect first.stdout() == second.stdout() and lacking(first.stdout()) == [:ignored_case]
-    expect names_in("share") == ["budget"]
+    expect_share_as_it_began()
   })
 }
 
@@ -447,7 +420,7 @@ test "a full disk ends a check with no report" with scenarios {
     main_host().edit_disk(disk => { disk.free_bytes = 100 })
     result = run_command("check share")
     expect result.exit_code == 3 and result.stdout == ""
-    expect names_in("share") == ["budget"]
+    expect_share_as_it_began()
   })
 }
 
@@ -457,7 +430,7 @@ test "two cleans at once both succeed" with scenarios {
     for role in [Role.document, :draft] { _ = leave_file(run, run.file_name(1, role), "") }
     results = simulate(only: [], () => tasks.map_index(2, _ => run_command("clean share")))
     expect results.all(result => result.exit_code == 0)
-    expect names_in("share") == ["budget"]
+    expect_share_as_it_began()
   })
 }
 
@@ -577,32 +550,9 @@ test "a cleanup that's refused is reported, and not taken for done" with scenari
   })
 }
 
-// A container has its host's name, but can't see the host's processes.
-data Container {}
-
-Container is Machine {
-  fn process(self, _pid: Int) -> Machine.process { :failed(:missing) }
-
-  forward memory, system, stay_awake
-}
-
-// Like `with_share`, with some more programs that run main in other places.
-fn with_neighbors(scene: fn()) {
-  scenarios.run(
-    main,
-    autostart: false,
-    files: [("share/budget", "figures")],
-    other_programs: name => match name {
-      "container" => with Machine = Container {} { main() }
-      else => main()
-    },
-    scene,
-  )
-}
-
 test "a run that's still going is left alone by a cleanup that can't see it" with scenarios {
   set_time_limit(120s)
-  with_neighbors(() => {
+  with_share(() => {
     (process, live) = start_check()
     expect run_command("clean share", program: "container").stdout
       == "kept {live.folder_name}: that run is still going\n"
@@ -631,7 +581,7 @@ test "whenever a run's files are taken away, it gives the right report or none" 
       expect result.exit_code == 3 and result.stdout == ""
     }
 
-    expect names_in("share") == ["budget"]
+    expect_share_as_it_began()
   })
 }
 
