@@ -3,6 +3,7 @@
 import server/scenarios
 import ./faulty_folder { trials_with }
 import ./names { Role }
+import ./sample_steps { copy_and_close, overwrite, write_and_close }
 import ./steps { Half, Step }
 import ./ways { Way }
 
@@ -129,16 +130,9 @@ fn all_recovered(way: Way) -> List<Model> {
   })
 }
 
-const fill: List<Step> = [:write(:first), :write(:second), :close]
-const overwrite: List<Step> = [:open(:document), :truncate] + fill
-
-fn copy_in(role: Role) -> List<Step> {
-  [:write_copy(role, :first), :write_copy(role, :second), :close]
-}
-
 // A save that goes through an undo copy, which has the new version or the old.
 fn some_save() -> List<Step> {
-  drafts: List<List<Step>> = [fill, [:adopt_permissions] + copy_in(:document)]
+  drafts: List<List<Step>> = [write_and_close, [:adopt_permissions] + copy_and_close(:document)]
   [:create(:draft)]
     + each(drafts)
     + [:rename(:draft, :undo)]
@@ -150,10 +144,10 @@ fn some_save() -> List<Step> {
 fn some_recovery() -> List<Step> {
   openings: List<List<Step>> = [[], [:link(:undo, :backup)], [:open(:backup), :close]]
   restorings: List<List<Step>> = [
-    [:open(:document)] + copy_in(:undo),
-    [:open(:document), :truncate] + copy_in(:undo),
+    [:open(:document)] + copy_and_close(:undo),
+    [:open(:document), :truncate] + copy_and_close(:undo),
     [:replace(:undo, :document)],
-    [:create(:draft)] + copy_in(:undo) + [:replace(:draft, :document)],
+    [:create(:draft)] + copy_and_close(:undo) + [:replace(:draft, :document)],
   ]
 
   each(openings) + each(restorings) + [:remove(:undo)]

@@ -5,6 +5,7 @@ import server/scenarios { read_file_bytes, run_command, write_file }
 import ./faulty_folder { Fault, Swap, lacking, report_with, rows, trials_with, with_fault }
 import ./methods { Method }
 import ./names { Owner, Run }
+import ./sample_steps { write_draft }
 import ./steps { Step }
 import ./writer { Actor, Order }
 
@@ -129,8 +130,6 @@ test "a gap in replacing that the probe missed counts for every method" with sce
 fn broken(evidence: Evidence) -> List<Feature> {
   Feature.all.filter(feature => not evidence.shows(feature))
 }
-
-const write_draft: List<Step> = [:create(:draft), :write(:first), :write(:second), :close]
 
 // These only ever swap one whole version for another, and the last does so in its recovery too.
 const swapping_ways: List<(Swap, Way)> = [

@@ -3,6 +3,7 @@ import server/scenarios
 import ./faulty_folder { Fault, LockFault, lacking, probed_with, report_with, rows, trials_with }
 import ./methods { Method }
 import ./needs { Need }
+import ./sample_steps { leave_undo_copy }
 import ./ways { Way }
 
 // These are worked out by hand. None of the folders ignores case, so that's left out.
@@ -48,15 +49,10 @@ test "the probes find just what a folder only pretends to do" with scenarios {
 
 test "a broken feature costs a way nothing, unless the way or the need relies on it"
     with scenarios {
-  copy_to_undo: List<Step> = [
-    :remove(:undo),  // Or creating it would serve as a lock, and so rely on the name being refused.
-    :create(:undo),
-    :write_copy(:document, :first),
-    :write_copy(:document, :second),
-    :close,
-  ]
+  // It begins by removing the undo copy, or creating that would serve as a lock, and so rely on the
+  // name being refused.
   with_undo_copy = Way {
-    steps: copy_to_undo + rewrite + [:remove(:undo)],
+    steps: [:remove(:undo)] + leave_undo_copy + [:remove(:undo)],
     recovery: [:remove(:undo)],
   }
 

@@ -1,4 +1,4 @@
-const write_draft: List<Step> = [:create(:draft), :write(:first), :write(:second), :close]
+import ./sample_steps { write_draft }
 
 fn saving_by(steps: [Step], take recovery: List<Step> = []) -> Way {
   Way { steps: write_draft + steps, recovery }
