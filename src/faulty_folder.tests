@@ -1,17 +1,16 @@
 // A folder that says yes to a call, and then does something else. It wraps the simulated disk.
 import io
-import json
 import system { At, FileAccess, FileTime, FsError, OpenFile, OpenMode }
 import tasks
 import unix
-import server/scenarios { main_host, run_command, write_file }
-import ./applications { Entry }
+import server/scenarios { main_host }
 import ./evidence { Evidence }
 import ./features { Feature }
 import ./main
 import ./method_trials
 import ./names { Role }
 import ./needs { Need }
+import ./needs_file { entry, run_for }
 import ./probes
 import ./report as reports { render }
 import ./samples { Version }
@@ -453,11 +452,9 @@ pub fn probed_with(fault: Fault, start_after: Duration = 0s) -> Text {
 
 // Checks a folder that has this fault, with one application for each need, and returns the report.
 pub fn report_with(fault: Fault, needs: [Need] = []) -> Text {
-  applications = needs.map(need => Entry { name: "{need.name}", needs: [need] })
   var report = ""
   with_fault(fault, () => {
-    write_file("needs.json", "\{\"applications\":{json.encode(applications)}}")
-    result = run_command("check share --needs needs.json")
+    result = run_for("check", needs.map(need => entry(need.name, need.name)))
     is_unmet = result.stdout.count(": recommended: ") < needs.size
     expect result.exit_code == (if is_unmet { 1 } else { 0 }) and result.stderr == ""
     report = result.stdout

@@ -1,6 +1,5 @@
 // These tests run the real main on a simulated machine.
 import file_details
-import json
 import sim
 import system { FakeDisk }
 import tasks
@@ -10,7 +9,10 @@ import server/scenarios {
 import ./faulty_folder { lacking, rows }
 import ./features { Feature }
 import ./names { Owner, Role, Run }
+import ./needs_file { entry, run_for, write_needs }
+import ./sample_steps { write_draft }
 import ./samples { Version }
+import ./steps { Step }
 import ./test_machine { crashed_run, expect_share_as_it_began, leave_file, names_in, with_share }
 
 test "clean removes what a crashed run left" with scenarios {
@@ -137,12 +139,7 @@ test "the trials find each method's known weaknesses, and no others" with scenar
 
 // Checks the share for some applications, each given as its needs with spaces between them.
 fn check_for(applications: [Str]) -> CommandResult {
-  entries = applications.map(needs => {
-    json.object().put("name", "App").put("needs", needs.words().map(need => Text(need))).finish()
-  })
-
-  write_file("needs.json", "\{\"applications\":[{entries.join(",")}]}")
-  run_command("check share --needs needs.json")
+  run_for("check", applications.map(needs => entry("App", needs)))
 }
 
 fn headlines(result: CommandResult) -> List<Str> {
@@ -207,30 +204,30 @@ test "the advice follows what the folder can do" with scenarios {
 
 test "a misspelled need stops the run before it starts" with scenarios {
   with_share(() => {
-    write_file("needs.json", `{"applications":[{"name":"App","needs":["one_writter"]}]}`)
     run = crashed_run("server")
     leftover = leave_file(run, run.file_name(1, :lock), "")
-    result = run_command("check share --needs needs.json")
+    result = check_for(["one_writter"])
     expect result.exit_code == 2 and result.stdout == "" and read_file(leftover) == ""
     expect result.stderr.contains("applications[0].needs[0]")
   })
 }
 
 test "a misstated way stops the run before it starts" with scenarios {
-  (entry, message) = each(
-    (`"name": "Letters", "steps": ["remove ../budget"]`, "Letters: step 1 isn't a known step"),
+  (misstated, message) = each(
     (
-      `"name": "Payroll", "steps": ["create a draft", "write the first half", "write the second half", `
-        + `"close it", "flush it", "rename the draft over the document"]`,
+      Text(`{"name": "Letters", "needs": [], "steps": ["remove ../budget"]}`),
+      "Letters: step 1 isn't a known step",
+    ),
+    (
+      entry("Payroll", "", write_draft + [:flush, :replace(:draft, :document)]),
       "Payroll: step 5 uses the open file, but none is open",
     ),
   )
 
   with_share(() => {
-    write_file("needs.json", "\{\"applications\": [\{\"needs\": [], {entry}}]}")
     run = crashed_run("server")
     leftover = leave_file(run, run.file_name(1, :lock), "")
-    result = run_command("{each("check", "judge")} share --needs needs.json")
+    result = run_for(each("check", "judge"), [misstated])
     expect result.exit_code == 2 and result.stdout == "" and read_file(leftover) == ""
     expect result.stderr.starts_with("will-saves-work: --needs: {message}")
   })
@@ -238,24 +235,18 @@ test "a misstated way stops the run before it starts" with scenarios {
 
 test "check says the same whatever way an application states" with scenarios {
   set_time_limit(10m)
-  entry = `"name": "App", "needs": ["one_writer", "keeps_previous", "saves_after_kill"]`
-  steps: List<Text> = [
-    "take a byte-range lock",
-    "create a draft",
-    "write the first half",
-    "write the second half",
-    "close it",
-    "exchange the draft with the document",
-    "rename the draft to the backup",
-    "give up the lock",
+  needs = "one_writer keeps_previous saves_after_kill"
+  steps: List<Step> = [:lock(:range)]
+    + write_draft
+    + [:exchange(:draft, :document), :rename(:draft, :backup), :unlock(:range)]
+  entries = [
+    entry("App", needs),
+    entry("App", needs, method: "overwrite"),
+    entry("App", needs, steps),
   ]
 
   with_share(() => {
-    results = ["", `, "method": "overwrite"`, ", \"steps\": {json.encode(steps)}"].map(way => {
-      write_file("needs.json", "\{\"applications\": [\{{entry}{way}}]}")
-      run_command("check share --needs needs.json")
-    })
-
+    results = entries.map(stated => run_for("check", [stated]))
     expect results[0].exit_code == 0 and results.all(result => result == results[0])
   })
 }
@@ -270,7 +261,7 @@ test "judge has to be given a needs file" with scenarios {
 test "a second --needs is refused, though a flag may be repeated" with scenarios {
   command = each("check", "judge")
   with_share(() => {
-    write_file("needs.json", `{"applications": [{"name": "Letters", "needs": []}]}`)
+    write_needs([entry("Letters", "")])
     result = run_command("{command} share --needs needs.json --needs needs.json")
     expect result.exit_code == 2 and result.stdout == "" and result.stderr.contains("--needs")
     expect run_command("clean share --other-machines --other-machines") == CommandResult {}
@@ -362,18 +353,17 @@ test "Ctrl-C ends a check with no report, and leaves nothing behind" with scenar
 
 // Starts judging a way that leaves every file it may name, and returns once it has a subfolder.
 fn start_judge() -> HostProcess {
-  steps: List<Text> = [
-    "create a draft",
-    "write the second half",
-    "close it",
-    "remove the backup",
-    "hard-link the document as the backup",
-    "create the undo copy",
-    "close it",
+  steps: List<Step> = [
+    :create(:draft),
+    :write(:second),
+    :close,
+    :remove(:backup),
+    :link(:document, :backup),
+    :create(:undo),
+    :close,
   ]
 
-  entry = json.object().put("name", "App").put("needs", List<Text>()).put("steps", steps).finish()
-  write_file("needs.json", "\{\"applications\":[{entry}]}")
+  write_needs([entry("App", "", steps)])
   process = start_command("judge share --needs needs.json")
   _ = tasks.sleep(10ms)
   process

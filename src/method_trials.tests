@@ -5,6 +5,7 @@ import server/scenarios { read_file_bytes, run_command, write_file }
 import ./faulty_folder { Fault, Swap, lacking, report_with, rows, trials_with, with_fault }
 import ./methods { Method }
 import ./names { Owner, Run }
+import ./needs_file { entry, run_for }
 import ./sample_steps { write_draft }
 import ./steps { Step }
 import ./writer { Actor, Order }
@@ -100,15 +101,8 @@ test "a replacement that's seen to come in two parts isn't trusted with a kill" 
 test "a gap in replacing that the probe missed counts for every method" with scenarios {
   set_time_limit(120s)
   with_fault(:pauses_in(:rename, 42, 51), () => {
-    write_file(
-      "needs.json",
-      """
-        \{"applications": [\{"name": "K", "needs": ["survives_kill"]},
-          \{"name": "R", "needs": ["whole_for_readers", "one_writer"]}]}
-        """,
-    )
-
-    report = run_command("check share --needs needs.json").stdout
+    entries = [entry("K", "survives_kill"), entry("R", "whole_for_readers one_writer")]
+    report = run_for("check", entries).stdout
     expect rows(report).any(row => row.starts_with("rename ok FAIL "))
     expect lacking(report) == [:unseen_replacing, :ignored_case]
     expect report.contains("== K: recommended: exchange\n")
