@@ -1,10 +1,14 @@
 // These tests run `judge` on a simulated machine.
-import json
-import server/scenarios { CommandResult, run_command, write_file }
-import ./applications { Entry }
+import server/scenarios { CommandResult }
 import ./faulty_folder { Fault, trials_with, with_fault }
 import ./methods { Method }
 import ./needs { Need }
+import ./needs_file { entry, run_for }
+import ./sample_steps {
+  copy_and_close, leave_undo_copy, make_undo_copy, overwrite, roll_back, write_and_close,
+  write_draft,
+}
+import ./steps { Step }
 import ./test_machine { expect_share_as_it_began, with_share }
 
 const scope = """
@@ -18,16 +22,11 @@ const scope = """
 
   """
 
-fn run_judge(entries: Str) -> CommandResult {
-  write_file("needs.json", "\{\"applications\": [{entries}]}")
-  run_command("judge share --needs needs.json")
-}
-
 // Judges some applications in an ordinary folder, which has to be left as it was.
-fn judged(entries: Str) -> CommandResult {
+fn judged(entries: [Text]) -> CommandResult {
   var result = CommandResult {}
   with_share(() => {
-    result = run_judge(entries)
+    result = run_for("judge", entries)
     expect_share_as_it_began()
   })
 
@@ -40,16 +39,17 @@ fn report(exit_code: u8, sections: Str) -> CommandResult {
 
 test "ways that meet their needs fit, by name or as steps" with scenarios {
   set_time_limit(120s)
-  entries = """
-    \{"name": "Letters", "needs": ["whole_for_readers", "survives_kill", "keeps_previous"],
-     "method": "link-backup"},
-    \{"name": "Notes", "needs": ["keeps_hard_links"],
-     "steps": ["open the document", "empty it", "write the first half", "write the second half",
-       "close it"]},
-    \{"name": "Mail", "needs": ["whole_for_readers", "survives_kill"],
-     "steps": ["create a draft", "write the first half", "write the second half",
-       "rename the draft to the document", "close it"]}
-    """
+  entries = [
+    entry("Letters", "whole_for_readers survives_kill keeps_previous", method: "link-backup"),
+    entry("Notes", "keeps_hard_links", overwrite),
+    entry("Mail", "whole_for_readers survives_kill", [
+      :create(:draft),
+      :write(:first),
+      :write(:second),
+      :rename(:draft, :document),
+      :close,
+    ]),
+  ]
 
   expected = """
     == Letters: fits
@@ -71,15 +71,15 @@ test "ways that meet their needs fit, by name or as steps" with scenarios {
 
 test "each unmet need comes with its own reason" with scenarios {
   set_time_limit(120s)
-  entries = """
-    \{"name": "Editor", "needs": ["survives_kill", "keeps_previous", "one_writer", "keeps_hard_links"],
-     "steps": ["remove the backup", "create the backup",
-       "copy in the first half of the document", "copy in the second half of the document",
-       "close it", "open the document", "empty it", "write the first half",
-       "write the second half", "close it"]},
-    \{"name": "Forms", "needs": ["one_writer", "case_insensitive", "saves_after_kill"],
-     "method": "lock-file-rename"}
-    """
+  back_up = [:remove(:backup), :create(:backup)] + copy_and_close(:document)
+  entries = [
+    entry(
+      "Editor",
+      "survives_kill keeps_previous one_writer keeps_hard_links",
+      back_up + overwrite,
+    ),
+    entry("Forms", "one_writer case_insensitive saves_after_kill", method: "lock-file-rename"),
+  ]
 
   expected = """
     == Editor: DOESN'T FIT
@@ -123,19 +123,26 @@ test "each unmet need comes with its own reason" with scenarios {
 
 test "a power cut is never confirmed, and the flushes have to be in order" with scenarios {
   set_time_limit(120s)
-  entries = """
-    \{"name": "Payroll", "needs": ["survives_power_cut"],
-     "steps": ["create a draft", "write the first half", "write the second half", "flush it",
-       "close it", "rename the draft over the document", "flush the folder"]},
-    \{"name": "Ledger", "needs": ["survives_power_cut"],
-     "steps": ["create a draft", "write the first half", "write the second half",
-       "rename the draft over the document", "flush it", "close it", "flush the folder"]},
-    \{"name": "Rota", "needs": ["survives_power_cut"],
-     "method": "unflushed-rename"},
-    \{"name": "Stock", "needs": ["survives_power_cut", "survives_kill"],
-     "steps": ["open the document", "empty it", "write the first half", "write the second half",
-       "flush it", "close it"]}
-    """
+  write: List<Step> = [:write(:first), :write(:second)]
+  (create, commit) = (Step.create(:draft), Step.replace(:draft, :document))
+  entries = [
+    entry(
+      "Payroll",
+      "survives_power_cut",
+      [create] + write + [:flush, :close, commit, :flush_folder],
+    ),
+    entry(
+      "Ledger",
+      "survives_power_cut",
+      [create] + write + [commit, :flush, :close, :flush_folder],
+    ),
+    entry("Rota", "survives_power_cut", method: "unflushed-rename"),
+    entry(
+      "Stock",
+      "survives_power_cut survives_kill",
+      [:open(:document), :truncate] + write + [:flush, :close],
+    ),
+  ]
 
   expected = """
     == Payroll: NOT CONFIRMED: a power cut wasn't tested
@@ -172,11 +179,10 @@ test "a power cut is never confirmed, and the flushes have to be in order" with 
 
 test "a way that doesn't save is told just that, and a missing one isn't judged" with scenarios {
   set_time_limit(120s)
-  entries = """
-    \{"name": "Scanner", "needs": ["survives_kill", "one_writer"],
-     "steps": ["open the document", "write the first half", "write the second half", "close it"]},
-    \{"name": "Viewer", "needs": ["case_sensitive"]}
-    """
+  entries = [
+    entry("Scanner", "survives_kill one_writer", [:open(:document)] + write_and_close),
+    entry("Viewer", "case_sensitive"),
+  ]
 
   expected = """
     == Scanner: DOESN'T FIT
@@ -205,22 +211,11 @@ test "a way that doesn't save is told just that, and a missing one isn't judged"
 
 test "a stated recovery runs after each kill" with scenarios {
   set_time_limit(120s)
-  entries = """
-    \{"name": "Register", "needs": ["one_writer", "survives_kill", "saves_after_kill"],
-     "steps": ["take a byte-range lock", "create a draft",
-       "copy in the first half of the document", "copy in the second half of the document",
-       "close it", "rename the draft to the undo copy", "open the document", "empty it",
-       "write the first half", "write the second half", "close it", "remove the undo copy",
-       "give up the lock"],
-     "recovery": ["open the document", "empty it", "copy in the first half of the undo copy",
-       "copy in the second half of the undo copy", "close it", "remove the undo copy"]},
-    \{"name": "Old register", "needs": ["one_writer", "survives_kill"],
-     "steps": ["take a byte-range lock", "create a draft",
-       "copy in the first half of the document", "copy in the second half of the document",
-       "close it", "rename the draft to the undo copy", "open the document", "empty it",
-       "write the first half", "write the second half", "close it", "remove the undo copy",
-       "give up the lock"]}
-    """
+  steps = [:lock(:range)] + make_undo_copy + overwrite + [:remove(:undo), :unlock(:range)]
+  entries = [
+    entry("Register", "one_writer survives_kill saves_after_kill", steps, recovery: roll_back),
+    entry("Old register", "one_writer survives_kill", steps),
+  ]
 
   expected = """
     == Register: fits
@@ -256,7 +251,7 @@ test "a stated recovery runs after each kill" with scenarios {
 
 test "an undo copy gets the document's permissions before it gets its text" with scenarios {
   set_time_limit(120s)
-  entry = `{"name": "Register", "needs": ["whole_for_readers"], "method": "undo-copy"}`
+  stated = entry("Register", "whole_for_readers", method: "undo-copy")
   expected = """
     == Register: DOESN'T FIT
       Unmet:     whole_for_readers
@@ -278,17 +273,7 @@ test "an undo copy gets the document's permissions before it gets its text" with
       Register  DOESN'T FIT
     """
 
-  expect judged(entry) == report(1, expected)
-}
-
-// An entry for the needs file. Its steps have commas between them.
-fn stating(take needs: List<Need>, steps: Str, recovery: Str? = none) -> Text {
-  json.encode(Entry {
-    name: "App",
-    needs,
-    steps: steps.split_text(", ").map(words => Text(words)),
-    recovery: recovery.map(list => list.split_text(", ").map(words => Text(words))),
-  })
+  expect judged([stated]) == report(1, expected)
 }
 
 // The report's paragraphs, one for each application.
@@ -297,38 +282,28 @@ fn sections(result: CommandResult) -> List<Text> {
   result.stdout.cut_text("\n\nSUMMARY\n").0.split_text("\n\n").map(section => Text(section))
 }
 
-const write_draft = "create a draft, write the first half, write the second half, close it"
-
 test "a draft that a recovery leaves isn't in the way of the next save" with scenarios {
   set_time_limit(120s)
-  entry = stating(
-    [:survives_kill, :saves_after_kill],
-    "hard-link the document as the undo copy, {write_draft}, rename the draft over the document, "
-      + "remove the undo copy",
-    recovery: "rename the undo copy to the draft",
+  stated = entry(
+    "App",
+    "survives_kill saves_after_kill",
+    [:link(:document, :undo)] + write_draft + [:replace(:draft, :document), :remove(:undo)],
+    recovery: [:rename(:undo, :draft)],
   )
 
-  expect sections(judged(entry))[0].starts_with("== App: fits\n")
+  expect sections(judged([stated]))[0].starts_with("== App: fits\n")
 }
-
-const copy_document =
-  "copy in the first half of the document, copy in the second half of the document, close it"
-
-const overwrite =
-  "open the document, empty it, write the first half, write the second half, close it"
-
-// This save finishes with its undo copy still there.
-const leave_undo_copy = "create the undo copy, {copy_document}, {overwrite}"
 
 test "a recovery that undoes a finished save fails saving" with scenarios {
   set_time_limit(120s)
-  entry = stating(
-    [:keeps_hard_links, :survives_kill],
-    "take a lock file, {leave_undo_copy}, give up the lock",
-    recovery: "rename the undo copy over the document",
+  stated = entry(
+    "App",
+    "keeps_hard_links survives_kill",
+    [:lock(:file)] + leave_undo_copy + [:unlock(:file)],
+    recovery: [:replace(:undo, :document)],
   )
 
-  expect sections(judged(entry))[0] == """
+  expect sections(judged([stated]))[0] == """
     == App: DOESN'T FIT
       Unmet:     saving
         Fails saving (a save finishes, and leaves the new version):
@@ -353,83 +328,75 @@ test "a recovery that undoes a finished save fails saving" with scenarios {
 
 test "a recovery that fails after the first save or the second fails saving" with scenarios {
   set_time_limit(120s)
-  (step, number) = each(
-    ("exchange the undo copy with the backup", 10),
-    ("hard-link the undo copy as the backup", 21),
-  )
-  entry = stating([], leave_undo_copy, recovery: "{step}, remove the undo copy")
-  section = sections(judged(entry))[0]
+  (step, number) = each((Step.exchange(:undo, :backup), 10), (Step.link(:undo, :backup), 21))
+  stated = entry("App", "", leave_undo_copy, recovery: [step, :remove(:undo)])
+  section = sections(judged([stated]))[0]
   expect section.contains("  Unmet:     saving\n")
-  expect section.contains(" {number}. second writer: {step}: fails, ")
+  expect section.contains(" {number}. second writer: {step.title()}: fails, ")
 }
 
 test "a recovery may clear the way for the next save, and for the next writer" with scenarios {
   set_time_limit(120s)
-  needs: List<Need> = [:one_writer, :saves_after_kill, :keeps_permissions, :keeps_symbolic_links]
+  needs = "one_writer saves_after_kill keeps_permissions keeps_symbolic_links"
   entries = [
-    stating(needs, leave_undo_copy, recovery: "remove the undo copy"),
-    stating(needs, leave_undo_copy),
+    entry("App", needs, leave_undo_copy, recovery: [:remove(:undo)]),
+    entry("App", needs, leave_undo_copy),
   ]
 
-  found = sections(judged(entries.join(",")))
+  found = sections(judged(entries))
   expect found[0].starts_with("== App: fits\n") and found[1].contains("  Unmet:     saving\n")
 }
 
 test "a recovery may not spoil what a finished save has kept" with scenarios {
   set_time_limit(120s)
-  (recovery, unmet) = each(
-    ("remove the backup", "keeps_previous"),
+  cases: List<(List<Step>, Text)> = [
+    ([:remove(:backup)], "keeps_previous"),
     (
-      "create a draft, {copy_document}, rename the draft over the document",
+      [:create(:draft)] + copy_and_close(:document) + [:replace(:draft, :document)],
       "keeps_permissions, keeps_hard_links, keeps_symbolic_links",
     ),
+  ]
+
+  (recovery, unmet) = each(cases)
+  stated = entry(
+    "App",
+    "keeps_previous keeps_permissions keeps_hard_links keeps_symbolic_links",
+    leave_undo_copy + [:remove(:backup), :link(:undo, :backup)],
+    recovery: recovery + [:remove(:undo)],
   )
 
-  entry = stating(
-    [:keeps_previous, :keeps_permissions, :keeps_hard_links, :keeps_symbolic_links],
-    "{leave_undo_copy}, remove the backup, hard-link the undo copy as the backup",
-    recovery: "{recovery}, remove the undo copy",
-  )
-
-  expect sections(judged(entry))[0].contains("  Unmet:     {unmet}\n")
+  expect sections(judged([stated]))[0].contains("  Unmet:     {unmet}\n")
 }
 
 test "a save may not leave it to the recovery to put the new version in place" with scenarios {
   set_time_limit(120s)
-  entry = stating(
-    [],
-    "{write_draft}, rename the draft to the undo copy",
-    recovery: "rename the undo copy over the document",
-  )
+  stated =
+    entry("App", "", write_draft + [:rename(:draft, :undo)], recovery: [:replace(:undo, :document)])
 
-  expect sections(judged(entry))[0]
+  expect sections(judged([stated]))[0]
     .contains("6. reader: reads the document and finds the old version\n")
 }
 
 test "a draft that a finished save leaves isn't in the way of the recovery" with scenarios {
   set_time_limit(120s)
-  entry = stating(
-    [:saves_after_kill],
-    "hard-link the document as the undo copy, {write_draft}, exchange the draft with the document",
-    recovery: "create a draft, close it, remove the undo copy",
+  stated = entry(
+    "App",
+    "saves_after_kill",
+    [:link(:document, :undo)] + write_draft + [:exchange(:draft, :document)],
+    recovery: [:create(:draft), :close, :remove(:undo)],
   )
 
-  expect sections(judged(entry))[0].starts_with("== App: fits\n")
+  expect sections(judged([stated]))[0].starts_with("== App: fits\n")
 }
 
 fn judged_with(fault: Fault, entries: [Text]) -> List<Text> {
   var found = List<Text>()
-  with_fault(fault, () => { found = sections(run_judge(entries.join(","))) })
+  with_fault(fault, () => { found = sections(run_for("judge", entries)) })
   found
 }
 
-fn written_out(method: Method, take needs: List<Need>) -> Text {
-  json.encode(Entry {
-    name: "App",
-    needs,
-    steps: method.steps().map(step => step.title()),
-    recovery: method.recovery().map(step => step.title()),
-  })
+fn written_out(method: Method, needs: Str) -> Text {
+  entry("App", needs, method.steps(), recovery: method.recovery())
 }
 
 // Returns what check says against a method for the one need of its one application, if anything.
@@ -449,20 +416,15 @@ test "a method is judged as check judges it, by name or written out" with scenar
   fault = each(Fault.links_empty_backup, :refuses_removal(:backup), :refuses_to_replace)
   needs = Need.all.filter(need => need is not :survives_power_cut)
   with_fault(fault, () => {
-    entries = needs.map(need => Entry { name: "App", needs: [need] })
-    write_file("needs.json", "\{\"applications\": {json.encode(entries)}}")
-    checked = run_command("check share --needs needs.json").stdout
+    checked = run_for("check", needs.map(need => entry("App", need.name))).stdout
       .split_text("\n== ")[1..]
       .map(part => Text(part))
 
     cases = needs.flat_map(need => Method.all.map(method => (need, method)))
-    named = cases.map(((need, method)) => {
-      json.encode(Entry { name: "App", needs: [need], method: Text(method.title) })
-    })
-
-    by_name = sections(run_judge(named.join(",")))
-    as_steps = cases.map(((need, method)) => written_out(method, [need]))
-    expect sections(run_judge(as_steps.reversed().join(","))).reversed() == by_name
+    named = cases.map(((need, method)) => entry("App", need.name, method: method.title))
+    by_name = sections(run_for("judge", named))
+    as_steps = cases.map(((need, method)) => written_out(method, need.name))
+    expect sections(run_for("judge", as_steps.reversed())).reversed() == by_name
 
     for at, (need, method) in cases {
       // A way that doesn't save at all is told only that.
@@ -475,11 +437,11 @@ test "a method is judged as check judges it, by name or written out" with scenar
 
 test "a rename to the document isn't trusted with a kill where replacing has a gap" with scenarios {
   set_time_limit(120s)
-  needs: List<Need> = [:survives_kill, :whole_for_readers, :survives_power_cut]
+  needs = "survives_kill whole_for_readers survives_power_cut"
   found = judged_with(:replaces_in_place, [
-    stating(needs, "{write_draft}, rename the draft to the document"),
-    stating(needs, "{write_draft}, rename the draft over the document"),
-    stating([], "{write_draft}, rename the draft to the document"),
+    entry("App", needs, write_draft + [:rename(:draft, :document)]),
+    entry("App", needs, write_draft + [:replace(:draft, :document)]),
+    entry("App", "", write_draft + [:rename(:draft, :document)]),
   ])
 
   expect found[0] == found[1] and found[2].starts_with("== App: fits\n")
@@ -497,9 +459,9 @@ test "a gap in a stated way's trial counts against a method that had passed" wit
   // The probe makes 40 exchanges, and the method's trials make the rest that come before the way's.
   gap_at = 40 + trials_with(:pauses_in(:exchange, 0, 0), [Method.exchange.way()]).1 + 1
   found = judged_with(:pauses_in(:exchange, gap_at, gap_at), [
-    written_out(:exchange, []),
-    stating([], "{write_draft}, exchange the document with the draft"),
-    written_out(:rename, [:whole_for_readers]),
+    written_out(:exchange, ""),
+    entry("App", "", write_draft + [:exchange(:document, :draft)]),
+    written_out(:rename, "whole_for_readers"),
   ])
 
   expect found[0] == found[1] and found[2].starts_with("== App: fits\n")
@@ -509,10 +471,10 @@ test "a gap in a stated way's trial counts against a method that had passed" wit
 
 test "where replacing is refused, only renames onto free names save" with scenarios {
   set_time_limit(120s)
-  swap_in = "rename the document to the backup, rename the draft to the document"
+  swap_in: List<Step> = [:rename(:document, :backup), :rename(:draft, :document)]
   found = judged_with(:refuses_to_replace, [
-    stating([:keeps_previous], "{write_draft}, remove the backup, {swap_in}"),
-    stating([:keeps_previous], "{write_draft}, {swap_in}"),
+    entry("App", "keeps_previous", write_draft + [:remove(:backup)] + swap_in),
+    entry("App", "keeps_previous", write_draft + swap_in),
   ])
 
   expect found[0].starts_with("== App: fits\n")
@@ -523,10 +485,10 @@ test "where replacing is refused, only renames onto free names save" with scenar
 
 test "where replacing is refused, a recovery may free the undo copy's name" with scenarios {
   set_time_limit(120s)
-  steps = "create a draft, {copy_document}, rename the draft to the undo copy, {overwrite}"
+  steps = make_undo_copy + overwrite
   found = judged_with(:refuses_to_replace, [
-    stating([], steps, recovery: "remove the undo copy"),
-    stating([], steps),
+    entry("App", "", steps, recovery: [:remove(:undo)]),
+    entry("App", "", steps),
   ])
 
   expect found[0].starts_with("== App: fits\n")
@@ -535,35 +497,32 @@ test "where replacing is refused, a recovery may free the undo copy's name" with
 
 test "a lock that isn't the first step doesn't keep a second writer out" with scenarios {
   set_time_limit(120s)
-  commit = "take a whole-file lock, rename the draft over the document, give up the lock"
-  expect sections(judged(stating([:one_writer], "{write_draft}, {commit}")))[0]
+  steps = write_draft + [:lock(:flock), :replace(:draft, :document), :unlock(:flock)]
+  expect sections(judged([entry("App", "one_writer", steps)]))[0]
     .contains("      2. second writer: create a draft: isn't kept out\n")
 }
 
 test "a recovery holds the save's lock, wherever the save takes it" with scenarios {
   set_time_limit(120s)
-  entry = stating(
-    [:survives_kill],
-    "{write_draft}, take a lock file, rename the draft over the document, give up the lock",
-    recovery: "remove the undo copy",
+  stated = entry(
+    "App",
+    "survives_kill",
+    write_draft + [:lock(:file), :replace(:draft, :document), :unlock(:file)],
+    recovery: [:remove(:undo)],
   )
 
-  expect sections(judged(entry))[0]
+  expect sections(judged([stated]))[0]
     .contains("6. writer: is killed\n      7. second writer: take a lock file: fails, ")
 }
 
 test "a recovery is told to hold the lock only if that covers the whole save" with scenarios {
   set_time_limit(120s)
-  (lock, unlock) = ("take a whole-file lock", "give up the lock")
-  (prepare, tidy_up) =
-    ("create a draft, {copy_document}, rename the draft to the undo copy", "remove the undo copy")
-  recovery = "open the document, empty it, copy in the first half of the undo copy, "
-    + "copy in the second half of the undo copy, close it, remove the undo copy"
+  (lock, unlock, tidy_up) = (Step.lock(:flock), Step.unlock(:flock), Step.remove(:undo))
   entries = [
-    ("Diary", "{prepare}, {lock}, {overwrite}, {unlock}, {tidy_up}"),
-    ("Locks late", "{prepare}, {lock}, {overwrite}, {tidy_up}, {unlock}"),
-    ("Locks throughout", "{lock}, {prepare}, {overwrite}, {tidy_up}, {unlock}"),
-  ].map(((name, steps)) => stating([:survives_kill], steps, recovery).replace("App", name))
+    ("Diary", make_undo_copy + [lock] + overwrite + [unlock, tidy_up]),
+    ("Locks late", make_undo_copy + [lock] + overwrite + [tidy_up, unlock]),
+    ("Locks throughout", [lock] + make_undo_copy + overwrite + [tidy_up, unlock]),
+  ].map(((name, steps)) => entry(name, "survives_kill", steps, recovery: roll_back))
 
   unlocked = """
       Recovery:  before each open or save, only while no save is under way, if there's an undo copy,
@@ -596,19 +555,22 @@ test "a recovery is told to hold the lock only if that covers the whole save" wi
       Locks throughout  fits
     """
 
-  expect judged(entries.join(",")) == report(0, expected)
+  expect judged(entries) == report(0, expected)
 }
 
 test "each condition is given once, whichever step calls for it" with scenarios {
   set_time_limit(120s)
-  entry = stating(
-    [],
-    "{write_draft}, rename the draft over the undo copy, {write_draft}, "
-      + "rename the draft over the document, remove the undo copy",
-    recovery: "remove the undo copy",
+  stated = entry(
+    "App",
+    "",
+    write_draft
+      + [:replace(:draft, :undo)]
+      + write_draft
+      + [:replace(:draft, :document), :remove(:undo)],
+    recovery: [:remove(:undo)],
   )
 
-  expect sections(judged(entry))[0] == """
+  expect sections(judged([stated]))[0] == """
     == App: fits
       Recovery:  before each open or save, only while no save is under way, if there's an undo copy,
                  remove the undo copy
@@ -619,5 +581,5 @@ test "each condition is given once, whichever step calls for it" with scenarios 
 
 test "with no applications, nothing fails to fit" with scenarios {
   set_time_limit(120s)
-  expect judged("") == CommandResult { stdout: scope }
+  expect judged([]) == CommandResult { stdout: scope }
 }
