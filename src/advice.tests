@@ -1,18 +1,5 @@
-import ./evidence { Check, every_check }
+import ./evidence { Check, flawless }
 import ./histories { History }
-
-// Evidence in which everything worked, so that a test can take one thing away.
-fn flawless() -> Evidence {
-  var evidence = Evidence {}
-  for feature in Feature.all { evidence.probes[feature] = :worked }
-  for method in Method.all {
-    for need in Need.all {
-      evidence.checks.get_or_insert(method.way(), []) += every_check(method.way(), need, :worked)
-    }
-  }
-
-  evidence
-}
 
 test "with no evidence, nothing is recommended" (needs: List<Need>) {
   expect advise(Evidence {}, needs) == :nothing_suits
@@ -24,7 +11,7 @@ test "the most preferred method that suits is recommended" {
 }
 
 test "a feature that failed, or wasn't probed, rules out the methods that rely on it" {
-  var evidence = flawless()
+  var evidence = flawless(needs: Need.all)
   if each(true, false) {
     evidence.probes[:folder_flush] = :failed(["refused"])
   } else {
@@ -47,7 +34,7 @@ test "a need is unmet without its feature, however well the methods did" {
     (Need.case_insensitive, Feature.ignored_case),
   )
 
-  var evidence = flawless()
+  var evidence = flawless(needs: Need.all)
   expect advise(evidence, [need]) == :recommended(:rename)
   evidence.probes[feature] = :failed(["refused"])
   expect advise(evidence, [need]) == :nothing_suits
@@ -75,5 +62,6 @@ test "one failure outweighs a pass at the same step" {
 }
 
 test "no evidence confirms a power cut" {
-  expect advise(flawless(), [:survives_kill, :survives_power_cut]) == :unconfirmed(:rename)
+  evidence = flawless(needs: Need.all)
+  expect advise(evidence, [:survives_kill, :survives_power_cut]) == :unconfirmed(:rename)
 }

@@ -4,7 +4,7 @@ import system { At, FileAccess, FileTime, FsError, OpenFile, OpenMode }
 import tasks
 import unix
 import server/scenarios { main_host }
-import ./evidence { Evidence }
+import ./evidence { Evidence, flawless }
 import ./features { Feature }
 import ./main
 import ./method_trials
@@ -409,7 +409,7 @@ fn gather(part: Part) -> Evidence {
   match part {
     :probes => probes.probe_all(edit lab, edit evidence)
     :trials(ways) => {
-      for feature in Feature.all { evidence.probes[feature] = :worked }
+      evidence = flawless(ways: [])
       method_trials.try_all(edit lab, edit evidence, ways)
     }
   }

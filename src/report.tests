@@ -1,6 +1,6 @@
 // The proofs stop at the verdict and the sequence. These tests read them back from the report.
 import ./brief
-import ./evidence { Check, every_check }
+import ./evidence { Check, flawless }
 import ./steps { Lock }
 
 type Length = Int where 1 <= it <= 12
@@ -17,14 +17,7 @@ fn events(flaw_number: Int, length: Length) -> List<Text> {
 }
 
 fn evidence_with(flaws: [Flaw]) -> Evidence {
-  var evidence = Evidence {}
-  for feature in Feature.all { evidence.probes[feature] = :worked }
-  for method in Method.all {
-    for need in Need.all.filter(need => need.is_tried()) {
-      evidence.checks.get_or_insert(method.way(), []) += every_check(method.way(), need, :worked)
-    }
-  }
-
+  var evidence = flawless()
   for number, flaw in flaws {
     match flaw {
       :failed_probe(feature, length) => evidence.probes[feature] = :failed(events(number, length))
