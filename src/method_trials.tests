@@ -11,7 +11,7 @@ import ./steps { Step }
 import ./writer { Actor, Order }
 
 // Worked out by hand. The columns are saves, readers, kill, resave, writers, backup, mode, link and
-// symlink, and main.tests has the rows for an ordinary folder.
+// symlink, and check_command.tests has the rows for an ordinary folder.
 const rows_with: List<(Fault, List<Text>)> = [
   (
     :flushes_old_version,
