@@ -138,6 +138,20 @@ test "a recovery after a kill has to leave the links and the permissions" with s
   expect_lines(judge, entries, 1, lines)
 }
 
+test "a stale lock file only saves the links if the lock covers the save" with scenarios {
+  set_time_limit(120s)
+  locked = [:lock(:file)] + save + [:remove(:undo), :unlock(:file)]
+  needs = "keeps_hard_links survives_kill"
+  rename_back: List<Step> = [:replace(:undo, :document)]
+  entries = [
+    entry("Locks throughout", needs, locked, recovery: rename_back),
+    entry("Unlocks early", needs, locked + [:flush_folder], recovery: rename_back),
+  ]
+
+  lines = "Locks throughout\tno\tsurvives_kill\nUnlocks early\tno\tkeeps_hard_links,survives_kill\n"
+  expect_lines(judge, entries, 1, lines)
+}
+
 test "a way that renames half a version into place costs no one else their yes" with scenarios {
   set_time_limit(120s)
   entries = [

@@ -76,6 +76,7 @@ test "the trials find each method's known weaknesses, and no others" with scenar
   with_share(() => {
     found = rows(run_command("check share").stdout)
     for row in ordinary_results { expect found.has(row) }
+    expect found.has("HOW THE METHODS DID (752 writers killed, one after each step)")
   })
 }
 

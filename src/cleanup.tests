@@ -62,6 +62,38 @@ fn check_stopped_at(operation: Int, stop: concurrent fn()) {
   expect stopped is not none
 }
 
+test "clean ignores a folder whose name only begins like a run's" with scenarios {
+  with_share(() => {
+    write_file("share/will-saves-work-notes/draft", "")
+    expect run_command("clean share") == CommandResult {}
+    expect read_file("share/will-saves-work-notes/draft") == ""
+  })
+}
+
+// The names are written out, since a release has to know those that an earlier one gave.
+test "clean says what it did with each of another machine's subfolders" with scenarios {
+  untouched = "will-saves-work-b2e4a469b0a1597b-41-500-7-4030010c32e7ca6c"
+  edited = "will-saves-work-b2e4a469b0a1597b-42-500-7-99a0d928ee4e8eda"
+  notes = "99a0d928ee4e8eda-1-document"
+  with_share(() => {
+    write_file("share/{untouched}/4030010c32e7ca6c-1-lock", "")
+    write_file("share/{edited}/99a0d928ee4e8eda-1-lock", "")
+    write_file("share/{edited}/{notes}", "My own notes")
+
+    why = "it's another machine's (see clean --other-machines)"
+    expect run_command("clean share")
+      == CommandResult { exit_code: 1, stdout: "kept {untouched}: {why}\nkept {edited}: {why}\n" }
+
+    expect run_command("clean share --other-machines") == CommandResult {
+      exit_code: 1,
+      stdout: "removed {untouched}\nkept {edited}: it has files that aren't the tester's: {notes}\n",
+    }
+
+    expect names_in("share") == ["budget", edited] and names_in("share/{edited}") == [notes]
+    expect read_file("share/{edited}/{notes}") == "My own notes"
+  })
+}
+
 test "after a crash, clean removes all that the tester made" with scenarios {
   operation = each(List.filled_by(40, at => at + 1) + [200, 1000, 3000, 5000])
   cuts_power = each(false, true)

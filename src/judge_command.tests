@@ -249,6 +249,136 @@ test "a stated recovery runs after each kill" with scenarios {
   expect judged(entries) == report(1, expected)
 }
 
+test "a sequence says when the killed save was making the document shorter" with scenarios {
+  set_time_limit(120s)
+  stated = entry(
+    "Ledger",
+    "survives_kill",
+    write_draft + [:rename(:draft, :undo)] + overwrite + [:remove(:undo)],
+    recovery: [:open(:document)] + copy_and_close(:undo) + [:remove(:undo)],
+  )
+
+  expected = """
+    == Ledger: DOESN'T FIT
+      Unmet:     survives_kill
+        Fails survives_kill (after a kill and a restart, the document is whole):
+          1. writer: begins to save the second new version, which is shorter
+          2. writer: create a draft
+          3. writer: write the first half
+          4. writer: write the second half
+          5. writer: close it
+          6. writer: rename the draft to the undo copy
+          7. writer: is killed
+          8. second writer: open the document
+          9. second writer: copy in the first half of the undo copy
+         10. second writer: copy in the second half of the undo copy
+         11. second writer: close it
+         12. second writer: remove the undo copy
+         13. reader: reads the document and finds 13,810 bytes, not a whole version
+      Instead:   recommended: rename
+
+    SUMMARY
+      Ledger  DOESN'T FIT
+    """
+
+  expect judged([stated]) == report(1, expected)
+}
+
+test "a sequence shows the save that came before the killed one" with scenarios {
+  set_time_limit(120s)
+  stated = entry(
+    "Saved before",
+    "survives_kill",
+    make_undo_copy + overwrite + [:replace(:undo, :backup)],
+    recovery: [:link(:undo, :backup)] + roll_back,
+  )
+
+  expected = """
+    == Saved before: DOESN'T FIT
+      Unmet:     survives_kill
+        Fails survives_kill (after a kill and a restart, the document is whole):
+          1. writer: begins to save the new version, which is longer
+          2. writer: create a draft
+          3. writer: copy in the first half of the document
+          4. writer: copy in the second half of the document
+          5. writer: close it
+          6. writer: rename the draft to the undo copy
+          7. writer: open the document
+          8. writer: empty it
+          9. writer: write the first half
+         10. writer: write the second half
+         11. writer: close it
+         12. writer: rename the undo copy over the backup
+         13. writer: begins to save the second new version, which is shorter
+         14. writer: create a draft
+         15. writer: copy in the first half of the document
+         16. writer: copy in the second half of the document
+         17. writer: close it
+         18. writer: rename the draft to the undo copy
+         19. writer: is killed
+         20. second writer: hard-link the undo copy as the backup: fails, it already exists (EEXIST)
+      Instead:   recommended: rename
+
+    SUMMARY
+      Saved before  DOESN'T FIT
+    """
+
+  expect judged([stated]) == report(1, expected)
+}
+
+test "a sequence shows how a recovery loses the permissions or a link" with scenarios {
+  set_time_limit(120s)
+  stated = entry(
+    "Casework",
+    "keeps_permissions keeps_hard_links keeps_symbolic_links",
+    make_undo_copy + overwrite + [:remove(:undo)],
+    recovery: [:replace(:undo, :document)],
+  )
+
+  expected = """
+    == Casework: DOESN'T FIT
+      Unmet:     keeps_permissions, keeps_hard_links, keeps_symbolic_links
+        Fails keeps_permissions (the document keeps its permission bits):
+          1. set the document's permissions to 640
+          2. writer: create a draft
+          3. writer: copy in the first half of the document
+          4. writer: copy in the second half of the document
+          5. writer: close it
+          6. writer: rename the draft to the undo copy
+          7. writer: is killed
+          8. second writer: rename the undo copy over the document
+          9. reader: finds that its permissions are 600
+        Fails keeps_hard_links (a hard link to the document shows the new version):
+          1. give the document another name, by a hard link
+          2. writer: create a draft
+          3. writer: copy in the first half of the document
+          4. writer: copy in the second half of the document
+          5. writer: close it
+          6. writer: rename the draft to the undo copy
+          7. writer: is killed
+          8. second writer: rename the undo copy over the document
+          9. write the second new version in the document
+         10. reader: reads the other name and finds the old version
+        Fails keeps_symbolic_links (saving to a symbolic link updates the file that it leads to):
+          1. move the document to another name
+          2. make the document a symbolic link to the other name
+          3. writer: create a draft
+          4. writer: copy in the first half of the document
+          5. writer: copy in the second half of the document
+          6. writer: close it
+          7. writer: rename the draft to the undo copy
+          8. writer: is killed
+          9. second writer: rename the undo copy over the document
+         10. reader: finds that the link is gone
+      Instead:   recommended: undo-copy
+
+    SUMMARY
+      Casework  DOESN'T FIT
+    """
+
+  expect judged([stated]) == report(1, expected)
+}
+
 test "an undo copy gets the document's permissions before it gets its text" with scenarios {
   set_time_limit(120s)
   stated = entry("Register", "whole_for_readers", method: "undo-copy")

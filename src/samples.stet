@@ -51,3 +51,8 @@ test "a version that someone has edited isn't test data" (version: Version, at: 
   expect not is_test_data(bytes)
   expect not is_test_data(concat([version.bytes(), "My own notes"]))
 }
+
+test "what an earlier release left behind is still test data" {
+  label = each("original", "first", "second")
+  expect is_test_data("{label} version of will-saves-work's test data, line 0\n")
+}
