@@ -145,7 +145,7 @@ The only signal that's used to kill a writer is SIGKILL.
 
 ## What's only tested
 The proofs begin at the recorded evidence, and end at the verdict, the sequence and the exit code. These are tested:
-- **That the probes and trials see what's there.** The whole program runs on simulated folders that lack links, locks or flushes, or ignore case, and on ones that say yes to a call and then do something else (src/faulty_folder.tests). Each has to give exactly the findings that were worked out by hand. For most faults of locks and clocks, just the probes run. A fault mustn't change the results of a way that doesn't rely on it.
+- **That the probes and trials see what's there.** The whole program runs on simulated folders that lack links, locks or flushes, or ignore case, and on ones that say yes to a call and then do something else (src/faulty_folder.tests). Each has to give exactly the findings that were worked out by hand. Each kind of fault of a lock or a clock goes through a whole check, and further cases through just the probes. A fault mustn't change the results of a way that doesn't rely on it.
 - **That a gap in any rename or exchange counts against that feature,** by putting one in each swap of four ways' trials in turn, and that a way's own mistakes never do.
 - **That kills are judged rightly.** For 48 ways with an undo copy, the results for kills, links and permissions have to match a plain model's, which tries versions of three lengths in every order (src/kill_model.tests).
 - **That each method but `move-aside` gives a file the document's permissions before it writes in it.**

@@ -1,9 +1,13 @@
 // Each thing that a probe looks for has a fault here which only that look would notice.
 import server/scenarios
-import ./faulty_folder { Fault, LockFault, lacking, probed_with, report_with, rows, trials_with }
+import ./faulty_folder {
+  Fault, LockFault, lacking, probed_with, report_with, rows, trials_with, with_fault,
+}
 import ./methods { Method }
 import ./needs { Need }
+import ./needs_file { entry, run_for }
 import ./sample_steps { leave_undo_copy }
+import ./test_machine { expect_share_as_it_began }
 import ./ways { Way }
 
 // These are worked out by hand. None of the folders ignores case, so that's left out.
@@ -120,4 +124,63 @@ test "however slow a folder is, just a tick of 20 ms or less shows each change" 
   tick_ms = each(1, 10, 16, 20, 21, 30, 50, 100)
   report = probed_with(:slow_and_rounds_times(tick_ms * 1_000_000))
   expect lacking(report).has(:write_times) == (tick_ms > 20)
+}
+
+// The tests of locks and clocks above stop after the probes, which is much quicker. These put each
+// kind of fault through a whole check, for an application with these needs.
+fn expect_check(fault: Fault, broken: [Feature], needs: Str, headline: Str, exit_code: Int) {
+  with_fault(fault, () => {
+    result = run_for("check", [entry("App", needs)])
+    expect result.exit_code == exit_code and result.stderr == ""
+    expect lacking(result.stdout) == broken + [:ignored_case]
+    expect result.stdout.contains("== App: {headline}\n")
+    expect_share_as_it_began()
+  })
+}
+
+const no_method = "NO METHOD meets its needs here"
+
+test "where one kind of lock is faulty, check recommends the other" with scenarios {
+  set_time_limit(120s)
+  (lock, feature, method) = each(
+    (Lock.flock, Feature.whole_file_locks, "range-lock-rename"),
+    (Lock.range, Feature.range_locks, "flock-rename"),
+  )
+
+  expect_check(
+    :locks(lock, each(LockFault.all)),
+    [feature],
+    "one_writer",
+    "recommended: {method}",
+    0,
+  )
+}
+
+test "where locks give odd errors, check only recommends one that still works" with scenarios {
+  set_time_limit(120s)
+  both: List<Feature> = [:whole_file_locks, :range_locks]
+  cases: List<(Fault, List<Feature>, Str, Str, Int)> = [
+    (:words_held_locks_as(:denied), [], "one_writer", "recommended: flock-rename", 0),
+    (:words_held_locks_as(:other), both, "one_writer saves_after_kill", no_method, 1),
+    (:refuses_locks(:denied), both, "one_writer", "recommended: lock-file-rename", 0),
+    (:refuses_locks(:busy), both, "one_writer saves_after_kill", no_method, 1),
+  ]
+
+  (fault, broken, needs, headline, exit_code) = each(cases)
+  expect_check(fault, broken, needs, headline, exit_code)
+}
+
+test "check turns an application away just if the clock is too coarse for it" with scenarios {
+  set_time_limit(120s)
+  both: List<Feature> = [:fine_times, :write_times]
+  by_rename = "recommended: rename"
+  cases: List<(Fault, List<Feature>, Str, Str, Int)> = [
+    (:rounds_times(1_000_000), [], "millisecond_times times_show_changes", by_rename, 0),
+    (:rounds_times(2_000_000_000), both, "millisecond_times", no_method, 1),
+    (:slow_and_rounds_times(20_000_000), [:fine_times], "times_show_changes", by_rename, 0),
+    (:slow_and_rounds_times(21_000_000), both, "times_show_changes", no_method, 1),
+  ]
+
+  (fault, broken, needs, headline, exit_code) = each(cases)
+  expect_check(fault, broken, needs, headline, exit_code)
 }
