@@ -1,11 +1,7 @@
 #!/bin/sh
 # Has strace hide a live run from a cleanup, and kill the tester at its system calls.
 set -eu
-
-if ! strace -f --seccomp-bpf -o /dev/null -e trace=flock true 2> /dev/null; then
-  echo "strace can't run here" > "$SKIP_FILE"
-  exit 0
-fi
+. "$(dirname "$0")/strace_helpers.sh"
 
 mkdir share
 
