@@ -13,20 +13,20 @@ pub type Verdict =
   | unconfirmed(Method)  // It meets every need but a power cut's, and asks for the flushes.
   | nothing_suits
 
-spec fn probe_worked(evidence: Evidence, feature: Feature) -> Bool {
-  evidence.probes.get(feature) is some(:worked)
+spec fn feature_worked(evidence: Evidence, feature: Feature) -> Bool {
+  evidence.features.get(feature) is some(:worked)
 }
 
 // Every step that the way may take, in a save or after a kill, was seen to work.
 spec fn rests_on_observation(evidence: Evidence, way: Way) -> Bool {
   every feature: Feature {
-    if way_relies_on(way, feature) { probe_worked(evidence, feature) }
+    if way_relies_on(way, feature) { feature_worked(evidence, feature) }
   }
 }
 
 spec fn was_seen_to_meet(evidence: Evidence, way: Way, need: Need) -> Bool {
   (every feature: Feature {
-    if need_relies_on(need, way, feature) { probe_worked(evidence, feature) }
+    if need_relies_on(need, way, feature) { feature_worked(evidence, feature) }
   })
     and (if depends_on_method(need) { evidence.was_always_met(way, need) })
     and (if need is :survives_power_cut { flushes_in_time(way) })
@@ -89,7 +89,7 @@ pub fn advise(evidence: Evidence, needs: [Need]) -> Verdict {
   claim if result is :recommended(method) | :unconfirmed(method) {
     if needs.any(need => need is :survives_kill | :saves_after_kill | :survives_power_cut)
         and method.steps().any(step => step is :replace(_, :document)) {
-      probe_worked(evidence, :unseen_replacing)
+      feature_worked(evidence, :unseen_replacing)
     }
   }
 

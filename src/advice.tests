@@ -13,9 +13,9 @@ test "the most preferred method that suits is recommended" {
 test "a feature that failed, or wasn't probed, rules out the methods that rely on it" {
   var evidence = flawless(needs: Need.all)
   if each(true, false) {
-    evidence.probes[:folder_flush] = :failed(["refused"])
+    evidence.features[:folder_flush] = :failed(["refused"])
   } else {
-    evidence.probes.swap_remove(:folder_flush)
+    evidence.features.swap_remove(:folder_flush)
   }
 
   expect advise(evidence, []) == :recommended(:unflushed_rename)
@@ -36,7 +36,7 @@ test "a need is unmet without its feature, however well the methods did" {
 
   var evidence = flawless(needs: Need.all)
   expect advise(evidence, [need]) == :recommended(:rename)
-  evidence.probes[feature] = :failed(["refused"])
+  evidence.features[feature] = :failed(["refused"])
   expect advise(evidence, [need]) == :nothing_suits
   expect advise(evidence, []) == :recommended(:rename)
 }

@@ -25,22 +25,23 @@ pub table Precision | nanos: Int    | title: Str {
 pub data Check { need: Need, steps_done: Int, killed_in: History? = none, finding: Finding }
 
 pub data Evidence {
-  probes: Map<Feature, Finding> = Map(),
+  // What each probe found, unless a trial has since ruled its feature out.
+  features: Map<Feature, Finding> = Map(),
   precision: Precision? = none,
   checks: Map<Way, List<Check>> = Map(),
 }
 
-pub fn Evidence.shows(self, feature: Feature) -> Bool { @probes.get(feature) is some(:worked) }
+pub fn Evidence.shows(self, feature: Feature) -> Bool { @features.get(feature) is some(:worked) }
 
 // Records that a feature was seen to fail, whatever its probe found. The shortest sequence is kept.
 pub fn Evidence.rule_out(edit self, feature: Feature, take sequence: Sequence) {
   claim not @shows(feature)
   claim every other: Feature {
-    if other != feature { @probes.get(other) == (old @probes).get(other) }
+    if other != feature { @features.get(other) == (old @features).get(other) }
   }
 
-  if @probes.get(feature) is some(:failed(known)) and known.size <= sequence.size { return }
-  @probes[feature] = :failed(sequence)
+  if @features.get(feature) is some(:failed(known)) and known.size <= sequence.size { return }
+  @features[feature] = :failed(sequence)
 }
 
 pub fn Evidence.checks_of(self, way: Way) -> [Check] { @checks.get(way) else [] }

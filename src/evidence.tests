@@ -7,7 +7,7 @@ pub fn flawless(
   needs: [Need] = Need.all.filter(need => need.is_tried()),
 ) -> Evidence {
   var evidence = Evidence {}
-  for feature in Feature.all { evidence.probes[feature] = :worked }
+  for feature in Feature.all { evidence.features[feature] = :worked }
   for way in ways {
     evidence.checks[way] = needs.flat_map(need => every_pass(way, need))
   }

@@ -55,14 +55,15 @@ pub type Fault =
   | keeps_first_backup  // A rename over the backup only removes the old name.
   | keeps_undo_copy     // Renaming the undo copy only copies it.
   | replaces_link_and_target
-  | pauses_in(Swap, first: Int, last: Int)  // Of a run's swaps, these leave no document for 5 ms.
+  // Of a run's swaps, these leave no document for 5 ms.
+  | pauses_in(SwapCall, first: Int, last: Int)
   // This one is for cleanup.
   | delays_removal
 
 pub type LockFault = grants_everyone | outlives_release | outlives_holder | holds_once | fails_once
 
 // The ways in which another file takes the document's place.
-pub type Swap = rename | exchange
+pub type SwapCall = rename | exchange
 
 type Period = Int where it > 0
 
@@ -122,7 +123,7 @@ fn set_number(attribute: Str, value: Int) {
 }
 
 // Only a swap of two files counts, and a symbolic link isn't one.
-fn FaultyFolder.pause_if_due(self, swap: Swap, from: At, to: At) {
+fn FaultyFolder.pause_if_due(self, swap: SwapCall, from: At, to: At) {
   :pauses_in(faulty, first, last) = @fault else return
   lacks_a_file = contents(from) is none or contents(to) is none
   if swap != faulty or not is_document(to) or lacks_a_file { return }
@@ -401,12 +402,12 @@ pub fn with_fault(fault: Fault, scene: fn()) {
 }
 
 // A part of a run, which is much quicker than the whole. Trials go on as if every probe had passed.
-type Part = probes | trials(List<Way>)
+type Stage = probes | trials(List<Way>)
 
-fn gather(part: Part) -> Evidence {
+fn gather(stage: Stage) -> Evidence {
   parent = open_share()
   var lab = Lab("share", Scratch.occupy(parent, scratch.create(parent))), evidence = Evidence {}
-  match part {
+  match stage {
     :probes => probes.probe_all(edit lab, edit evidence)
     :trials(ways) => {
       evidence = flawless(ways: [])
@@ -417,13 +418,13 @@ fn gather(part: Part) -> Evidence {
   evidence
 }
 
-fn gather_in(folder: FaultyFolder, part: Part) -> Evidence {
-  with Disk = folder { gather_with_names_in(folder, part) }
+fn gather_in(folder: FaultyFolder, stage: Stage) -> Evidence {
+  with Disk = folder { gather_with_names_in(folder, stage) }
 }
 
-fn gather_with_names_in(folder: FaultyFolder, part: Part) -> Evidence {
+fn gather_with_names_in(folder: FaultyFolder, stage: Stage) -> Evidence {
   with FileInfo = folder, FileControl = folder, Fs = folder {
-    gather(part) catch e { panic("it ended early: {e}") }
+    gather(stage) catch e { panic("it ended early: {e}") }
   }
 }
 

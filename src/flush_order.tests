@@ -1,8 +1,8 @@
 import ./methods { Method }
 
-const fill: List<Step> = [:write(:first), :write(:second), :flush, :close]
+const flushed_fill: List<Step> = [:write(:first), :write(:second), :flush, :close]
 
-const copy_to_draft: List<Step> = [
+const flushed_copy: List<Step> = [
   :create(:draft),
   :write_copy(:document, :first),
   :write_copy(:document, :second),
@@ -32,12 +32,13 @@ test "a candidate can't do without any one of its flushes" {
 
 test "flushes don't make up for taking the document away" {
   away = each(Step.remove(:document), :rename(:document, :backup), :replace(:document, :backup))
-  steps: List<Step> = [:create(:draft)] + fill + [away, :rename(:draft, :document), :flush_folder]
+  steps: List<Step> =
+    [:create(:draft)] + flushed_fill + [away, :rename(:draft, :document), :flush_folder]
   expect not is_right(Way { steps })
 }
 
 test "however the document comes to be written in, an undo copy's name is flushed first" {
-  make_undo_copy = copy_to_draft + [each(Step.rename(:draft, :undo), :replace(:draft, :undo))]
+  flushed_undo_copy = flushed_copy + [each(Step.rename(:draft, :undo), :replace(:draft, :undo))]
   openings: List<List<Step>> = [
     [:open(:document)],
     [:link(:document, :draft), :open(:draft)],
@@ -45,17 +46,19 @@ test "however the document comes to be written in, an undo copy's name is flushe
   ]
 
   opening = each(openings)
-  rewrite = [:truncate] + fill + [:remove(:undo), :flush_folder]
-  expect not is_right(Way { steps: make_undo_copy + opening + rewrite })
-  expect not is_right(Way { steps: opening + [:flush_folder] + rewrite })
+  flushed_rewrite = [:truncate] + flushed_fill + [:remove(:undo), :flush_folder]
+  expect not is_right(Way { steps: flushed_undo_copy + opening + flushed_rewrite })
+  expect not is_right(Way { steps: opening + [:flush_folder] + flushed_rewrite })
   expect is_right(Way {
-    steps: make_undo_copy + [:flush_folder] + opening + [:flush_folder] + rewrite,
+    steps: flushed_undo_copy + [:flush_folder] + opening + [:flush_folder] + flushed_rewrite,
   })
 }
 
 test "a draft may be opened again without an undo copy" {
   reopen: List<Step> = [:create(:draft), :close, :link(:document, :backup), :open(:draft)]
-  expect is_right(Way { steps: reopen + fill + [:replace(:draft, :document), :flush_folder] })
+  expect is_right(Way {
+    steps: reopen + flushed_fill + [:replace(:draft, :document), :flush_folder],
+  })
 }
 
 test "setting permissions never changes whether flushes are in order" {

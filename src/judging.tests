@@ -37,7 +37,7 @@ test "each unmet need is listed once, in the order stated" {
 test "saving is listed alone, as when the steps rely on something that didn't work" {
   way = Method.link_backup.way()
   var evidence = failing(way, [:one_writer])
-  evidence.probes[:hard_links] = :failed(["refused"])
+  evidence.features[:hard_links] = :failed(["refused"])
   expect judge_for(evidence, way, [:one_writer, :keeps_previous]) == :misfit([:saving])
 }
 

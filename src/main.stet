@@ -20,29 +20,29 @@ import ./writer
 
 // Tests how a folder treats saved files.
 type Command =
-  | check(folder: cli.File, Check)       // test a folder, and recommend ways to save there
-  | judge(folder: cli.File, Judge)       // test a folder with the ways that applications save
-  | clean(folder: cli.File, Clean)       // remove what crashed runs have left in a folder
-  | writer(folder: cli.File, run: Text)  // (internal) be one of a run's child writers
+  | check(folder: cli.File, CheckOptions)  // test a folder, and recommend ways to save there
+  | judge(folder: cli.File, JudgeOptions)  // test a folder with the ways that applications save
+  | clean(folder: cli.File, CleanOptions)  // remove what crashed runs have left in a folder
+  | writer(folder: cli.File, run: Text)    // (internal) be one of a run's child writers
 
-data Check {
+data CheckOptions {
   needs: cli.File?,  // a JSON file of applications and their needs
   brief: Bool,       // print just one line for each application
 } where not brief or needs is not none, "--brief has to be given with --needs"
 
-data Judge {
+data JudgeOptions {
   needs: cli.File,  // a JSON file of applications, their needs and their ways of saving
   brief: Bool,      // print just one line for each application
 }
 
-data Clean {
+data CleanOptions {
   other_machines: Bool,  // also clean up after other machines, whose runs must have ended
 }
 
 Command is cli.Cli
-Check is cli.Cli
-Judge is cli.Cli
-Clean is cli.Cli
+CheckOptions is cli.Cli
+JudgeOptions is cli.Cli
+CleanOptions is cli.Cli
 
 // Cleanup is the only way to remove anything, apart from a writer's steps on the run's own names.
 claim never uses Fs.remove except [Scratch.sweep, scratch.remove, writer.serve]
@@ -153,7 +153,7 @@ fn test_folder(folder: Path, purpose: Purpose, needs: Path?, is_brief: Bool) -> 
   exit_unfinished
 }
 
-fn clean(folder: Path, options: Clean) -> u8 {
+fn clean(folder: Path, options: CleanOptions) -> u8 {
   claim before scratch.remove_leftovers(_, others) { others == options.other_machines }
   claim never uses files except [files.read, io.Folder.open_to_edit, scratch.remove_leftovers]
 

@@ -2,7 +2,7 @@
 import json
 import system { FsError }
 import server/scenarios { read_file_bytes, run_command, write_file }
-import ./faulty_folder { Fault, Swap, lacking, report_with, rows, trials_with, with_fault }
+import ./faulty_folder { Fault, SwapCall, lacking, report_with, rows, trials_with, with_fault }
 import ./methods { Method }
 import ./names { Owner, Run }
 import ./needs_file { entry, run_for }
@@ -126,7 +126,7 @@ fn broken(evidence: Evidence) -> List<Feature> {
 }
 
 // These only ever swap one whole version for another, and the last does so in its recovery too.
-const swapping_ways: List<(Swap, Way)> = [
+const swapping_ways: List<(SwapCall, Way)> = [
   (:rename, Way { steps: write_draft + [:rename(:draft, :document)] }),
   (:exchange, Way { steps: write_draft + [:exchange(:draft, :document)] }),
   (:exchange, Way { steps: write_draft + [:exchange(:document, :draft)] }),
@@ -149,7 +149,7 @@ test "one gap in any swap of any trial counts against that feature" with scenari
   for gap_at in 1..=swap_count {
     (evidence, _) = trials_with(:pauses_in(swap, gap_at, gap_at), [way])
     expect broken(evidence) == [feature]
-    expect evidence.probes[feature] is :failed(sequence)
+    expect evidence.features[feature] is :failed(sequence)
       and sequence.last() == "reader: reads the document during that step and finds it missing"
   }
 }

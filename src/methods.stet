@@ -30,12 +30,12 @@ pub table Method         | title: Str               | technique: Technique | loc
   overwrite              | "overwrite"              | :overwrite           | none               | false
 }
 
-const fill: List<Step> = [:write(:first), :write(:second), :flush, :close]
-const write_draft: List<Step> = [:create(:draft), :adopt_permissions] + fill
-const rewrite: List<Step> = [:open(:document), :truncate] + fill
+const flushed_fill: List<Step> = [:write(:first), :write(:second), :flush, :close]
+const flushed_draft: List<Step> = [:create(:draft), :adopt_permissions] + flushed_fill
+const flushed_rewrite: List<Step> = [:open(:document), :truncate] + flushed_fill
 
 // The undo copy only gets its name once it's whole, so a restart can trust one that it finds.
-const make_undo_copy: List<Step> = [
+const flushed_undo_copy: List<Step> = [
   :create(:draft),
   :adopt_permissions,
   :write_copy(:document, :first),
@@ -48,7 +48,7 @@ const make_undo_copy: List<Step> = [
 
 // The killed writer may not have flushed the undo copy's name. That has to come first, or a power
 // cut could take both the copy and the document.
-const roll_back: List<Step> = [
+const flushed_roll_back: List<Step> = [
   :flush_folder,
   :open(:document),
   :truncate,
@@ -61,14 +61,14 @@ const roll_back: List<Step> = [
 
 fn Technique.steps(self) -> List<Step> {
   match self {
-    :rename => write_draft + [:replace(:draft, :document)]
+    :rename => flushed_draft + [:replace(:draft, :document)]
     :link_backup =>
-      write_draft + [:remove(:backup), :link(:document, :backup), :replace(:draft, :document)]
-    :exchange => write_draft + [:exchange(:draft, :document), :replace(:draft, :backup)]
-    :undo_copy => make_undo_copy + rewrite + [:replace(:undo, :backup)]
-    :move_aside => [:replace(:document, :backup), :create(:document)] + fill
-    :delete_first => write_draft + [:remove(:document), :rename(:draft, :document)]
-    :overwrite => rewrite
+      flushed_draft + [:remove(:backup), :link(:document, :backup), :replace(:draft, :document)]
+    :exchange => flushed_draft + [:exchange(:draft, :document), :replace(:draft, :backup)]
+    :undo_copy => flushed_undo_copy + flushed_rewrite + [:replace(:undo, :backup)]
+    :move_aside => [:replace(:document, :backup), :create(:document)] + flushed_fill
+    :delete_first => flushed_draft + [:remove(:document), :rename(:draft, :document)]
+    :overwrite => flushed_rewrite
   }
 }
 
@@ -91,7 +91,7 @@ pub fn Method.steps(self) -> List<Step> {
 
 // Most methods make no undo copy, and so have nothing to recover from.
 pub fn Method.recovery(self) -> List<Step> {
-  if @technique is :undo_copy { @with_flushes(roll_back) } else { [] }
+  if @technique is :undo_copy { @with_flushes(flushed_roll_back) } else { [] }
 }
 
 pub fn Method.way(self) -> Way { Way { steps: @steps(), recovery: @recovery() } }

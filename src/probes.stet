@@ -23,14 +23,20 @@ const base_time_nanos = 1_700_000_000_000_000_000
 
 fn write_new(role: Role) -> List<Step> { [:create(role), :write(:first), :write(:second), :close] }
 
-const rewrite: List<Step> = [:open(:document), :truncate, :write(:first), :write(:second), :close]
+const unflushed_rewrite: List<Step> = [
+  :open(:document),
+  :truncate,
+  :write(:first),
+  :write(:second),
+  :close,
+]
 
 // Some probes have to change the document's contents. Where it can't be rewritten, they `prepare` a
 // new one and `write` that, so that they don't fail for want of another feature.
 data Change { prepare: List<Step>, write: List<Step> }
 
 fn way_to_change(evidence: Evidence) -> Change {
-  if evidence.shows(:rewriting) { return Change { prepare: [], write: rewrite } }
+  if evidence.shows(:rewriting) { return Change { prepare: [], write: unflushed_rewrite } }
   Change {
     prepare: [:remove(:document), :create(:document)],
     write: [:write(:first), :write(:second), :close],
@@ -49,7 +55,7 @@ fn probe_exclusive_create(edit trial: Trial) {
 
 // The second writer's version is shorter than the old one, so it's only whole if emptying worked.
 fn probe_rewriting(edit trial: Trial) {
-  trial.run(:second, rewrite)
+  trial.run(:second, unflushed_rewrite)
   trial.confirm(:document, :whole(:second))
 }
 
@@ -245,6 +251,6 @@ fn examine(edit lab: Lab, feature: Feature, edit evidence: Evidence) -> Finding 
 pub fn probe_all(edit lab: Lab, edit evidence: Evidence) {
   for feature in Feature.all {
     finding = examine(edit lab, feature, edit evidence)
-    evidence.probes[feature] = finding
+    evidence.features[feature] = finding
   }
 }

@@ -27,7 +27,7 @@ spec fn is_within(found: Failure?, other: [Text]) -> Bool {
 spec fn was_observed(evidence: Evidence, way: Way, needs: [Need], failure: Failure) -> Bool {
   match failure.cause {
     :feature(feature) => is_required(feature, way, needs)
-      and evidence.probes.get(feature) is some(:failed(sequence))
+      and evidence.features.get(feature) is some(:failed(sequence))
       and sequence == failure.sequence
     :need(need) => any check in evidence.checks_of(way) {
       counts_against(check, needs)
@@ -39,10 +39,10 @@ spec fn was_observed(evidence: Evidence, way: Way, needs: [Need], failure: Failu
 }
 
 // Of all that was seen to go wrong and that counts against this way for these needs, returns
-// the failure with the fewest events. On a tie, a probe's comes first, and then the earliest.
+// the failure with the fewest events. On a tie, a feature's comes first, and then the earliest.
 pub fn shortest_failure(evidence: Evidence, way: Way, needs: [Need]) -> Failure? {
   // Nothing shorter went wrong.
-  claim every feature, finding in evidence.probes {
+  claim every feature, finding in evidence.features {
     if finding is :failed(sequence) and is_required(feature, way, needs) {
       is_within(result, sequence)
     }
@@ -58,7 +58,7 @@ pub fn shortest_failure(evidence: Evidence, way: Way, needs: [Need]) -> Failure?
   claim if result is some(failure) { was_observed(evidence, way, needs, failure) }
 
   var shortest: Failure? = none
-  for feature, finding in evidence.probes {
+  for feature, finding in evidence.features {
     if finding is :failed(sequence) and is_required(feature, way, needs) {
       keep_shorter(edit shortest, :feature(feature), sequence)
     }

@@ -30,7 +30,7 @@ test "the shortest is chosen from this method's failures of these needs" {
 
 test "a probe's failure counts only where its feature is relied on" {
   var evidence = Evidence {}
-  evidence.probes[:hard_links] = :failed(["refused"])
+  evidence.features[:hard_links] = :failed(["refused"])
   expect shortest_failure(evidence, Method.link_backup.way(), [])?.cause == :feature(:hard_links)
   expect shortest_failure(evidence, Method.overwrite.way(), [:keeps_hard_links])?.cause
     == :feature(:hard_links)

@@ -30,7 +30,7 @@ const stated_scope_line = "  The stated steps were tried, and not the applicatio
 fn indented(text: Str) -> Text { text.lines().map(line => "  {line}\n").join("") }
 
 fn feature_row(evidence: Evidence, feature: Feature) -> List<Text> {
-  match evidence.probes.get(feature) {
+  match evidence.features.get(feature) {
     some(:worked) => [feature.title, "yes"]
     some(:failed(sequence)) => [feature.title, "NO", sequence.last() else ""]
     none => [feature.title, "not probed"]

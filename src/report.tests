@@ -20,8 +20,8 @@ fn evidence_with(flaws: [Flaw]) -> Evidence {
   var evidence = flawless()
   for number, flaw in flaws {
     match flaw {
-      :failed_probe(feature, length) => evidence.probes[feature] = :failed(events(number, length))
-      :missing_probe(feature) => _ = evidence.probes.swap_remove(feature)
+      :failed_probe(feature, length) => evidence.features[feature] = :failed(events(number, length))
+      :missing_probe(feature) => _ = evidence.features.swap_remove(feature)
       :failed_check(method, need, length) => if need.is_tried() {
         evidence.checks.get_or_insert(method.way(), [])
           .push(Check { need, steps_done: 1, finding: :failed(events(number, length)) })

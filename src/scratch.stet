@@ -11,12 +11,12 @@ pub type Scratch { pub readonly run: Run, pub readonly folder: io.Folder }
 // What cleaning up did with one run's subfolder.
 pub type Outcome =
   | removed
-  | kept(Names)  // It has these files, which aren't the tester's.
+  | kept(ForeignFiles)  // It has these files, which aren't the tester's.
   | running
   | other_machine
   | failed(io.Error)
 
-pub type Names = List<Text> where it.size > 0
+pub type ForeignFiles = List<Text> where it.size > 0
 
 pub data Leftover { name: Text, outcome: Outcome }
 

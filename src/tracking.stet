@@ -34,10 +34,10 @@ pub fn is_document_open(steps: [Step]) -> Bool {
 }
 
 // The names that may be taken at some point. With `has_links`, two may be names of one file.
-pub data Names { taken: Set<Role>, has_links: Bool }
+pub data TakenNames { taken: Set<Role>, has_links: Bool }
 
 // Returns what a step does from here: a rename onto a name that may be taken is a replacement.
-fn Names.carry_out(edit self, step: Step) -> Step {
+fn TakenNames.carry_out(edit self, step: Step) -> Step {
   claim result
     == if step is :rename(from, to) and (old @taken).has(to) {
       Step.replace(from, to)
@@ -71,7 +71,7 @@ pub spec fn keeps_document(steps: [Step], end: Int) -> Bool {
   }
 }
 
-pub fn Names.follow(edit self, steps: [Step]) -> List<Step> {
+pub fn TakenNames.follow(edit self, steps: [Step]) -> List<Step> {
   claim result.size == steps.size and every at, step in steps { is_action_of(result[at], step) }
   claim every at, step in steps {
     if step is :rename(from, :document)

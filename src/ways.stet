@@ -4,7 +4,7 @@ import ./features { Feature }
 import ./names { Role }
 import ./reliance { way_relies_on }
 import ./steps { Lock, Step }
-import ./tracking { Names, is_action_of, keeps_document }
+import ./tracking { TakenNames, is_action_of, keeps_document }
 
 pub type Save = List<Step> where it.size > 0
 
@@ -52,17 +52,17 @@ pub fn Way.actions(self) -> List<Step> {
 
   steps = @steps + @recovery
   has_links = steps.any(step => step is :link(_, _))
-  var first_save = Names { taken: Set.of([Role.document]), has_links }
-  var first_recovery = Names { taken: Set.of([Role.document, :undo]), has_links }
+  var first_save = TakenNames { taken: Set.of([Role.document]), has_links }
+  var first_recovery = TakenNames { taken: Set.of([Role.document, :undo]), has_links }
   var actions = first_save.follow(@steps) + first_recovery.follow(@recovery)
 
   // A kill can leave any name that a step gives, but each draft has a new one.
   leftovers = steps.filter_map(step => step.new_name()).filter(role => role is not :draft)
-  var later_recovery = Names { taken: Set.of(leftovers + [:document, :undo]), has_links }
+  var later_recovery = TakenNames { taken: Set.of(leftovers + [:document, :undo]), has_links }
   actions += later_recovery.follow(@recovery)
 
   // However the last save ended, an undo copy that it left has been through the recovery.
-  var later_save = Names { taken: Set.of(leftovers + [:document]), has_links }
+  var later_save = TakenNames { taken: Set.of(leftovers + [:document]), has_links }
   if not later_recovery.taken.has(:undo) { later_save.taken.swap_remove(:undo) }
 
   actions + later_save.follow(@steps)
