@@ -52,7 +52,7 @@ test "judge lists the unmet needs, or says that it didn't judge" with scenarios 
     entry("Half done", "keeps_hard_links one_writer", [
       :open(:document),
       :truncate,
-      :write(:first),
+      :write(:first_half),
       :close,
     ]),
   ]
@@ -157,9 +157,9 @@ test "a way that renames half a version into place costs no one else their yes" 
   entries = [
     entry("Hasty", "whole_for_readers", [
       :create(:draft),
-      :write(:first),
+      :write(:first_half),
       :replace(:draft, :document),
-      :write(:second),
+      :write(:second_half),
       :close,
     ]),
     entry("Letters", "whole_for_readers survives_kill", method: "rename"),
@@ -181,7 +181,12 @@ test "an application that has to survive a power cut never gets a yes" with scen
 
 test "setting a draft's permissions doesn't make its flush late" with scenarios {
   set_time_limit(120s)
-  write: List<Step> = [:create(:draft), :write(:first), :write(:second), :adopt_permissions]
+  write: List<Step> = [
+    :create(:draft),
+    :write(:first_half),
+    :write(:second_half),
+    :adopt_permissions,
+  ]
   commit: List<Step> = [:close, :replace(:draft, :document), :flush_folder]
   entries = [
     entry("Payroll", "survives_power_cut", write + [:flush] + commit),

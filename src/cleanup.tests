@@ -19,7 +19,7 @@ test "clean removes what a crashed run left" with scenarios {
   with_share(() => {
     run = crashed_run("server")
     _ = leave_file(run, run.file_name(1, :document), Version.original.bytes())
-    _ = leave_file(run, run.file_name(1, :draft), Version.first.bytes()[..100])
+    _ = leave_file(run, run.file_name(1, :draft), Version.long.bytes()[..100])
     _ = leave_file(run, run.file_name(1, :lock), "")
     expect run_command("clean share") == CommandResult { stdout: "removed {run.folder_name}\n" }
     expect_share_as_it_began()
@@ -29,7 +29,7 @@ test "clean removes what a crashed run left" with scenarios {
 test "clean keeps what anyone else put there" with scenarios {
   with_share(() => {
     run = crashed_run("server")
-    own = leave_file(run, run.file_name(1, :draft), Version.first.bytes())
+    own = leave_file(run, run.file_name(1, :draft), Version.long.bytes())
     edited = leave_file(run, run.file_name(1, :document), "My own notes")
     dropped = leave_file(run, "document", "")
     nested = leave_file(run, "{run.file_name(1, :backup)}/inner", "")
@@ -127,7 +127,7 @@ test "Ctrl-C ends a check with no report, and leaves nothing behind" with scenar
 fn start_judge() -> HostProcess {
   steps: List<Step> = [
     :create(:draft),
-    :write(:second),
+    :write(:second_half),
     :close,
     :remove(:backup),
     :link(:document, :backup),

@@ -101,7 +101,7 @@ fn is_in_gap(at: At, one_trial_in: Period) -> Bool {
   stem = name.strip_suffix("-document") else return false
   trial = stem.cut('-').1?.to_int() else return false
   trial % one_trial_in == 0
-    and contents(:below(folder, concat([stem, "-draft"]))) == Version.first.bytes()
+    and contents(:below(folder, concat([stem, "-draft"]))) == Version.long.bytes()
 }
 
 // A pause is played by hiding the document, and holding back the writer's answer. The processes

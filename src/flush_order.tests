@@ -1,11 +1,11 @@
 import ./methods { Method }
 
-const flushed_fill: List<Step> = [:write(:first), :write(:second), :flush, :close]
+const flushed_fill: List<Step> = [:write(:first_half), :write(:second_half), :flush, :close]
 
 const flushed_copy: List<Step> = [
   :create(:draft),
-  :write_copy(:document, :first),
-  :write_copy(:document, :second),
+  :write_copy(:document, :first_half),
+  :write_copy(:document, :second_half),
   :flush,
   :close,
 ]

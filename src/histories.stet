@@ -5,10 +5,10 @@ import ./samples { Version }
 // The document starts as the original. It gets any `earlier` version in a save that finishes, and
 // the save of `killed` is cut short. After the restart, `next` is saved.
 pub table History | earlier: Version? | killed: Version | next: Version {
-  first_longer    | none              | :first          | :second
-  first_shorter   | none              | :second         | :first
-  later_shorter   | :first            | :second         | :original
-  later_longer    | :second           | :first          | :original
+  first_longer    | none              | :long           | :short
+  first_shorter   | none              | :short          | :long
+  later_shorter   | :long             | :short          | :original
+  later_longer    | :short            | :long           | :original
 }
 
 // Returns the version that the document has when the killed save begins.

@@ -44,8 +44,8 @@ test "ways that meet their needs fit, by name or as steps" with scenarios {
     entry("Notes", "keeps_hard_links", overwrite),
     entry("Mail", "whole_for_readers survives_kill", [
       :create(:draft),
-      :write(:first),
-      :write(:second),
+      :write(:first_half),
+      :write(:second_half),
       :rename(:draft, :document),
       :close,
     ]),
@@ -123,7 +123,7 @@ test "each unmet need comes with its own reason" with scenarios {
 
 test "a power cut is never confirmed, and the flushes have to be in order" with scenarios {
   set_time_limit(120s)
-  write: List<Step> = [:write(:first), :write(:second)]
+  write: List<Step> = [:write(:first_half), :write(:second_half)]
   (create, commit) = (Step.create(:draft), Step.replace(:draft, :document))
   entries = [
     entry(

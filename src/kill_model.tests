@@ -31,7 +31,7 @@ fn Model.give_free_name(edit self, role: Role, file: Size) {
 
 fn Model.write(edit self, take bytes: List<u8>, half: Half) {
   middle = bytes.size / 2
-  (start, end) = if half is :first { (0, middle) } else { (middle, bytes.size) }
+  (start, end) = if half is :first_half { (0, middle) } else { (middle, bytes.size) }
   edit file = @files[@open]
   file.bytes.grow_to(max(end, file.bytes.size), 0)
   for at in start..end { file.bytes[at] = bytes[at] }

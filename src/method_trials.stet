@@ -43,11 +43,11 @@ fn discard_draft(edit trial: Trial, actor: Actor) {
 
 fn recover_holding(edit trial: Trial, way: Way, held: Lock?) {
   if way.recovery.is_empty() { return }
-  discard_draft(edit trial, :second)
-  if held is some(lock) { trial.run(:second, [:lock(lock)]) }
-  if trial.folder().exists(trial.name(:undo)) { trial.run(:second, way.recovery) }
-  if held is some(lock) { trial.run(:second, [:unlock(lock)]) }
-  discard_draft(edit trial, :second)
+  discard_draft(edit trial, :second_writer)
+  if held is some(lock) { trial.run(:second_writer, [:lock(lock)]) }
+  if trial.folder().exists(trial.name(:undo)) { trial.run(:second_writer, way.recovery) }
+  if held is some(lock) { trial.run(:second_writer, [:unlock(lock)]) }
+  discard_draft(edit trial, :second_writer)
 }
 
 fn recover(edit trial: Trial, way: Way) { recover_holding(edit trial, way, way.lock()) }
@@ -75,7 +75,7 @@ fn save_watched(edit trial: Trial, steps_done: Size, edit results: Results) {
   }
 
   if steps_done == steps.size {
-    results.add(:saving, steps_done, trial.check(:document, [:whole(:first)]))
+    results.add(:saving, steps_done, trial.check(:document, [:whole(:long)]))
     results.add(:keeps_previous, steps_done, trial.check(:backup, [:whole(:original)]))
   }
 }
@@ -83,7 +83,7 @@ fn save_watched(edit trial: Trial, steps_done: Size, edit results: Results) {
 // The steps don't say which version they write, so the sequence has to.
 fn begin_save(edit trial: Trial, version: Version, previous: Version) {
   length = if version.bytes().size < previous.bytes().size { "shorter" } else { "longer" }
-  trial.assign(:first, version)
+  trial.assign(:first_writer, version)
   trial.note("writer: begins to save {version.title}, which is {length}")
 }
 
@@ -93,12 +93,12 @@ fn play_history(edit trial: Trial, way: Way, history: History, contents_at: Role
   if history is :first_longer { return }
   if history.earlier is some(earlier) {
     begin_save(edit trial, earlier, previous: :original)
-    save(edit trial, :first, way, saved => saved.confirm(contents_at, :whole(earlier)))
-    discard_draft(edit trial, :first)
+    save(edit trial, :first_writer, way, saved => saved.confirm(contents_at, :whole(earlier)))
+    discard_draft(edit trial, :first_writer)
   }
 
   begin_save(edit trial, history.killed, history.previous())
-  trial.assign(:second, history.next)
+  trial.assign(:second_writer, history.next)
 }
 
 // Saves as far as one step, kills the writer there and starts another.
@@ -108,24 +108,24 @@ fn kill_after(edit trial: Trial, history: History, steps_done: Size, edit result
   if history is :first_longer {
     save_watched(edit trial, steps_done, edit results)
   } else {
-    trial.run(:first, way.steps[..steps_done])
+    trial.run(:first_writer, way.steps[..steps_done])
   }
 
   // A save that has finished may not be undone.
   var allowed: List<Sighting> = [:whole(history.killed)]
   if steps_done < way.steps.size { allowed.push(:whole(history.previous())) }
 
-  trial.kill(:first)
+  trial.kill(:first_writer)
   if needs_recovery(trial, way) { results.to_recover.push(Kill { history, steps_done }) }
   recovery_mishap = mishap_in(() => recover(edit trial, way))
   damage = recovery_mishap else trial.check(:document, allowed)
   results.add(:survives_kill, steps_done, damage, history)
   save_mishap = recovery_mishap else mishap_in(() => {
-    save(edit trial, :second, way, saved => saved.confirm(:document, :whole(history.next)))
+    save(edit trial, :second_writer, way, saved => saved.confirm(:document, :whole(history.next)))
   })
 
   results.add(:saves_after_kill, steps_done, save_mishap, history)
-  if save_mishap is none { trial.release(:second) }
+  if save_mishap is none { trial.release(:second_writer) }
 }
 
 // A Mishap that ends one of these trials came before the kill, so the save itself is at fault.
@@ -140,10 +140,10 @@ fn kill_after_each_step(edit lab: Lab, history: History, edit results: Results) 
 // A document that's in use has been saved before, so a save meets whatever the last one left.
 fn save_twice(edit trial: Trial, edit results: Results) {
   way = results.way
-  save(edit trial, :first, way, saved => saved.confirm(:document, :whole(:first)))
-  save(edit trial, :second, way, saved => {
-    saved.confirm(:document, :whole(:second))
-    results.add(:keeps_previous, way.steps.size, saved.check(:backup, [:whole(:first)]))
+  save(edit trial, :first_writer, way, saved => saved.confirm(:document, :whole(:long)))
+  save(edit trial, :second_writer, way, saved => {
+    saved.confirm(:document, :whole(:short))
+    results.add(:keeps_previous, way.steps.size, saved.check(:backup, [:whole(:long)]))
   })
 }
 
@@ -151,13 +151,13 @@ fn save_twice(edit trial: Trial, edit results: Results) {
 fn race_writers(edit trial: Trial, edit results: Results) {
   steps = results.way.steps
   for at, step in steps {
-    trial.run(:first, [step])
+    trial.run(:first_writer, [step])
     mishap = mishap_in(() => {
       if at + 1 < steps.size {
-        trial.confirm_kept_out(:second, steps[0])
+        trial.confirm_kept_out(:second_writer, steps[0])
       } else {
         if needs_recovery(trial, results.way) { recover(edit trial, results.way) }
-        trial.run(:second, steps[..1])
+        trial.run(:second_writer, steps[..1])
       }
     })
 
@@ -200,11 +200,7 @@ fn confirm_symbolic_link(trial: Trial) {
 
 // Not every share gives a file's names one inode number, so this looks for the link's effect.
 fn confirm_hard_link(edit trial: Trial) {
-  version: Version = if trial.check(:other_name, [:whole(:second)]) is none {
-    :first
-  } else {
-    :second
-  }
+  version: Version = if trial.check(:other_name, [:whole(:short)]) is none { :long } else { :short }
 
   document = trial.name(:document)
   trial.set_up("write {version.title} in the document", folder => {
@@ -218,24 +214,24 @@ fn confirm_hard_link(edit trial: Trial) {
 }
 
 fn save_with_hard_link(edit trial: Trial, way: Way) {
-  trial.run(:first, way.steps)
-  trial.confirm(:other_name, :whole(:first))
+  trial.run(:first_writer, way.steps)
+  trial.confirm(:other_name, :whole(:long))
 
   // If a recovery parts the two names, it only shows in the next save.
   if needs_recovery(trial, way) {
     recover(edit trial, way)
-    trial.confirm(:other_name, :whole(:first))
-    save(edit trial, :second, way, saved => saved.confirm(:other_name, :whole(:second)))
+    trial.confirm(:other_name, :whole(:long))
+    save(edit trial, :second_writer, way, saved => saved.confirm(:other_name, :whole(:short)))
   }
 }
 
 fn save_with(edit trial: Trial, asset: Asset, way: Way) {
   give_asset(edit trial, asset)
   match asset {
-    :permissions => save(edit trial, :first, way, saved => confirm_permissions(saved))
+    :permissions => save(edit trial, :first_writer, way, saved => confirm_permissions(saved))
     :hard_link => save_with_hard_link(edit trial, way)
-    :symbolic_link => save(edit trial, :first, way, saved => {
-      saved.confirm(:other_name, :whole(:first))
+    :symbolic_link => save(edit trial, :first_writer, way, saved => {
+      saved.confirm(:other_name, :whole(:long))
       confirm_symbolic_link(saved)
     })
   }
@@ -244,13 +240,13 @@ fn save_with(edit trial: Trial, asset: Asset, way: Way) {
 fn recover_with(edit trial: Trial, asset: Asset, way: Way, kill: Kill) {
   give_asset(edit trial, asset)
   play_history(edit trial, way, kill.history, asset.contents_at)
-  trial.run(:first, way.steps[..kill.steps_done])
-  trial.kill(:first)
+  trial.run(:first_writer, way.steps[..kill.steps_done])
+  trial.kill(:first_writer)
 
   // A lock that the report doesn't tell a recovery to take can't be trusted to hold it back. One
   // that doesn't finish counts against the needs that are about kills.
   if mishap_in(() => recover_holding(edit trial, way, way.covering_lock())) is not none { return }
-  trial.release(:second)
+  trial.release(:second_writer)
   match asset {
     :permissions => confirm_permissions(trial)
     :hard_link => confirm_hard_link(edit trial)

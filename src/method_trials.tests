@@ -155,7 +155,12 @@ test "one gap in any swap of any trial counts against that feature" with scenari
 }
 
 test "whatever a way swaps, and in whatever state, a sound folder isn't blamed" with scenarios {
-  drafts: List<List<Step>> = [[], [:create(:draft)], [:create(:draft), :write(:first)], write_draft]
+  drafts: List<List<Step>> = [
+    [],
+    [:create(:draft)],
+    [:create(:draft), :write(:first_half)],
+    write_draft,
+  ]
   documents: List<List<Step>> = [[], [:remove(:document)], [:open(:document), :truncate, :close]]
   (from, to) = each((Role.draft, Role.document), (Role.document, Role.draft))
   swaps: List<Step> = [:rename(from, to), :replace(from, to), :exchange(from, to)]
@@ -184,7 +189,7 @@ fn expect_lasting_use(method: Method, keeps_previous: Bool) {
   backup = "share/{run.folder_name}/{run.file_name(1, :backup)}"
   var previous = Version.original
   write_file(document, previous.bytes())
-  for actor in [Actor.first, :second, :first] {
+  for actor in [Actor.first_writer, :second_writer, :first_writer] {
     orders = method.steps().map(step => {
       "{json.encode(Order { trial: 1, actor, version: actor.version, step })}\n"
     })

@@ -30,7 +30,7 @@ pub table Method         | title: Str               | technique: Technique | loc
   overwrite              | "overwrite"              | :overwrite           | none               | false
 }
 
-const flushed_fill: List<Step> = [:write(:first), :write(:second), :flush, :close]
+const flushed_fill: List<Step> = [:write(:first_half), :write(:second_half), :flush, :close]
 const flushed_draft: List<Step> = [:create(:draft), :adopt_permissions] + flushed_fill
 const flushed_rewrite: List<Step> = [:open(:document), :truncate] + flushed_fill
 
@@ -38,8 +38,8 @@ const flushed_rewrite: List<Step> = [:open(:document), :truncate] + flushed_fill
 const flushed_undo_copy: List<Step> = [
   :create(:draft),
   :adopt_permissions,
-  :write_copy(:document, :first),
-  :write_copy(:document, :second),
+  :write_copy(:document, :first_half),
+  :write_copy(:document, :second_half),
   :flush,
   :close,
   :rename(:draft, :undo),
@@ -52,8 +52,8 @@ const flushed_roll_back: List<Step> = [
   :flush_folder,
   :open(:document),
   :truncate,
-  :write_copy(:undo, :first),
-  :write_copy(:undo, :second),
+  :write_copy(:undo, :first_half),
+  :write_copy(:undo, :second_half),
   :flush,
   :close,
   :remove(:undo),
@@ -107,7 +107,7 @@ const are_all_as_worded = Method.all.all(method => does_as_worded(method.way()))
 pub proof fn methods_do_as_worded() { claim are_all_as_worded }
 
 expect Method.overwrite.steps()
-  == [:open(:document), :truncate, :write(:first), :write(:second), :close]
+  == [:open(:document), :truncate, :write(:first_half), :write(:second_half), :close]
 
 expect Method.unflushed_rename.way().features() == [:writing, :replacing]
 

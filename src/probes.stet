@@ -21,13 +21,15 @@ table rounds(feature: Feature) -> Int {
 // An even second, which even FAT can store.
 const base_time_nanos = 1_700_000_000_000_000_000
 
-fn write_new(role: Role) -> List<Step> { [:create(role), :write(:first), :write(:second), :close] }
+fn write_new(role: Role) -> List<Step> {
+  [:create(role), :write(:first_half), :write(:second_half), :close]
+}
 
 const unflushed_rewrite: List<Step> = [
   :open(:document),
   :truncate,
-  :write(:first),
-  :write(:second),
+  :write(:first_half),
+  :write(:second_half),
   :close,
 ]
 
@@ -39,40 +41,40 @@ fn way_to_change(evidence: Evidence) -> Change {
   if evidence.shows(:rewriting) { return Change { prepare: [], write: unflushed_rewrite } }
   Change {
     prepare: [:remove(:document), :create(:document)],
-    write: [:write(:first), :write(:second), :close],
+    write: [:write(:first_half), :write(:second_half), :close],
   }
 }
 
 fn probe_writing(edit trial: Trial) {
-  trial.run(:first, write_new(:draft))
-  trial.confirm(:draft, :whole(:first))
+  trial.run(:first_writer, write_new(:draft))
+  trial.confirm(:draft, :whole(:long))
 }
 
 fn probe_exclusive_create(edit trial: Trial) {
-  trial.run(:first, [:create(:lock)])
-  trial.confirm_kept_out(:second, :create(:lock))
+  trial.run(:first_writer, [:create(:lock)])
+  trial.confirm_kept_out(:second_writer, :create(:lock))
 }
 
 // The second writer's version is shorter than the old one, so it's only whole if emptying worked.
 fn probe_rewriting(edit trial: Trial) {
-  trial.run(:second, unflushed_rewrite)
-  trial.confirm(:document, :whole(:second))
+  trial.run(:second_writer, unflushed_rewrite)
+  trial.confirm(:document, :whole(:short))
 }
 
 fn probe_removing(edit trial: Trial) {
-  trial.run(:first, [:remove(:document)])
+  trial.run(:first_writer, [:remove(:document)])
   trial.confirm(:document, :missing)
 }
 
 fn probe_renaming(edit trial: Trial) {
-  trial.run(:first, [:rename(:document, :backup)])
+  trial.run(:first_writer, [:rename(:document, :backup)])
   trial.confirm(:backup, :whole(:original))
   trial.confirm(:document, :missing)
 }
 
 fn probe_replacing(edit trial: Trial) {
-  trial.run(:first, write_new(:draft) + [:replace(:draft, :document)])
-  trial.confirm(:document, :whole(:first))
+  trial.run(:first_writer, write_new(:draft) + [:replace(:draft, :document)])
+  trial.confirm(:document, :whole(:long))
   trial.confirm(:draft, :missing)
 }
 
@@ -80,9 +82,9 @@ fn probe_replacing(edit trial: Trial) {
 fn swap_in_unseen(edit trial: Trial, step: Step) {
   held = trial.folder().open(trial.name(:document))
   trial.note("reader: opens the document")
-  trial.run(:first, write_new(:draft))
+  trial.run(:first_writer, write_new(:draft))
   if trial.run_watched(step) is some(mishap) { fail mishap }
-  trial.confirm(:document, :whole(:first))
+  trial.confirm(:document, :whole(:long))
   seen = reader.look_into(held.handle)
   if seen != :whole(:original) {
     fail trial.ending_in("reader: reads the file that it had opened and {seen.title()}")
@@ -96,15 +98,15 @@ fn probe_exchanging(edit trial: Trial) {
 
 // A folder that copies the file in place of linking it fails this.
 fn probe_hard_links(edit trial: Trial, change: Change) {
-  trial.run(:first, change.prepare + [:link(:document, :other_name)] + change.write)
-  trial.confirm(:other_name, :whole(:first))
+  trial.run(:first_writer, change.prepare + [:link(:document, :other_name)] + change.write)
+  trial.confirm(:other_name, :whole(:long))
 }
 
 fn probe_symbolic_links(edit trial: Trial, change: Change) {
   trial.make_symlink(:other_name, to: :document)
-  trial.run(:first, change.prepare + change.write)
+  trial.run(:first_writer, change.prepare + change.write)
   seen = reader.look(:path(trial.path(:other_name)))
-  if seen != :whole(:first) {
+  if seen != :whole(:long) {
     fail trial.ending_in("reader: follows the link and {seen.title()}")
   }
 }
@@ -119,13 +121,13 @@ fn probe_permissions(edit trial: Trial) {
 
 // A lock has to keep another process out, and end both when it's given up and when its holder dies.
 fn probe_lock(edit trial: Trial, lock: Lock) {
-  trial.run(:first, [:lock(lock)])
-  trial.confirm_kept_out(:second, :lock(lock))
-  trial.run(:first, [:unlock(lock)])
-  trial.run(:second, [:lock(lock)])
-  trial.confirm_kept_out(:first, :lock(lock))
-  trial.kill(:second)
-  trial.run(:first, [:lock(lock)])
+  trial.run(:first_writer, [:lock(lock)])
+  trial.confirm_kept_out(:second_writer, :lock(lock))
+  trial.run(:first_writer, [:unlock(lock)])
+  trial.run(:second_writer, [:lock(lock)])
+  trial.confirm_kept_out(:first_writer, :lock(lock))
+  trial.kill(:second_writer)
+  trial.run(:first_writer, [:lock(lock)])
 }
 
 fn modified_time(trial: Trial) -> FileTime {
@@ -167,7 +169,7 @@ fn nanos_since(trial: Trial, earlier: FileTime) -> Int {
 fn save_after(edit trial: Trial, pause_ms: Int, save: [Step]) {
   _ = tasks.sleep(Duration.from_ms(pause_ms))
   trial.note("{pause_ms} ms pass")
-  trial.run(:first, save)
+  trial.run(:first_writer, save)
 }
 
 const write_gap_ms = 20
@@ -193,7 +195,7 @@ fn rule_out_coarse_ticks(edit trial: Trial, save: [Step], first: FileTime) {
 // The fractions are compared, so that a clock of whole seconds can't pass by ticking just then.
 fn probe_write_times(edit trial: Trial, change: Change) {
   save = change.prepare + change.write
-  trial.run(:first, save)
+  trial.run(:first_writer, save)
   before = modified_time(trial)
   save_after(edit trial, write_gap_ms, save)
   if modified_time(trial).subsecond_nanos == before.subsecond_nanos {
@@ -204,15 +206,15 @@ fn probe_write_times(edit trial: Trial, change: Change) {
 }
 
 fn probe_distinct_case(edit trial: Trial) {
-  trial.run(:first, write_new(:lower_case))
-  trial.run(:second, write_new(:upper_case))
-  trial.confirm(:lower_case, :whole(:first))
-  trial.confirm(:upper_case, :whole(:second))
+  trial.run(:first_writer, write_new(:lower_case))
+  trial.run(:second_writer, write_new(:upper_case))
+  trial.confirm(:lower_case, :whole(:long))
+  trial.confirm(:upper_case, :whole(:short))
 }
 
 fn probe_ignored_case(edit trial: Trial) {
-  trial.run(:first, write_new(:lower_case))
-  trial.confirm(:upper_case, :whole(:first))
+  trial.run(:first_writer, write_new(:lower_case))
+  trial.confirm(:upper_case, :whole(:long))
 }
 
 fn probe(edit trial: Trial, feature: Feature, edit evidence: Evidence) {
@@ -230,8 +232,8 @@ fn probe(edit trial: Trial, feature: Feature, edit evidence: Evidence) {
     :permissions => probe_permissions(edit trial)
     :whole_file_locks => probe_lock(edit trial, :flock)
     :range_locks => probe_lock(edit trial, :range)
-    :file_flush => trial.run(:first, [:create(:draft), :write(:first), :flush])
-    :folder_flush => trial.run(:first, [:create(:draft), :flush_folder])
+    :file_flush => trial.run(:first_writer, [:create(:draft), :write(:first_half), :flush])
+    :folder_flush => trial.run(:first_writer, [:create(:draft), :flush_folder])
     :fine_times => probe_fine_times(edit trial, edit evidence.precision)
     :write_times => probe_write_times(edit trial, way_to_change(evidence))
     :distinct_case => probe_distinct_case(edit trial)

@@ -57,6 +57,6 @@ pub fn watch(at: system.At, allowed: [Sighting]) -> Sighting? {
   }
 }
 
-expect classify(Version.first.bytes()) == :whole(:first)
-expect classify(Version.first.bytes()[..100]) == :damaged(100)
+expect classify(Version.long.bytes()) == :whole(:long)
+expect classify(Version.long.bytes()[..100]) == :damaged(100)
 expect classify(concat([Version.original.bytes(), "x"])) is :damaged(_)

@@ -2,12 +2,12 @@
 import ./names { Role }
 import ./steps { Step }
 
-pub const write_and_close: List<Step> = [:write(:first), :write(:second), :close]
+pub const write_and_close: List<Step> = [:write(:first_half), :write(:second_half), :close]
 pub const write_draft: List<Step> = [:create(:draft)] + write_and_close
 pub const overwrite: List<Step> = [:open(:document), :truncate] + write_and_close
 
 pub fn copy_and_close(source: Role) -> List<Step> {
-  [:write_copy(source, :first), :write_copy(source, :second), :close]
+  [:write_copy(source, :first_half), :write_copy(source, :second_half), :close]
 }
 
 // The copy only gets its name once it's whole.

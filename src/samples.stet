@@ -1,16 +1,23 @@
 // The only bytes that the tester ever writes: three versions of a sample document.
+import json { Json }
 
 // Each version spans several disk blocks, and they differ in length, so that a stale size shows.
-pub table Version | title: Str               | line_count: Int {
-  original        | "the old version"        | 240
-  first           | "the new version"        | 320
-  second          | "the second new version" | 160
+// `label` is in a version's bytes, by which cleanup knows what any earlier release has left.
+pub table Version | title: Str               | label: Str | line_count: Int {
+  original        | "the old version"        | "original" | 240
+  long            | "the new version"        | "first"    | 320
+  short           | "the second new version" | "second"   | 160
+}
+
+pub Version is Json {
+  long as "first"
+  short as "second"
 }
 
 fn make_sample(version: Version) -> Text {
   var text = ""
   for line in 0..version.line_count {
-    text.add("{version.name} version of will-saves-work's test data, line {line}\n")
+    text.add("{version.label} version of will-saves-work's test data, line {line}\n")
   }
 
   text

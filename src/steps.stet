@@ -4,7 +4,15 @@ import json { Json }
 import ./features { Feature }
 import ./names { Role }
 
-pub type Half = first | second
+pub table Half | title: Str {
+  first_half   | "the first half"
+  second_half  | "the second half"
+}
+
+pub Half is Json {
+  first_half as "first"
+  second_half as "second"
+}
 
 pub table Lock | title: Str          | feature: Feature {
   flock        | "a whole-file lock" | :whole_file_locks
@@ -70,8 +78,8 @@ pub fn Step.title(self) -> Text {
     :create(role) => "create {role.title}"
     :open(role) => "open {role.title}"
     :truncate => "empty it"
-    :write(half) => "write the {half.name} half"
-    :write_copy(role, half) => "copy in the {half.name} half of {role.title}"
+    :write(half) => "write {half.title}"
+    :write_copy(role, half) => "copy in {half.title} of {role.title}"
     :adopt_permissions => "try to give it the document's permissions"
     :flush => "flush it"
     :close => "close it"

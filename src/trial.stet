@@ -29,7 +29,7 @@ Disturbed is Shown {
 pub type Mode = Int where 0 <= it <= 0o777
 
 // What a reader may see while the first writer is saving.
-const old_or_new: List<Sighting> = [:whole(:original), :whole(:first)]
+const old_or_new: List<Sighting> = [:whole(:original), :whole(:long)]
 
 // A feature that passed its probe, and then failed in a trial.
 pub data Lapse { feature: Feature, sequence: Sequence }
@@ -216,7 +216,7 @@ pub fn Trial.run(edit self, actor: Actor, steps: [Step]) {
 
 // Has the first writer carry out a step, which the reader watches whatever it is.
 pub fn Trial.run_watched(edit self, step: Step) -> Mishap? {
-  @watch_step(:first, step, @swap_by(:first, step))
+  @watch_step(:first_writer, step, @swap_by(:first_writer, step))
 }
 
 fn Trial.end_writer(edit self, actor: Actor) {

@@ -29,7 +29,7 @@ fn make_gap() {
   _ = tasks.sleep(2ms)
   Fs.files.swap_remove(path)
   _ = tasks.sleep(2ms)
-  Fs.files[path] = Version.first.bytes()
+  Fs.files[path] = Version.long.bytes()
 }
 
 test "the reader sees a gap that has closed again by the end of the step" {
@@ -55,7 +55,7 @@ test "a document that's still wrong after the step is reported as that" {
   var lab = lab_with_writers([:stdout("\"done\"\n"), :read_to_end])
   (contents, finding) = each(
     (List<u8>(), "finds it empty"),
-    (copy Version.second.bytes(), "finds the second new version"),
+    (copy Version.short.bytes(), "finds the second new version"),
   )
 
   mishap = lab.attempt(trial => {
@@ -78,7 +78,7 @@ test "a document that can't be read is neither whole nor missing" {
 
 test "a second writer that fails for another reason wasn't kept out" {
   var lab = lab_with_writers([:stdout("\{\"failed\":\"not supported\"}\n"), :read_to_end])
-  mishap = lab.attempt(trial => trial.confirm_kept_out(:second, :lock(:flock)))
+  mishap = lab.attempt(trial => trial.confirm_kept_out(:second_writer, :lock(:flock)))
   expect mishap?.sequence == ["second writer: take a whole-file lock: fails, not supported"]
 }
 
@@ -87,20 +87,21 @@ test "the next trial takes over a writer only if it was released" {
   var lab = lab_with_writers([:stdout("\"done\"\n")] + second_answer + [:read_to_end])
   is_released = each(true, false)
   _ = lab.attempt(trial => {
-    trial.run(:second, [:flush_folder])
-    if is_released { trial.release(:second) }
+    trial.run(:second_writer, [:flush_folder])
+    if is_released { trial.release(:second_writer) }
   })
 
-  expect (lab.attempt(trial => trial.run(:first, [:flush_folder])) is not none) == is_released
+  expect (lab.attempt(trial => trial.run(:first_writer, [:flush_folder])) is not none)
+    == is_released
 }
 
 test "a step that hangs has failed" {
   var lab = lab_with_writers([:sleep(1h)])
-  mishap = lab.attempt(trial => trial.run(:first, [:lock(:flock)]))
+  mishap = lab.attempt(trial => trial.run(:first_writer, [:lock(:flock)]))
   expect mishap?.sequence.last() == "writer: take a whole-file lock: no answer in 60s"
 }
 
 test "a writer that dies by itself is no evidence about the folder" {
   var lab = lab_with_writers([])
-  expect lab.attempt(trial => trial.run(:first, [replace_step])) fails ChildError.lost
+  expect lab.attempt(trial => trial.run(:first_writer, [replace_step])) fails ChildError.lost
 }

@@ -36,8 +36,8 @@ const named_files: List<Role> = [:document, :draft, :backup, :undo]
 pub fn list_statable() -> List<Step> {
   var steps: List<Step> = [
     :truncate,
-    :write(:first),
-    :write(:second),
+    :write(:first_half),
+    :write(:second_half),
     :adopt_permissions,
     :flush,
     :close,
@@ -46,7 +46,7 @@ pub fn list_statable() -> List<Step> {
   for lock in Lock.all { steps += [:lock(lock), :unlock(lock)] }
   for file in named_files {
     steps += [:create(file), :open(file), :remove(file)]
-    steps += [:write_copy(file, :first), :write_copy(file, :second)]
+    steps += [:write_copy(file, :first_half), :write_copy(file, :second_half)]
     for to in named_files {
       steps += [:rename(file, to), :replace(file, to), :exchange(file, to), :link(file, to)]
     }

@@ -16,8 +16,13 @@ import ./steps { Half, Lock, Step }
 // The two writers of a trial, which save through drafts of their own. Each saves its `version`
 // unless the trial gives it another.
 pub table Actor | title: Str      | version: Version | draft: Role {
-  first         | "writer"        | :first           | :draft
-  second        | "second writer" | :second          | :second_draft
+  first_writer  | "writer"        | :long            | :draft
+  second_writer | "second writer" | :short           | :second_draft
+}
+
+pub Actor is Json {
+  first_writer as "first"
+  second_writer as "second"
 }
 
 // Returns the file that this writer's steps mean by a role.
@@ -42,8 +47,8 @@ type Writer {
 fn half_of(bytes: [u8], half: Half) -> (Size, [u8]) {
   middle = bytes.size / 2
   match half {
-    :first => (0, bytes[..middle])
-    :second => (middle, bytes[middle..])
+    :first_half => (0, bytes[..middle])
+    :second_half => (middle, bytes[middle..])
   }
 }
 

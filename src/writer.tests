@@ -21,7 +21,7 @@ fn new_writer() -> Writer {
 }
 
 fn Writer.ask(edit self, step: Step) -> Answer {
-  @answer(Order { trial: 1, actor: :first, version: :first, step })
+  @answer(Order { trial: 1, actor: :first_writer, version: :long, step })
 }
 
 fn Writer.run(edit self, steps: [Step]) {
@@ -30,16 +30,20 @@ fn Writer.run(edit self, steps: [Step]) {
 
 test "a draft replaces the document" {
   var writer = new_writer()
-  writer.run([:create(:draft), :write(:first), :write(:second), :flush, :close])
+  writer.run([:create(:draft), :write(:first_half), :write(:second_half), :flush, :close])
   expect Fs.files[path_of(:document)] == Version.original.bytes()
   writer.run([:replace(:draft, :document), :flush_folder])
-  expect Fs.files[path_of(:document)] == Version.first.bytes()
+  expect Fs.files[path_of(:document)] == Version.long.bytes()
   expect not Fs.files.has(path_of(:draft))
 }
 
 test "a copy in two halves is whole" {
   var writer = new_writer()
-  writer.run([:create(:undo), :write_copy(:document, :first), :write_copy(:document, :second)])
+  writer.run([
+    :create(:undo),
+    :write_copy(:document, :first_half),
+    :write_copy(:document, :second_half),
+  ])
   expect Fs.files[path_of(:undo)] == Version.original.bytes()
 }
 
@@ -88,7 +92,7 @@ test "a link to someone's file in the subfolder isn't followed either" {
 // A network share may only report a lost write when the file is closed.
 test "a close that fails is reported" {
   var writer = new_writer()
-  writer.run([:create(:draft), :write(:first)])
+  writer.run([:create(:draft), :write(:first_half)])
   Disk.close.answer_next(:failed(:full))
   expect writer.ask(:close) is :failed(_)
 }
@@ -136,7 +140,7 @@ fn survives_power_cuts(method: Method) -> Bool {
       save_until_killed(steps[..steps_done])
       found = document_after_power_cut(method, seed)
       is_unsaved = steps_done < steps.size and found == :whole(:original)
-      if found != :whole(:first) and not is_unsaved { return false }
+      if found != :whole(:long) and not is_unsaved { return false }
     }
   }
 
@@ -235,7 +239,7 @@ test "every rename that lands on a taken name was foreseen as a replacement" (
 }
 
 table FileUse | step: Step {
-  write       | :write(:first)
+  write       | :write(:first_half)
   empty       | :truncate
   flush       | :flush
 }
@@ -256,7 +260,7 @@ test "an open file can be written, flushed and closed, whatever happens to its n
     }
   }
 
-  writer.run([:flush, :write(:second), :close])
+  writer.run([:flush, :write(:second_half), :close])
   expect Disk.sync.calls.size == events.count(event => event is :use(:flush)) + 1
 }
 
@@ -275,7 +279,7 @@ test "whatever the steps, cleanup removes all that they made and nothing else ch
 
   steps = wording.list_statable()
   for (actor, pick) in picks {
-    edit writer = if actor is :first { first } else { second }
+    edit writer = if actor is :first_writer { first } else { second }
     _ = writer.answer(Order {
       trial: 1,
       actor,
