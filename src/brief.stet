@@ -52,7 +52,7 @@ fn Line.text(self, application: Application) -> Text {
   "{printf.replace_control_chars(application.name)}\t{answer}\t{@detail}\n"
 }
 
-pub fn render(evidence: Evidence, applications: [Application]) -> Text {
+pub fn render_advice(evidence: Evidence, applications: [Application]) -> Text {
   applications.map(application => advice_line(evidence, application).text(application)).join("")
 }
 

@@ -4,6 +4,7 @@ import system { At, FileAccess, FileTime, FsError, OpenFile, OpenMode }
 import tasks
 import unix
 import server/scenarios { main_host }
+import ./check_report
 import ./evidence { Evidence, flawless }
 import ./features { Feature }
 import ./main
@@ -12,7 +13,6 @@ import ./names { Role }
 import ./needs { Need }
 import ./needs_file { entry, run_for }
 import ./probes
-import ./report as reports { render }
 import ./samples { Version }
 import ./scratch { Scratch }
 import ./steps { Lock }
@@ -445,7 +445,7 @@ pub fn probed_with(fault: Fault, start_after: Duration = 0s) -> Text {
   var text = ""
   with_fault(fault, () => {
     _ = tasks.sleep(start_after)
-    text = render(main_host().run_function(() => gather_in(folder, :probes)), [])
+    text = check_report.render(main_host().run_function(() => gather_in(folder, :probes)), [])
   })
 
   text

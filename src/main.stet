@@ -7,13 +7,14 @@ import system
 import ./advice
 import ./applications { Application }
 import ./brief
+import ./check_report
 import ./evidence { Evidence }
+import ./judge_report
 import ./judging
 import ./method_trials
 import ./methods { Method }
 import ./names { Run }
 import ./probes
-import ./report
 import ./scratch { Leftover, Scratch }
 import ./trial { Lab }
 import ./writer
@@ -98,9 +99,9 @@ fn test_and_report(
     :recommend => {
       io.write_stdout(
         if is_brief {
-          brief.render(evidence, applications)
+          brief.render_advice(evidence, applications)
         } else {
-          report.render(evidence, applications)
+          check_report.render(evidence, applications)
         }
       )
 
@@ -113,7 +114,7 @@ fn test_and_report(
         if is_brief {
           brief.render_judgements(evidence, applications)
         } else {
-          report.render_judgements(evidence, applications)
+          judge_report.render(evidence, applications)
         }
       )
 

@@ -1,11 +1,12 @@
 // The proofs stop at the verdict and the sequence. These tests read them back from the report.
-import ./brief
 import ./evidence { Check, flawless }
-import ./steps { Lock }
+import ./rejections
+import ./steps { Lock, Step }
+import ./ways { Way }
 
-type Length = Int where 1 <= it <= 12
+pub type Length = Int where 1 <= it <= 12
 
-type Flaw =
+pub type Flaw =
   | failed_probe(Feature, Length)
   | missing_probe(Feature)
   | failed_check(Method, Need, Length)
@@ -16,7 +17,7 @@ fn events(flaw_number: Int, length: Length) -> List<Text> {
   List.filled_by(length, at => "event {at} of flaw {flaw_number}")
 }
 
-fn evidence_with(flaws: [Flaw]) -> Evidence {
+pub fn evidence_with(flaws: [Flaw]) -> Evidence {
   var evidence = flawless()
   for number, flaw in flaws {
     match flaw {
@@ -238,85 +239,4 @@ test "every method's instructions say what its steps take for granted" {
 
   is_guarded = text.contains("holding the lock") or text.contains("only while no save is under way")
   expect is_guarded == not method.recovery().is_empty()
-}
-
-// A name has a letter after these, so it's never blank.
-table Oddity  | text: Str {
-  tab         | "\t"
-  line_feed   | "\n"
-  return_key  | "\r"
-  next_line   | "\u{85}"
-  separator   | "\u{2028}"
-  quote       | "\""
-  like_a_line | "\tyes\t-\n"
-}
-
-data Sketch { oddities: List<Oddity>, name: Text, needs: List<Need>, method: Method? }
-
-fn Sketch.application(self) -> Application {
-  Application {
-    name: "{@oddities.map(oddity => oddity.text).join("")}A{@name}",
-    needs: @needs,
-    way: @method?.way(),
-  }
-}
-
-// Works out an application's brief line from its part of either full report, as a person would.
-fn line_copied_from(report: Str) -> Text {
-  (_, some(section)) = report.cut_text("== ") else panic("there's a heading")
-  (heading, some(rest)) = section.cut('\n') else panic("the heading is a line")
-  var readings = List<(Text, Text)>()
-  for method in Method.all {
-    readings.push(("recommended: {method.title}", "yes\t{method.title}"))
-    readings.push(
-      (
-        "NOT CONFIRMED: a power cut wasn't tested. The candidate is {method.title}",
-        "no\tnot confirmed",
-      )
-    )
-  }
-
-  readings += [
-    ("NO METHOD meets its needs here", "no\t-"),
-    ("fits", "yes\t-"),
-    ("NOT CONFIRMED: a power cut wasn't tested", "no\tnot confirmed"),
-    ("NOT JUDGED: no way of saving is stated", "no\tnot judged"),
-    ("DOESN'T FIT", "no\t{listed_as_unmet(rest).join(",")}"),
-  ]
-
-  for (verdict, fields) in readings {
-    if heading.strip_suffix(": {verdict}") is some(name) { return "{name}\t{fields}\n" }
-  }
-
-  panic("the verdict is unknown")
-}
-
-fn listed_as_unmet(section: Str) -> List<Text> {
-  var listed = List<Text>()
-  for word in (section.strip_prefix("  Unmet:") else "").words() {
-    listed.push(word.trim_suffix(","))
-    if not word.ends_with(",") { break }
-  }
-
-  listed
-}
-
-type FewSketches = List<Sketch> where it.size <= 4
-
-test "each application has one brief line of three fields, which says what the report does" (
-  flaws: List<Flaw>,
-  sketches: FewSketches,
-) {
-  evidence = evidence_with(flaws)
-  applications = sketches.map(sketch => sketch.application())
-  advised = brief.render(evidence, applications)
-  judged = brief.render_judgements(evidence, applications)
-  expect advised == applications.map(one => line_copied_from(render(evidence, [one]))).join("")
-  expect judged
-    == applications.map(one => line_copied_from(render_judgements(evidence, [one]))).join("")
-
-  for text in [advised, judged] {
-    expect text.chars.filter(char => char.is_unsafe_to_print())
-      == applications.flat_map(_ => "\t\t\n".char_list())
-  }
 }
