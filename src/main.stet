@@ -59,7 +59,7 @@ fn complain(exit_code: u8, message: Str) -> u8 {
 
 fn warn(leftover: Leftover) { _ = complain(exit_ok, leftover.text()) }
 
-fn exit_code_for(evidence: Evidence, applications: [Application]) -> u8 {
+fn exit_code_for_advice(evidence: Evidence, applications: [Application]) -> u8 {
   // A script that only reads the exit code is never told that a power cut is safe, either.
   claim (result == 0) == every application in applications {
     not application.needs.has(:survives_power_cut)
@@ -71,7 +71,7 @@ fn exit_code_for(evidence: Evidence, applications: [Application]) -> u8 {
   if all_served { exit_ok } else { exit_unmet }
 }
 
-fn exit_code_for_ways(evidence: Evidence, applications: [Application]) -> u8 {
+fn exit_code_for_judgements(evidence: Evidence, applications: [Application]) -> u8 {
   claim result <= 1
   claim (result == 0) == every application in applications {
     not application.needs.has(:survives_power_cut)
@@ -83,8 +83,27 @@ fn exit_code_for_ways(evidence: Evidence, applications: [Application]) -> u8 {
   if all_fit { exit_ok } else { exit_unmet }
 }
 
-// What a folder is tested for: to recommend methods, or to judge the applications' own ways.
-type Purpose = recommend | judge
+// All that differs between the two commands that test a folder.
+data Purpose {
+  tries_stated_ways: Bool,
+  full_report: fn(Evidence, [Application]) -> Text,
+  brief_report: fn(Evidence, [Application]) -> Text,
+  exit_code: fn(Evidence, [Application]) -> u8,
+}
+
+const to_check = Purpose {
+  tries_stated_ways: false,
+  full_report: check_report.render,
+  brief_report: brief.render_advice,
+  exit_code: exit_code_for_advice,
+}
+
+const to_judge = Purpose {
+  tries_stated_ways: true,
+  full_report: judge_report.render,
+  brief_report: brief.render_judgements,
+  exit_code: exit_code_for_judgements,
+}
 
 fn test_and_report(
   take lab: Lab,
@@ -92,35 +111,19 @@ fn test_and_report(
   applications: [Application],
   is_brief: Bool,
 ) -> u8 {
+  // `judge` tries the methods too, so that it can say what to use instead.
+  var ways = Method.all.map(method => method.way())
+  if purpose.tries_stated_ways {
+    ways += applications.filter_map(application => application.way)
+  }
+
   var evidence = Evidence {}
   probes.probe_all(edit lab, edit evidence)
-  method_trials.try_all(edit lab, edit evidence, Method.all.map(method => method.way()))
-  match purpose {
-    :recommend => {
-      io.write_stdout(
-        if is_brief {
-          brief.render_advice(evidence, applications)
-        } else {
-          check_report.render(evidence, applications)
-        }
-      )
+  method_trials.try_all(edit lab, edit evidence, ways)
 
-      exit_code_for(evidence, applications)
-    }
-    :judge => {
-      stated_ways = applications.filter_map(application => application.way)
-      method_trials.try_all(edit lab, edit evidence, stated_ways)
-      io.write_stdout(
-        if is_brief {
-          brief.render_judgements(evidence, applications)
-        } else {
-          judge_report.render(evidence, applications)
-        }
-      )
-
-      exit_code_for_ways(evidence, applications)
-    }
-  }
+  render = if is_brief { purpose.brief_report } else { purpose.full_report }
+  io.write_stdout(render(evidence, applications))
+  purpose.exit_code(evidence, applications)
 }
 
 fn test_folder(folder: Path, purpose: Purpose, needs: Path?, is_brief: Bool) -> u8 {
@@ -172,9 +175,9 @@ fn be_writer(folder: Path, subfolder: Str) -> u8 {
 fn dispatch(command: Command) -> u8 {
   match command {
     :check(folder, options) =>
-      test_folder(folder.path(), :recommend, options.needs?.path(), options.brief)
+      test_folder(folder.path(), to_check, options.needs?.path(), options.brief)
     :judge(folder, options) =>
-      test_folder(folder.path(), :judge, options.needs.path(), options.brief)
+      test_folder(folder.path(), to_judge, options.needs.path(), options.brief)
     :clean(folder, options) => clean(folder.path(), options)
     :writer(folder, run) => be_writer(folder.path(), run)
   } catch e {
