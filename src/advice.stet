@@ -43,7 +43,8 @@ fn meets(evidence: Evidence, way: Way, need: Need) -> Bool {
 
   if need.feature_for(way) is some(feature) and not evidence.shows(feature) { return false }
   match need.checked {
-    :at_each_step | :after_kills | :at_the_end => evidence.passed(way, need)
+    :after_each_step | :after_each_kill | :after_saves | :after_saves_and_recoveries =>
+      evidence.passed(way, need)
     :by_probe => true
     // A power cut isn't tested, but a way that doesn't flush in time is ruled out without one.
     :not_at_all => flush_order.is_right(way)

@@ -54,6 +54,17 @@ fn Evidence.has_pass(self, way: Way, need: Need, steps_done: Int, killed_in: His
   @checks_of(way).has(Check { need, steps_done, killed_in, finding: :worked })
 }
 
+fn Evidence.has_pass_at_each_step(self, way: Way, need: Need, killed_in: History?) -> Bool {
+  claim result
+    == every steps_done in 1..way.steps.size + 1 { @has_pass(way, need, steps_done, killed_in) }
+
+  for steps_done in 1..=way.steps.size {
+    if not @has_pass(way, need, steps_done, killed_in) { return false }
+  }
+
+  true
+}
+
 // These are for the claims. They don't read Need's table, so a slip there fails a proof.
 pub spec fn depends_on_method(need: Need) -> Bool {
   need is not :millisecond_times | :times_show_changes | :case_sensitive | :case_insensitive
@@ -89,15 +100,14 @@ pub fn Evidence.passed(self, way: Way, need: Need) -> Bool {
   claim result == @was_always_met(way, need)
 
   last = way.steps.size
-  for steps_done in 1..last + 1 {
-    is_due =
-      need.checked is :at_each_step or (need.checked is not :after_kills and steps_done == last)
-    if is_due and not @has_pass(way, need, steps_done, none) { return false }
-    if need.checked is :after_kills
-        and not History.all.all(history => @has_pass(way, need, steps_done, history)) {
-      return false
-    }
+  has_every_pass = match need.checked {
+    :after_each_step => @has_pass_at_each_step(way, need, none)
+    :after_each_kill => History.all.all(history => @has_pass_at_each_step(way, need, history))
+    // A way may never call for a recovery, so a pass after one isn't required.
+    :after_saves | :after_saves_and_recoveries => @has_pass(way, need, last, none)
+    // No trial checks these, so there's no such pass.
+    :by_probe | :not_at_all => @has_pass(way, need, last, none)
   }
 
-  not @has_failure(way, need)
+  has_every_pass and not @has_failure(way, need)
 }

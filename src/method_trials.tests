@@ -154,6 +154,25 @@ test "one gap in any swap of any trial counts against that feature" with scenari
   }
 }
 
+test "each need is checked just where its row of the table says" with scenarios {
+  way = Method.flock_undo_copy.way()
+  (evidence, _) = trials_with(:sound, [way])
+  for need in Need.all {
+    checks = evidence.checks_of(way).filter(check => check.need == need)
+    unkilled = checks.filter(check => check.killed_in is none)
+    is_mid_save = unkilled.any(check => check.steps_done < way.steps.size)
+    is_at_end = unkilled.any(check => check.steps_done == way.steps.size)
+    is_after_kill = checks.size > unkilled.size
+    match need.checked {
+      :after_each_step => expect is_mid_save and is_at_end and not is_after_kill
+      :after_each_kill => expect is_after_kill and unkilled == []
+      :after_saves => expect is_at_end and not is_mid_save and not is_after_kill
+      :after_saves_and_recoveries => expect is_at_end and not is_mid_save and is_after_kill
+      :by_probe | :not_at_all => expect checks == []
+    }
+  }
+}
+
 test "whatever a way swaps, and in whatever state, a sound folder isn't blamed" with scenarios {
   drafts: List<List<Step>> = [
     [],

@@ -4,32 +4,42 @@ import ./features { Feature }
 import ./ways { Way }
 import ./reliance { need_relies_on }
 
-// How a need is checked: after every step of a method, after a kill at every step, once its save is
-// over, by a probe of the folder alone, or not at all.
-pub type Checked = at_each_step | after_kills | at_the_end | by_probe | not_at_all
+// When a need is checked. One failure at any of these points leaves it unmet.
+pub type Checked =
+  // After every step of a save that isn't killed.
+  | after_each_step
+  // After a kill at every step of each History's save, once any recovery has run.
+  | after_each_kill
+  // After a finished save, and again after any recovery that such a save calls for.
+  | after_saves
+  // As for `after_saves`, and also after each recovery that runs and finishes after a kill.
+  | after_saves_and_recoveries
+  // By a probe of the folder alone, whatever the way.
+  | by_probe
+  | not_at_all
 
 // `feature` has to work for the need to be met, whatever the method. Every application needs
 // `saving`, whether or not it says so.
-pub table Need         | heading: Str | checked: Checked | feature: Feature? = none {
-  saving               | "saves"      | :at_the_end
-  whole_for_readers    | "readers"    | :at_each_step    | :unseen_replacing
-  survives_kill        | "kill"       | :after_kills
-  saves_after_kill     | "resave"     | :after_kills
-  one_writer           | "writers"    | :at_each_step
-  keeps_previous       | "backup"     | :at_the_end
-  keeps_permissions    | "mode"       | :at_the_end      | :permissions
-  keeps_hard_links     | "link"       | :at_the_end      | :hard_links
-  keeps_symbolic_links | "symlink"    | :at_the_end      | :symbolic_links
-  millisecond_times    | ""           | :by_probe        | :fine_times
-  times_show_changes   | ""           | :by_probe        | :write_times
-  case_sensitive       | ""           | :by_probe        | :distinct_case
-  case_insensitive     | ""           | :by_probe        | :ignored_case
+pub table Need         | heading: Str | checked: Checked            | feature: Feature? = none {
+  saving               | "saves"      | :after_saves
+  whole_for_readers    | "readers"    | :after_each_step            | :unseen_replacing
+  survives_kill        | "kill"       | :after_each_kill
+  saves_after_kill     | "resave"     | :after_each_kill
+  one_writer           | "writers"    | :after_each_step
+  keeps_previous       | "backup"     | :after_saves
+  keeps_permissions    | "mode"       | :after_saves_and_recoveries | :permissions
+  keeps_hard_links     | "link"       | :after_saves_and_recoveries | :hard_links
+  keeps_symbolic_links | "symlink"    | :after_saves_and_recoveries | :symbolic_links
+  millisecond_times    | ""           | :by_probe                   | :fine_times
+  times_show_changes   | ""           | :by_probe                   | :write_times
+  case_sensitive       | ""           | :by_probe                   | :distinct_case
+  case_insensitive     | ""           | :by_probe                   | :ignored_case
   survives_power_cut   | ""           | :not_at_all
 }
 
 pub Need is Json
 
-pub fn Need.is_tried(self) -> Bool { @checked is :at_each_step | :after_kills | :at_the_end }
+pub fn Need.is_tried(self) -> Bool { @checked is not :by_probe | :not_at_all }
 
 // What has to work for this way to meet the need. No trial kills a writer inside a step, so
 // renaming over the document is only trusted with a crash if no reader could see it happen.
