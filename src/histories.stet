@@ -11,6 +11,9 @@ pub table History | earlier: Version? | killed: Version | next: Version {
   later_longer    | :short            | :long           | :original
 }
 
+// Every trial's writers save this one's versions, unless the trial plays another.
+pub const usual_history = History.first_longer
+
 // Returns the version that the document has when the killed save begins.
 pub fn History.previous(self) -> Version { @earlier else :original }
 

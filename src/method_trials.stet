@@ -75,7 +75,7 @@ fn save_watched(edit trial: Trial, steps_done: Size, edit results: Results) {
   }
 
   if steps_done == steps.size {
-    results.add(:saving, steps_done, trial.check(:document, [:whole(:long)]))
+    results.add(:saving, steps_done, trial.check(:document, [trial.saved_by(:first_writer)]))
     results.add(:keeps_previous, steps_done, trial.check(:backup, [:whole(:original)]))
   }
 }
@@ -93,7 +93,7 @@ fn play_history(edit trial: Trial, way: Way, history: History, contents_at: Role
   if history is :first_longer { return }
   if history.earlier is some(earlier) {
     begin_save(edit trial, earlier, previous: :original)
-    save(edit trial, :first_writer, way, saved => saved.confirm(contents_at, :whole(earlier)))
+    save(edit trial, :first_writer, way, saved => saved.confirm_saved(contents_at, :first_writer))
     discard_draft(edit trial, :first_writer)
   }
 
@@ -121,7 +121,7 @@ fn kill_after(edit trial: Trial, history: History, steps_done: Size, edit result
   damage = recovery_mishap else trial.check(:document, allowed)
   results.add(:survives_kill, steps_done, damage, history)
   save_mishap = recovery_mishap else mishap_in(() => {
-    save(edit trial, :second_writer, way, saved => saved.confirm(:document, :whole(history.next)))
+    save(edit trial, :second_writer, way, saved => saved.confirm_saved(:document, :second_writer))
   })
 
   results.add(:saves_after_kill, steps_done, save_mishap, history)
@@ -140,10 +140,12 @@ fn kill_after_each_step(edit lab: Lab, history: History, edit results: Results) 
 // A document that's in use has been saved before, so a save meets whatever the last one left.
 fn save_twice(edit trial: Trial, edit results: Results) {
   way = results.way
-  save(edit trial, :first_writer, way, saved => saved.confirm(:document, :whole(:long)))
+  save(edit trial, :first_writer, way, saved => saved.confirm_saved(:document, :first_writer))
   save(edit trial, :second_writer, way, saved => {
-    saved.confirm(:document, :whole(:short))
-    results.add(:keeps_previous, way.steps.size, saved.check(:backup, [:whole(:long)]))
+    saved.confirm_saved(:document, :second_writer)
+    results.add(:keeps_previous, way.steps.size, saved.check(:backup, [
+      saved.saved_by(:first_writer),
+    ]))
   })
 }
 
@@ -200,8 +202,9 @@ fn confirm_symbolic_link(trial: Trial) {
 
 // Not every share gives a file's names one inode number, so this looks for the link's effect.
 fn confirm_hard_link(edit trial: Trial) {
-  version: Version = if trial.check(:other_name, [:whole(:short)]) is none { :long } else { :short }
-
+  // A name that has been parted from the document mustn't pass by having this version already.
+  has_short = trial.check(:other_name, [:whole(:short)]) is none
+  version = if has_short { Version.long } else { Version.short }
   document = trial.name(:document)
   trial.set_up("write {version.title} in the document", folder => {
     file = folder.open_to_write(document, durable: false)
@@ -215,13 +218,13 @@ fn confirm_hard_link(edit trial: Trial) {
 
 fn save_with_hard_link(edit trial: Trial, way: Way) {
   trial.run(:first_writer, way.steps)
-  trial.confirm(:other_name, :whole(:long))
+  trial.confirm_saved(:other_name, :first_writer)
 
   // If a recovery parts the two names, it only shows in the next save.
   if needs_recovery(trial, way) {
     recover(edit trial, way)
-    trial.confirm(:other_name, :whole(:long))
-    save(edit trial, :second_writer, way, saved => saved.confirm(:other_name, :whole(:short)))
+    trial.confirm_saved(:other_name, :first_writer)
+    save(edit trial, :second_writer, way, saved => saved.confirm_saved(:other_name, :second_writer))
   }
 }
 
@@ -231,7 +234,7 @@ fn save_with(edit trial: Trial, asset: Asset, way: Way) {
     :permissions => save(edit trial, :first_writer, way, saved => confirm_permissions(saved))
     :hard_link => save_with_hard_link(edit trial, way)
     :symbolic_link => save(edit trial, :first_writer, way, saved => {
-      saved.confirm(:other_name, :whole(:long))
+      saved.confirm_saved(:other_name, :first_writer)
       confirm_symbolic_link(saved)
     })
   }

@@ -208,16 +208,20 @@ fn expect_lasting_use(method: Method, keeps_previous: Bool) {
   backup = "share/{run.folder_name}/{run.file_name(1, :backup)}"
   var previous = Version.original
   write_file(document, previous.bytes())
-  for actor in [Actor.first_writer, :second_writer, :first_writer] {
-    orders = method.steps().map(step => {
-      "{json.encode(Order { trial: 1, actor, version: actor.version, step })}\n"
-    })
+  saves: List<(Actor, Version)> = [
+    (:first_writer, :long),
+    (:second_writer, :short),
+    (:first_writer, :long),
+  ]
+  for (actor, version) in saves {
+    orders =
+      method.steps().map(step => { "{json.encode(Order { trial: 1, actor, version, step })}\n" })
 
     result = run_command("writer share {run.folder_name}", orders.join(""), program: "writer")
     expect result.stdout == "\"done\"\n".repeat(orders.size)
-    expect read_file_bytes(document) == actor.version.bytes()
+    expect read_file_bytes(document) == version.bytes()
     if keeps_previous { expect read_file_bytes(backup) == previous.bytes() }
-    previous = actor.version
+    previous = version
   }
 }
 

@@ -47,7 +47,7 @@ fn way_to_change(evidence: Evidence) -> Change {
 
 fn probe_writing(edit trial: Trial) {
   trial.run(:first_writer, write_new(:draft))
-  trial.confirm(:draft, :whole(:long))
+  trial.confirm_saved(:draft, :first_writer)
 }
 
 fn probe_exclusive_create(edit trial: Trial) {
@@ -58,7 +58,7 @@ fn probe_exclusive_create(edit trial: Trial) {
 // The second writer's version is shorter than the old one, so it's only whole if emptying worked.
 fn probe_rewriting(edit trial: Trial) {
   trial.run(:second_writer, unflushed_rewrite)
-  trial.confirm(:document, :whole(:short))
+  trial.confirm_saved(:document, :second_writer)
 }
 
 fn probe_removing(edit trial: Trial) {
@@ -74,7 +74,7 @@ fn probe_renaming(edit trial: Trial) {
 
 fn probe_replacing(edit trial: Trial) {
   trial.run(:first_writer, write_new(:draft) + [:replace(:draft, :document)])
-  trial.confirm(:document, :whole(:long))
+  trial.confirm_saved(:document, :first_writer)
   trial.confirm(:draft, :missing)
 }
 
@@ -84,7 +84,7 @@ fn swap_in_unseen(edit trial: Trial, step: Step) {
   trial.note("reader: opens the document")
   trial.run(:first_writer, write_new(:draft))
   if trial.run_watched(step) is some(mishap) { fail mishap }
-  trial.confirm(:document, :whole(:long))
+  trial.confirm_saved(:document, :first_writer)
   seen = reader.look_into(held.handle)
   if seen != :whole(:original) {
     fail trial.ending_in("reader: reads the file that it had opened and {seen.title()}")
@@ -99,14 +99,14 @@ fn probe_exchanging(edit trial: Trial) {
 // A folder that copies the file in place of linking it fails this.
 fn probe_hard_links(edit trial: Trial, change: Change) {
   trial.run(:first_writer, change.prepare + [:link(:document, :other_name)] + change.write)
-  trial.confirm(:other_name, :whole(:long))
+  trial.confirm_saved(:other_name, :first_writer)
 }
 
 fn probe_symbolic_links(edit trial: Trial, change: Change) {
   trial.make_symlink(:other_name, to: :document)
   trial.run(:first_writer, change.prepare + change.write)
   seen = reader.look(:path(trial.path(:other_name)))
-  if seen != :whole(:long) {
+  if seen != trial.saved_by(:first_writer) {
     fail trial.ending_in("reader: follows the link and {seen.title()}")
   }
 }
@@ -208,13 +208,13 @@ fn probe_write_times(edit trial: Trial, change: Change) {
 fn probe_distinct_case(edit trial: Trial) {
   trial.run(:first_writer, write_new(:lower_case))
   trial.run(:second_writer, write_new(:upper_case))
-  trial.confirm(:lower_case, :whole(:long))
-  trial.confirm(:upper_case, :whole(:short))
+  trial.confirm_saved(:lower_case, :first_writer)
+  trial.confirm_saved(:upper_case, :second_writer)
 }
 
 fn probe_ignored_case(edit trial: Trial) {
   trial.run(:first_writer, write_new(:lower_case))
-  trial.confirm(:upper_case, :whole(:long))
+  trial.confirm_saved(:upper_case, :first_writer)
 }
 
 fn probe(edit trial: Trial, feature: Feature, edit evidence: Evidence) {

@@ -7,6 +7,7 @@ import tasks
 import ./child { Child }
 import ./evidence { Sequence }
 import ./features { Feature }
+import ./histories { usual_history }
 import ./names { Role }
 import ./reader { Sighting }
 import ./samples { Version }
@@ -27,9 +28,6 @@ Disturbed is Shown {
 }
 
 pub type Mode = Int where 0 <= it <= 0o777
-
-// What a reader may see while the first writer is saving.
-const old_or_new: List<Sighting> = [:whole(:original), :whole(:long)]
 
 // A feature that passed its probe, and then failed in a trial.
 pub data Lapse { feature: Feature, sequence: Sequence }
@@ -139,14 +137,24 @@ pub fn Trial.check_mode(self, mode: Mode) -> Mishap? {
 // Has a writer save this version from now on.
 pub fn Trial.assign(edit self, actor: Actor, version: Version) { @versions[actor] = version }
 
+fn Trial.version_of(self, actor: Actor) -> Version {
+  @versions.get(actor) else match actor {
+    :first_writer => usual_history.killed
+    :second_writer => usual_history.next
+  }
+}
+
+// Returns what the reader finds in a file that this writer has saved.
+pub fn Trial.saved_by(self, actor: Actor) -> Sighting { :whole(@version_of(actor)) }
+
 // Asks a writer for one step, and starts the writer if need be. It isn't recorded as an event.
 pub fn Trial.ask(edit self, actor: Actor, step: Step) -> Answer {
   if not @writers.has(actor) {
     @writers[actor] = @spare.take() else Child.start(@lab.parent, @lab.scratch.run)
   }
 
+  version = @version_of(actor)
   edit writer = @writers.get(actor) else panic("it has been started")
-  version = @versions.get(actor) else actor.version
   answer = writer.ask(Order { trial: @number, actor, version, step })
   answer else fail @ending_in("{describe(actor, step)}: no answer in {child.patience}")
 }
@@ -176,7 +184,7 @@ fn Trial.swap_by(self, actor: Actor, step: Step) -> Swap? {
 // afterward. Returns the sequence, if the reader saw anything but a whole version.
 fn Trial.watch_step(edit self, actor: Actor, step: Step, swap: Swap?) -> Mishap? {
   document = @place(:document)
-  allowed = swap?.versions else old_or_new
+  allowed = swap?.versions else [:whole(:original), @saved_by(actor)]
   var during: Sighting? = none
   refusal = mishap_in(
     () => tasks.cancel_when_with(
@@ -242,6 +250,9 @@ pub fn Trial.check(self, role: Role, allowed: [Sighting]) -> Mishap? {
 pub fn Trial.confirm(self, role: Role, wanted: Sighting) {
   if @check(role, [wanted]) is some(mishap) { fail mishap }
 }
+
+// Ends the trial unless the reader finds this writer's version.
+pub fn Trial.confirm_saved(self, role: Role, actor: Actor) { @confirm(role, @saved_by(actor)) }
 
 // Ends the trial unless a step is turned away because the lock or the name is taken.
 pub fn Trial.confirm_kept_out(edit self, actor: Actor, step: Step) {

@@ -13,11 +13,10 @@ import ./samples { Version }
 import ./scratch { Scratch }
 import ./steps { Half, Lock, Step }
 
-// The two writers of a trial, which save through drafts of their own. Each saves its `version`
-// unless the trial gives it another.
-pub table Actor | title: Str      | version: Version | draft: Role {
-  first_writer  | "writer"        | :long            | :draft
-  second_writer | "second writer" | :short           | :second_draft
+// The two writers of a trial, which save through drafts of their own.
+pub table Actor | title: Str      | draft: Role {
+  first_writer  | "writer"        | :draft
+  second_writer | "second writer" | :second_draft
 }
 
 pub Actor is Json {

@@ -283,7 +283,7 @@ test "whatever the steps, cleanup removes all that they made and nothing else ch
     _ = writer.answer(Order {
       trial: 1,
       actor,
-      version: actor.version,
+      version: if actor is :first_writer { :long } else { :short },
       step: steps[Int(pick) % steps.size],
     })
   }
