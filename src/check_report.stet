@@ -1,7 +1,7 @@
 // The report of `check`: what works in the folder, how the methods did, and the advice.
 import ./advice
 import ./applications { Application }
-import ./evidence { Evidence }
+import ./evidence { Evidence, has_failure }
 import ./features { Feature }
 import ./methods { Method }
 import ./needs { Need }
@@ -26,7 +26,7 @@ fn features_section(evidence: Evidence) -> Text {
 fn result_cell(evidence: Evidence, method: Method, need: Need) -> Text {
   if evidence.passed(method.way(), need) {
     "ok"
-  } else if evidence.has_failure(method.way(), need) {
+  } else if has_failure(evidence.checks_of(method.way()), need) {
     "FAIL"
   } else {
     "-"

@@ -24,6 +24,16 @@ pub table Precision | nanos: Int    | title: Str {
 // writer was killed there, `killed_in` says in which save.
 pub data Check { need: Need, steps_done: Int, killed_in: History? = none, finding: Finding }
 
+pub fn has_failure(checks: [Check], need: Need) -> Bool {
+  checks.any(check => check.need == need and check.finding is :failed(_))
+}
+
+// A feature that passed its probe, and then disturbed the reader in a trial.
+pub data Lapse { feature: Feature, sequence: Sequence }
+
+// What the trials of one way found.
+pub data Results { checks: List<Check> = [], lapses: List<Lapse> = [] }
+
 pub data Evidence {
   // What each probe found, unless a trial has since ruled its feature out.
   features: Map<Feature, Finding> = Map(),
@@ -34,7 +44,7 @@ pub data Evidence {
 pub fn Evidence.shows(self, feature: Feature) -> Bool { @features.get(feature) is some(:worked) }
 
 // Records that a feature was seen to fail, whatever its probe found. The shortest sequence is kept.
-pub fn Evidence.rule_out(edit self, feature: Feature, take sequence: Sequence) {
+fn Evidence.rule_out(edit self, feature: Feature, take sequence: Sequence) {
   claim not @shows(feature)
   claim every other: Feature {
     if other != feature { @features.get(other) == (old @features).get(other) }
@@ -44,11 +54,13 @@ pub fn Evidence.rule_out(edit self, feature: Feature, take sequence: Sequence) {
   @features[feature] = :failed(sequence)
 }
 
-pub fn Evidence.checks_of(self, way: Way) -> [Check] { @checks.get(way) else [] }
-
-pub fn Evidence.has_failure(self, way: Way, need: Need) -> Bool {
-  @checks_of(way).any(check => check.need == need and check.finding is :failed(_))
+// The checks count for just this way. A lapse counts against every way, tried or not.
+pub fn Evidence.add(edit self, way: Way, take results: Results) {
+  for lapse in results.lapses { @rule_out(lapse.feature, lapse.sequence) }
+  @checks[way] = results.checks
 }
+
+pub fn Evidence.checks_of(self, way: Way) -> [Check] { @checks.get(way) else [] }
 
 fn Evidence.has_pass(self, way: Way, need: Need, steps_done: Int, killed_in: History?) -> Bool {
   @checks_of(way).has(Check { need, steps_done, killed_in, finding: :worked })
@@ -109,5 +121,5 @@ pub fn Evidence.passed(self, way: Way, need: Need) -> Bool {
     :by_probe | :not_at_all => @has_pass(way, need, last, none)
   }
 
-  has_every_pass and not @has_failure(way, need)
+  has_every_pass and not has_failure(@checks_of(way), need)
 }

@@ -1,82 +1,29 @@
 // Puts ways of saving through their trials, and records a check for each need at each step.
 import file_details
-import ./evidence { Check, Evidence, Finding }
+import ./evidence { Evidence, Results, has_failure }
 import ./features { Feature }
 import ./histories { History }
 import ./names { Role }
 import ./needs { Need }
 import ./reader { Sighting }
 import ./samples { Version }
-import ./steps { Lock }
 import ./trial { Lab, Mishap, Trial, mishap_in }
+import ./way_tester { Kill, WayTester, discard_draft }
 import ./ways { Way }
-import ./writer { Actor }
 
 // The writers' new files start as 0o600, so this can only come from the old document.
 const unusual_mode = 0o640
 
-data Kill { history: History, steps_done: Size }
-
-// The checks of one way so far, and the kills that left its recovery something to do.
-type Results { way: Way, checks: List<Check> = [], to_recover: List<Kill> = [] }
-
-fn Results.add(
-  edit self,
-  need: Need,
-  steps_done: Int,
-  take mishap: Mishap?,
-  killed_in: History? = none,
-) {
-  finding: Finding = if mishap is some(found) { :failed(found.sequence) } else { :worked }
-  @checks.push(Check { need, steps_done, killed_in, finding })
-}
-
-fn Results.has_failure(self, need: Need) -> Bool {
-  @checks.any(check => check.need == need and check.finding is :failed(_))
-}
-
-// An application's next draft has a new name, but a writer's here doesn't. So one that it has left
-// has to go. If it won't, the next save or recovery runs into it.
-fn discard_draft(edit trial: Trial, actor: Actor) {
-  if trial.folder().exists(trial.name(actor.draft)) { _ = trial.ask(actor, :remove(:draft)) }
-}
-
-fn recover_holding(edit trial: Trial, way: Way, held: Lock?) {
-  if way.recovery.is_empty() { return }
-  discard_draft(edit trial, :second_writer)
-  if held is some(lock) { trial.run(:second_writer, [:lock(lock)]) }
-  if trial.folder().exists(trial.name(:undo)) { trial.run(:second_writer, way.recovery) }
-  if held is some(lock) { trial.run(:second_writer, [:unlock(lock)]) }
-  discard_draft(edit trial, :second_writer)
-}
-
-fn recover(edit trial: Trial, way: Way) { recover_holding(edit trial, way, way.lock()) }
-
-// An application can't tell a finished save's undo copy from a killed one's.
-fn needs_recovery(trial: Trial, way: Way) -> Bool {
-  not way.recovery.is_empty() and trial.folder().exists(trial.name(:undo))
-}
-
-// Carries out a whole save. What it leaves has to pass `check`, both before any recovery and after.
-fn save<E>(edit trial: Trial, actor: Actor, way: Way, check: fn(Trial) fails E) {
-  trial.run(actor, way.steps)
-  check(trial)
-  if needs_recovery(trial, way) {
-    recover(edit trial, way)
-    check(trial)
-  }
-}
-
 // Saves as far as one step while the reader watches.
-fn save_watched(edit trial: Trial, steps_done: Size, edit results: Results) {
-  steps = results.way.steps
+fn save_watched(edit trial: Trial, steps_done: Size, edit tester: WayTester) {
+  steps = tester.way.steps
   for at, step in steps[..steps_done] {
-    results.add(:whole_for_readers, at + 1, trial.run_watched(step))
+    tester.record(:whole_for_readers, at + 1, tester.run_watched(edit trial, step))
   }
 
   if steps_done == steps.size {
-    results.add(:saving, steps_done, trial.check(:document, [trial.saved_by(:first_writer)]))
-    results.add(:keeps_previous, steps_done, trial.check(:backup, [:whole(:original)]))
+    tester.record(:saving, steps_done, trial.check(:document, [trial.saved_by(:first_writer)]))
+    tester.record(:keeps_previous, steps_done, trial.check(:backup, [:whole(:original)]))
   }
 }
 
@@ -89,11 +36,16 @@ fn begin_save(edit trial: Trial, version: Version, previous: Version) {
 
 // Brings a trial to where the save that will be killed begins. Every trial starts as
 // `first_longer`.
-fn play_history(edit trial: Trial, way: Way, history: History, contents_at: Role = :document) {
+fn play_history(
+  edit trial: Trial,
+  edit tester: WayTester,
+  history: History,
+  contents_at: Role = :document,
+) {
   if history is :first_longer { return }
   if history.earlier is some(earlier) {
     begin_save(edit trial, earlier, previous: :original)
-    save(edit trial, :first_writer, way, saved => saved.confirm_saved(contents_at, :first_writer))
+    tester.save(edit trial, :first_writer, saved => saved.confirm_saved(contents_at, :first_writer))
     discard_draft(edit trial, :first_writer)
   }
 
@@ -102,68 +54,72 @@ fn play_history(edit trial: Trial, way: Way, history: History, contents_at: Role
 }
 
 // Saves as far as one step, kills the writer there and starts another.
-fn kill_after(edit trial: Trial, history: History, steps_done: Size, edit results: Results) {
-  way = results.way
-  play_history(edit trial, way, history)
+fn kill_after(edit trial: Trial, history: History, steps_done: Size, edit tester: WayTester) {
+  play_history(edit trial, edit tester, history)
   if history is :first_longer {
-    save_watched(edit trial, steps_done, edit results)
+    save_watched(edit trial, steps_done, edit tester)
   } else {
-    trial.run(:first_writer, way.steps[..steps_done])
+    steps = tester.way.steps
+    tester.run(edit trial, :first_writer, steps[..steps_done])
   }
 
   // A save that has finished may not be undone.
   var allowed: List<Sighting> = [:whole(history.killed)]
-  if steps_done < way.steps.size { allowed.push(:whole(history.previous())) }
+  if steps_done < tester.way.steps.size { allowed.push(:whole(history.previous())) }
 
   trial.kill(:first_writer)
-  if needs_recovery(trial, way) { results.to_recover.push(Kill { history, steps_done }) }
-  recovery_mishap = mishap_in(() => recover(edit trial, way))
+  if tester.needs_recovery(trial) { tester.to_recover.push(Kill { history, steps_done }) }
+  recovery_mishap = mishap_in(() => tester.recover(edit trial))
   damage = recovery_mishap else trial.check(:document, allowed)
-  results.add(:survives_kill, steps_done, damage, history)
+  tester.record(:survives_kill, steps_done, damage, history)
   save_mishap = recovery_mishap else mishap_in(() => {
-    save(edit trial, :second_writer, way, saved => saved.confirm_saved(:document, :second_writer))
+    tester.save(edit trial, :second_writer, saved => saved.confirm_saved(:document, :second_writer))
   })
 
-  results.add(:saves_after_kill, steps_done, save_mishap, history)
+  tester.record(:saves_after_kill, steps_done, save_mishap, history)
   if save_mishap is none { trial.release(:second_writer) }
 }
 
 // A Mishap that ends one of these trials came before the kill, so the save itself is at fault.
-fn kill_after_each_step(edit lab: Lab, history: History, edit results: Results) {
-  last = results.way.steps.size
+fn kill_after_each_step(edit lab: Lab, history: History, edit tester: WayTester) {
+  last = tester.way.steps.size
   for steps_done in 1..=last {
-    mishap = lab.attempt(trial => kill_after(edit trial, history, steps_done, edit results))
-    if mishap is not none { results.add(:saving, last, mishap) }
+    mishap = lab.attempt(trial => kill_after(edit trial, history, steps_done, edit tester))
+    if mishap is not none { tester.record(:saving, last, mishap) }
   }
 }
 
 // A document that's in use has been saved before, so a save meets whatever the last one left.
-fn save_twice(edit trial: Trial, edit results: Results) {
-  way = results.way
-  save(edit trial, :first_writer, way, saved => saved.confirm_saved(:document, :first_writer))
-  save(edit trial, :second_writer, way, saved => {
-    saved.confirm_saved(:document, :second_writer)
-    results.add(:keeps_previous, way.steps.size, saved.check(:backup, [
-      saved.saved_by(:first_writer),
-    ]))
+fn try_saving_twice(edit lab: Lab, edit tester: WayTester) {
+  var backup_checks = List<Mishap?>()
+  save_mishap = lab.attempt(trial => {
+    tester.save(edit trial, :first_writer, saved => saved.confirm_saved(:document, :first_writer))
+    tester.save(edit trial, :second_writer, saved => {
+      saved.confirm_saved(:document, :second_writer)
+      backup_checks.push(saved.check(:backup, [saved.saved_by(:first_writer)]))
+    })
   })
+
+  last = tester.way.steps.size
+  for mishap in backup_checks { tester.record(:keeps_previous, last, mishap) }
+  tester.record(:saving, last, save_mishap)
 }
 
 // After each step a second writer tries to begin a save, which it may only do after the last.
-fn race_writers(edit trial: Trial, edit results: Results) {
-  steps = results.way.steps
+fn race_writers(edit trial: Trial, edit tester: WayTester) {
+  steps = tester.way.steps
   for at, step in steps {
-    trial.run(:first_writer, [step])
+    tester.run(edit trial, :first_writer, [step])
     mishap = mishap_in(() => {
       if at + 1 < steps.size {
         trial.confirm_kept_out(:second_writer, steps[0])
       } else {
-        if needs_recovery(trial, results.way) { recover(edit trial, results.way) }
-        trial.run(:second_writer, steps[..1])
+        if tester.needs_recovery(trial) { tester.recover(edit trial) }
+        tester.run(edit trial, :second_writer, steps[..1])
       }
     })
 
-    results.add(:one_writer, at + 1, mishap)
+    tester.record(:one_writer, at + 1, mishap)
     if mishap is not none { return }  // The second writer may have disturbed the first.
   }
 }
@@ -216,39 +172,47 @@ fn confirm_hard_link(edit trial: Trial) {
   trial.confirm(:other_name, :whole(version))
 }
 
-fn save_with_hard_link(edit trial: Trial, way: Way) {
-  trial.run(:first_writer, way.steps)
+fn save_with_hard_link(edit trial: Trial, edit tester: WayTester) {
+  tester.run(edit trial, :first_writer, tester.way.steps)
   trial.confirm_saved(:other_name, :first_writer)
 
   // If a recovery parts the two names, it only shows in the next save.
-  if needs_recovery(trial, way) {
-    recover(edit trial, way)
+  if tester.needs_recovery(trial) {
+    tester.recover(edit trial)
     trial.confirm_saved(:other_name, :first_writer)
-    save(edit trial, :second_writer, way, saved => saved.confirm_saved(:other_name, :second_writer))
+    tester.save(
+      edit trial,
+      :second_writer,
+      saved => saved.confirm_saved(:other_name, :second_writer),
+    )
   }
 }
 
-fn save_with(edit trial: Trial, asset: Asset, way: Way) {
+fn save_with(edit trial: Trial, asset: Asset, edit tester: WayTester) {
   give_asset(edit trial, asset)
   match asset {
-    :permissions => save(edit trial, :first_writer, way, saved => confirm_permissions(saved))
-    :hard_link => save_with_hard_link(edit trial, way)
-    :symbolic_link => save(edit trial, :first_writer, way, saved => {
+    :permissions => tester.save(edit trial, :first_writer, saved => confirm_permissions(saved))
+    :hard_link => save_with_hard_link(edit trial, edit tester)
+    :symbolic_link => tester.save(edit trial, :first_writer, saved => {
       saved.confirm_saved(:other_name, :first_writer)
       confirm_symbolic_link(saved)
     })
   }
 }
 
-fn recover_with(edit trial: Trial, asset: Asset, way: Way, kill: Kill) {
+fn recover_with(edit trial: Trial, asset: Asset, edit tester: WayTester, kill: Kill) {
   give_asset(edit trial, asset)
-  play_history(edit trial, way, kill.history, asset.contents_at)
-  trial.run(:first_writer, way.steps[..kill.steps_done])
+  play_history(edit trial, edit tester, kill.history, asset.contents_at)
+  steps = tester.way.steps
+  tester.run(edit trial, :first_writer, steps[..kill.steps_done])
   trial.kill(:first_writer)
 
   // A lock that the report doesn't tell a recovery to take can't be trusted to hold it back. One
   // that doesn't finish counts against the needs that are about kills.
-  if mishap_in(() => recover_holding(edit trial, way, way.covering_lock())) is not none { return }
+  if mishap_in(() => tester.recover_holding(edit trial, tester.way.covering_lock())) is not none {
+    return
+  }
+
   trial.release(:second_writer)
   match asset {
     :permissions => confirm_permissions(trial)
@@ -258,51 +222,48 @@ fn recover_with(edit trial: Trial, asset: Asset, way: Way, kill: Kill) {
 }
 
 // A finished save has to leave the document this, and so does each recovery that finishes.
-fn try_keeping(edit lab: Lab, asset: Asset, edit results: Results) {
-  way = results.way
-  save_mishap = lab.attempt(trial => save_with(edit trial, asset, way), asset.contents_at)
-  results.add(asset.need, way.steps.size, save_mishap)
+fn try_keeping(edit lab: Lab, asset: Asset, edit tester: WayTester) {
+  save_mishap = lab.attempt(trial => save_with(edit trial, asset, edit tester), asset.contents_at)
+  tester.record(asset.need, tester.way.steps.size, save_mishap)
 
   // What a step does to names and permissions doesn't depend on the versions' lengths.
-  for kill in results.to_recover.filter(kill => kill.history is :first_longer | :later_longer) {
-    mishap = lab.attempt(trial => recover_with(edit trial, asset, way, kill), asset.contents_at)
-    results.add(asset.need, kill.steps_done, mishap, kill.history)
+  for kill in tester.to_recover.filter(kill => kill.history is :first_longer | :later_longer) {
+    mishap =
+      lab.attempt(trial => recover_with(edit trial, asset, edit tester, kill), asset.contents_at)
+    tester.record(asset.need, kill.steps_done, mishap, kill.history)
   }
 }
 
-fn try_way(edit lab: Lab, way: Way, evidence: Evidence) -> List<Check> {
-  var results = Results { way }
+fn try_way(edit lab: Lab, way: Way, evidence: Evidence) -> Results {
+  var tester = WayTester(way, evidence)
   last = way.steps.size
 
-  kill_after_each_step(edit lab, :first_longer, edit results)
-  results.add(:saving, last, lab.attempt(trial => save_twice(edit trial, edit results)))
+  kill_after_each_step(edit lab, :first_longer, edit tester)
+  try_saving_twice(edit lab, edit tester)
 
   // A way that doesn't save is rejected for that alone, and can't give a document its history.
   for history in History.all {
-    if history is not :first_longer and not results.has_failure(:saving) {
-      kill_after_each_step(edit lab, history, edit results)
+    if history is not :first_longer and not has_failure(tester.results.checks, :saving) {
+      kill_after_each_step(edit lab, history, edit tester)
     }
   }
 
-  if lab.attempt(trial => race_writers(edit trial, edit results)) is some(mishap) {
-    results.add(:one_writer, last, mishap)
+  if lab.attempt(trial => race_writers(edit trial, edit tester)) is some(mishap) {
+    tester.record(:one_writer, last, mishap)
   }
 
   for asset in Asset.all {
-    if evidence.shows(asset.feature) { try_keeping(edit lab, asset, edit results) }
+    if evidence.shows(asset.feature) { try_keeping(edit lab, asset, edit tester) }
   }
 
-  results.checks
+  tester.results
 }
 
-// Tries each way once, if its features work so far. The rest are rejected anyway. A feature that
-// fails in one way's trials counts against every way, tried or not.
+// Tries each way once, if its features work so far. The rest are rejected anyway.
 pub fn try_all(edit lab: Lab, edit evidence: Evidence, ways: [Way]) {
   for way in ways {
     if not evidence.checks.has(way) and way.features().all(feature => evidence.shows(feature)) {
-      lab.trusted = Feature.all.filter(feature => evidence.shows(feature))
-      evidence.checks[way] = try_way(edit lab, way, evidence)
-      for lapse in lab.lapses { evidence.rule_out(lapse.feature, lapse.sequence) }
+      evidence.add(way, try_way(edit lab, way, evidence))
     }
   }
 }

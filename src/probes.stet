@@ -83,7 +83,7 @@ fn swap_in_unseen(edit trial: Trial, step: Step) {
   held = trial.folder().open(trial.name(:document))
   trial.note("reader: opens the document")
   trial.run(:first_writer, write_new(:draft))
-  if trial.run_watched(step) is some(mishap) { fail mishap }
+  trial.confirm_unseen(:first_writer, step, [:whole(:original), trial.saved_by(:first_writer)])
   trial.confirm_saved(:document, :first_writer)
   seen = reader.look_into(held.handle)
   if seen != :whole(:original) {

@@ -6,7 +6,6 @@ import system
 import tasks
 import ./child { Child }
 import ./evidence { Sequence }
-import ./features { Feature }
 import ./histories { usual_history }
 import ./names { Role }
 import ./reader { Sighting }
@@ -29,17 +28,12 @@ Disturbed is Shown {
 
 pub type Mode = Int where 0 <= it <= 0o777
 
-// A feature that passed its probe, and then failed in a trial.
-pub data Lapse { feature: Feature, sequence: Sequence }
-
 // Where trials take place.
 pub type Lab {
   parent: Path,  // The folder under test, which child writers open again.
   scratch: Scratch,
   trial_count: Int = 0,
-  spare: Child? = none,             // A writer that the last trial released.
-  pub trusted: List<Feature> = [],  // Trials look out for lapses of these.
-  pub readonly lapses: List<Lapse> = [],
+  spare: Child? = none,  // A writer that the last trial released.
 }
 
 pub fn Lab.new(parent: Path, take scratch: Scratch) -> Lab { Lab { parent, scratch } }
@@ -51,7 +45,6 @@ pub type Trial {
   spare: Child?,
   versions: Map<Actor, Version> = Map(),
   events: Sequence = [],
-  lapses: List<Lapse> = [],
 }
 
 pub fn mishap_in<E>(script: fn() fails E | Mishap) -> Mishap? {
@@ -75,8 +68,7 @@ pub fn Lab.attempt<E>(
   failure = mishap_in(() => script(edit trial))
   for actor in Actor.all { trial.end_writer(actor) }
   if not trial.folder().exists(trial.name(:witness)) { fail Disturbed {} }
-  (lapses, released) = (take trial.lapses, take trial.spare)
-  @lapses += lapses
+  released = take trial.spare
   @spare = released
   _ = @scratch.sweep()
   failure
@@ -91,6 +83,8 @@ pub fn Trial.path(self, role: Role) -> Path {
 }
 
 fn Trial.place(self, role: Role) -> system.At { @folder().handle.below(@name(role)) }
+
+pub fn Trial.look(self, role: Role) -> Sighting { reader.look(@place(role)) }
 
 // Makes a file that's there before the trial starts.
 fn Trial.put(self, role: Role, contents: [u8]) {
@@ -161,32 +155,29 @@ pub fn Trial.ask(edit self, actor: Actor, step: Step) -> Answer {
 
 pub fn describe(actor: Actor, step: Step) -> Text { "{actor.title}: {step.title()}" }
 
-fn Trial.take_step(edit self, actor: Actor, step: Step) {
+pub fn Trial.take_step(edit self, actor: Actor, step: Step) {
   match @ask(actor, step) {
     :done => @note(describe(actor, step))
     :held(why) | :failed(why) => fail @ending_in("{describe(actor, step)}: fails, {why}")
   }
 }
 
-// A step that puts one whole version in the place of another. If the reader finds anything but
-// those two, that's the folder's doing, whatever steps came before.
-data Swap { feature: Feature, versions: List<Sighting> }
-
-// Returns the swap that this step would be now, if its feature is still trusted.
-fn Trial.swap_by(self, actor: Actor, step: Step) -> Swap? {
-  (source, feature) = try step.swaps_in()
-  if not @lab.trusted.has(feature) { return none }
-  versions = [Role.document, actor.file(source)].map(role => reader.look(@place(role)))
-  if versions.all(seen => seen is :whole(_)) { Swap { feature, versions } } else { none }
+// Has a writer carry out steps, all of which have to succeed.
+pub fn Trial.run(edit self, actor: Actor, steps: [Step]) {
+  for step in steps { @take_step(actor, step) }
 }
 
-// Has a writer carry out a step while the reader keeps reading the document, and reads it once more
-// afterward. Returns the sequence, if the reader saw anything but a whole version.
-fn Trial.watch_step(edit self, actor: Actor, step: Step, swap: Swap?) -> Mishap? {
+// What went wrong in a step that the reader watched. Both can happen in the same step.
+pub data Watched {
+  refusal: Mishap?,      // The step failed.
+  disturbance: Mishap?,  // The reader saw something that wasn't allowed.
+}
+
+// Has a writer carry out a step while the reader keeps reading the document.
+pub fn Trial.watch_step(edit self, actor: Actor, step: Step, allowed: [Sighting]) -> Watched {
   document = @place(:document)
-  allowed = swap?.versions else [:whole(:original), @saved_by(actor)]
   var during: Sighting? = none
-  refusal = mishap_in(
+  failure = mishap_in(
     () => tasks.cancel_when_with(
       edit during,
       () => @take_step(actor, step),
@@ -194,37 +185,27 @@ fn Trial.watch_step(edit self, actor: Actor, step: Step, swap: Swap?) -> Mishap?
     )
   )
 
-  // Some shares refuse to replace a file that's open, so the reader may be the cause.
-  if refusal is some(found) {
-    @note("{found.sequence.last() else ""}, while a reader watches")
-  }
-
-  after = reader.look(document)
-  mishap = if allowed.has(after) {
-    during.map(seen => @ending_in("reader: reads the document during that step and {seen.title()}"))
-  } else {
-    @ending_in("reader: reads the document and {after.title()}")
-  }
-
-  if swap is some(failed) and mishap is some(found) {
-    @lapses.push(Lapse { feature: failed.feature, sequence: found.sequence })
-  }
-
-  if refusal is not none { fail Mishap { sequence: @events } }
-  mishap
+  refusal = failure.map(found => @note_watched_refusal(found))
+  Watched { refusal, disturbance: @disturbance(during, allowed) }
 }
 
-// Has a writer carry out steps, all of which have to succeed. The reader watches each swap.
-pub fn Trial.run(edit self, actor: Actor, steps: [Step]) {
-  for step in steps {
-    swap = @swap_by(actor, step)
-    if swap is none { @take_step(actor, step) } else { _ = @watch_step(actor, step, swap) }
-  }
+// Some shares refuse to replace a file that's open, so the reader may be the cause.
+fn Trial.note_watched_refusal(edit self, refusal: Mishap) -> Mishap {
+  @note("{refusal.sequence.last() else ""}, while a reader watches")
+  Mishap { sequence: @events }
 }
 
-// Has the first writer carry out a step, which the reader watches whatever it is.
-pub fn Trial.run_watched(edit self, step: Step) -> Mishap? {
-  @watch_step(:first_writer, step, @swap_by(:first_writer, step))
+// Reads the document once more. If it's still wrong, that's reported, and not what was seen during
+// the step.
+fn Trial.disturbance(self, during: Sighting?, allowed: [Sighting]) -> Mishap? {
+  if @check(:document, allowed) is some(lasting) { return lasting }
+  during.map(seen => @ending_in("reader: reads the document during that step and {seen.title()}"))
+}
+
+// Ends the trial unless the step succeeds, and the reader only finds one of these meanwhile.
+pub fn Trial.confirm_unseen(edit self, actor: Actor, step: Step, allowed: [Sighting]) {
+  watched = @watch_step(actor, step, allowed)
+  if (watched.refusal else watched.disturbance) is some(mishap) { fail mishap }
 }
 
 fn Trial.end_writer(edit self, actor: Actor) {
@@ -242,7 +223,7 @@ pub fn Trial.kill(edit self, actor: Actor) {
 
 // Returns the sequence, unless the reader finds one of these.
 pub fn Trial.check(self, role: Role, allowed: [Sighting]) -> Mishap? {
-  seen = reader.look(@place(role))
+  seen = @look(role)
   if allowed.has(seen) { none } else { @ending_in("reader: reads {role.title} and {seen.title()}") }
 }
 

@@ -9,6 +9,7 @@ with Fs, Disk, FileInfo, FileControl = FakeDisk.new(),
   Net = FakeStreams.new()
 
 const replace_step: Step = :replace(:draft, :document)
+const old_or_new: List<Sighting> = [:whole(:original), :whole(:long)]
 
 fn test_run() -> Run { Run(Owner { machine: "desk", pid: 12, start_time: 34 }, 7) }
 
@@ -20,7 +21,7 @@ fn lab_with_writers(take then: List<ScriptStep>) -> Lab {
 }
 
 fn watch_replace(edit lab: Lab) -> Sequence? {
-  lab.attempt(trial => if trial.run_watched(replace_step) is some(mishap) { fail mishap })?.sequence
+  lab.attempt(trial => trial.confirm_unseen(:first_writer, replace_step, old_or_new))?.sequence
 }
 
 // Takes the first trial's document away for a moment, as a share that renames in two parts would.
@@ -51,6 +52,18 @@ test "a step that's refused while the reader watches says so" {
     == "writer: rename the draft over the document: fails, in use, while a reader watches"
 }
 
+test "a step that's refused can disturb the reader all the same" {
+  var lab = lab_with_writers([:stdout("\{\"failed\":\"no room\"}\n"), :read_to_end])
+  refused = "writer: rename the draft over the document: fails, no room, while a reader watches"
+  _ = lab.attempt(trial => {
+    Fs.files.swap_remove("{test_run().folder_name}/{trial.name(:document)}")
+    watched = trial.watch_step(:first_writer, replace_step, old_or_new)
+    expect watched.refusal?.sequence == [refused]
+    expect watched.disturbance?.sequence
+      == [refused, "reader: reads the document and finds it missing"]
+  })
+}
+
 test "a document that's still wrong after the step is reported as that" {
   var lab = lab_with_writers([:stdout("\"done\"\n"), :read_to_end])
   (contents, finding) = each(
@@ -60,7 +73,7 @@ test "a document that's still wrong after the step is reported as that" {
 
   mishap = lab.attempt(trial => {
     Fs.files["{test_run().folder_name}/{trial.name(:document)}"] = contents
-    if trial.run_watched(replace_step) is some(mishap) { fail mishap }
+    trial.confirm_unseen(:first_writer, replace_step, old_or_new)
   })
 
   expect mishap?.sequence.last() == "reader: reads the document and {finding}"
@@ -70,7 +83,7 @@ test "a document that can't be read is neither whole nor missing" {
   var lab = lab_with_writers([:stdout("\"done\"\n"), :read_to_end])
   _ = lab.attempt(trial => {
     Fs.denied = ["{test_run().folder_name}/{trial.name(:document)}"]
-    expect trial.run_watched(replace_step) is not none
+    expect trial.watch_step(:first_writer, replace_step, old_or_new).disturbance is not none
     expect trial.check(:document, [:missing]) is not none
     Fs.denied = []
   })

@@ -1,0 +1,119 @@
+// Carries out one way's saves and recoveries in trials, and collects what those trials find.
+import ./evidence { Check, Evidence, Finding, Lapse, Results }
+import ./features { Feature }
+import ./histories { History }
+import ./names { Role }
+import ./needs { Need }
+import ./reader { Sighting }
+import ./steps { Lock, Step }
+import ./trial { Mishap, Trial, Watched }
+import ./ways { Way }
+import ./writer { Actor }
+
+pub data Kill { history: History, steps_done: Size }
+
+pub type WayTester {
+  pub readonly way: Way,
+  working: List<Feature>,  // As far as was known before this way's trials.
+  pub readonly results: Results = Results {},
+  pub to_recover: List<Kill> = [],  // The kills that left the recovery something to do.
+}
+
+pub fn WayTester.new(take way: Way, evidence: Evidence) -> WayTester {
+  WayTester { way, working: Feature.all.filter(feature => evidence.shows(feature)) }
+}
+
+pub fn WayTester.record(
+  edit self,
+  need: Need,
+  steps_done: Int,
+  take mishap: Mishap?,
+  killed_in: History? = none,
+) {
+  finding: Finding = if mishap is some(found) { :failed(found.sequence) } else { :worked }
+  @results.checks.push(Check { need, steps_done, killed_in, finding })
+}
+
+// A step that puts one whole version in the place of another. If the reader finds anything but
+// those two, that's the folder's doing, whatever steps came before.
+data Swap { feature: Feature, versions: List<Sighting> }
+
+// Returns the swap that this step would be now, unless its feature is known not to work.
+fn WayTester.swap_by(self, trial: Trial, actor: Actor, step: Step) -> Swap? {
+  (source, feature) = try step.swaps_in()
+  if not @working.has(feature) { return none }
+  versions = [Role.document, actor.file(source)].map(role => trial.look(role))
+  if versions.all(seen => seen is :whole(_)) { Swap { feature, versions } } else { none }
+}
+
+// A reader that a swap disturbs is a lapse of its feature, even if the step is then refused.
+fn WayTester.watch_swap(
+  edit self,
+  edit trial: Trial,
+  actor: Actor,
+  step: Step,
+  swap: Swap,
+) -> Watched {
+  watched = trial.watch_step(actor, step, swap.versions)
+  if watched.disturbance is some(mishap) {
+    @results.lapses.push(Lapse { feature: swap.feature, sequence: mishap.sequence })
+  }
+
+  watched
+}
+
+// Has a writer carry out steps, all of which have to succeed. The reader watches each swap.
+pub fn WayTester.run(edit self, edit trial: Trial, actor: Actor, steps: [Step]) {
+  for step in steps {
+    if @swap_by(trial, actor, step) is some(swap) {
+      if @watch_swap(edit trial, actor, step, swap).refusal is some(mishap) { fail mishap }
+    } else {
+      trial.take_step(actor, step)
+    }
+  }
+}
+
+// Has the first writer carry out a step of a document's first save, which the reader watches
+// whatever it is. Returns the sequence, if the reader saw anything but a whole version.
+pub fn WayTester.run_watched(edit self, edit trial: Trial, step: Step) -> Mishap? {
+  watched = if @swap_by(trial, :first_writer, step) is some(swap) {
+    @watch_swap(edit trial, :first_writer, step, swap)
+  } else {
+    trial.watch_step(:first_writer, step, [:whole(:original), trial.saved_by(:first_writer)])
+  }
+
+  if watched.refusal is some(mishap) { fail mishap }
+  watched.disturbance
+}
+
+// An application's next draft has a new name, but a writer's here doesn't. So one that it has left
+// has to go. If it won't, the next save or recovery runs into it.
+pub fn discard_draft(edit trial: Trial, actor: Actor) {
+  if trial.folder().exists(trial.name(actor.draft)) { _ = trial.ask(actor, :remove(:draft)) }
+}
+
+pub fn WayTester.recover_holding(edit self, edit trial: Trial, held: Lock?) {
+  if @way.recovery.is_empty() { return }
+  discard_draft(edit trial, :second_writer)
+  if held is some(lock) { trial.take_step(:second_writer, :lock(lock)) }
+  if trial.folder().exists(trial.name(:undo)) { @run(edit trial, :second_writer, @way.recovery) }
+  if held is some(lock) { trial.take_step(:second_writer, :unlock(lock)) }
+  discard_draft(edit trial, :second_writer)
+}
+
+pub fn WayTester.recover(edit self, edit trial: Trial) { @recover_holding(edit trial, @way.lock()) }
+
+// An application can't tell a finished save's undo copy from a killed one's.
+pub fn WayTester.needs_recovery(self, trial: Trial) -> Bool {
+  not @way.recovery.is_empty() and trial.folder().exists(trial.name(:undo))
+}
+
+// Carries out a whole save. What it leaves has to pass `check`, both before any recovery and after.
+pub fn WayTester.save<E>(edit self, edit trial: Trial, actor: Actor, check: fn(Trial) fails E) {
+  @run(edit trial, actor, @way.steps)
+  check(trial)
+  if @needs_recovery(trial) {
+    @recover(edit trial)
+    check(trial)
+  }
+}
