@@ -1,93 +1,18 @@
 // Puts ways of saving through their trials, and records a check for each need at each step.
 import file_details
-import ./evidence { Evidence, Results, has_failure }
+import ./evidence { Evidence, Results }
 import ./features { Feature }
-import ./histories { History }
+import ./histories { Kill }
+import ./kill_trials
 import ./names { Role }
 import ./needs { Need }
-import ./reader { Sighting }
 import ./samples { Version }
 import ./trial { Lab, Mishap, Trial, mishap_in }
-import ./way_tester { Kill, WayTester, discard_draft }
+import ./way_tester { WayTester }
 import ./ways { Way }
 
 // The writers' new files start as 0o600, so this can only come from the old document.
 const unusual_mode = 0o640
-
-// Saves as far as one step while the reader watches.
-fn save_watched(edit trial: Trial, steps_done: Size, edit tester: WayTester) {
-  steps = tester.way.steps
-  for at, step in steps[..steps_done] {
-    tester.record(:whole_for_readers, at + 1, tester.run_watched(edit trial, step))
-  }
-
-  if steps_done == steps.size {
-    tester.record(:saving, steps_done, trial.check(:document, [trial.saved_by(:first_writer)]))
-    tester.record(:keeps_previous, steps_done, trial.check(:backup, [:whole(:original)]))
-  }
-}
-
-// The steps don't say which version they write, so the sequence has to.
-fn begin_save(edit trial: Trial, version: Version, previous: Version) {
-  length = if version.bytes().size < previous.bytes().size { "shorter" } else { "longer" }
-  trial.assign(:first_writer, version)
-  trial.note("writer: begins to save {version.title}, which is {length}")
-}
-
-// Brings a trial to where the save that will be killed begins. Every trial starts as
-// `first_longer`.
-fn play_history(
-  edit trial: Trial,
-  edit tester: WayTester,
-  history: History,
-  contents_at: Role = :document,
-) {
-  if history is :first_longer { return }
-  if history.earlier is some(earlier) {
-    begin_save(edit trial, earlier, previous: :original)
-    tester.save(edit trial, :first_writer, saved => saved.confirm_saved(contents_at, :first_writer))
-    discard_draft(edit trial, :first_writer)
-  }
-
-  begin_save(edit trial, history.killed, history.previous())
-  trial.assign(:second_writer, history.next)
-}
-
-// Saves as far as one step, kills the writer there and starts another.
-fn kill_after(edit trial: Trial, history: History, steps_done: Size, edit tester: WayTester) {
-  play_history(edit trial, edit tester, history)
-  if history is :first_longer {
-    save_watched(edit trial, steps_done, edit tester)
-  } else {
-    steps = tester.way.steps
-    tester.run(edit trial, :first_writer, steps[..steps_done])
-  }
-
-  // A save that has finished may not be undone.
-  var allowed: List<Sighting> = [:whole(history.killed)]
-  if steps_done < tester.way.steps.size { allowed.push(:whole(history.previous())) }
-
-  trial.kill(:first_writer)
-  if tester.needs_recovery(trial) { tester.to_recover.push(Kill { history, steps_done }) }
-  recovery_mishap = mishap_in(() => tester.recover(edit trial))
-  damage = recovery_mishap else trial.check(:document, allowed)
-  tester.record(:survives_kill, steps_done, damage, history)
-  save_mishap = recovery_mishap else mishap_in(() => {
-    tester.save(edit trial, :second_writer, saved => saved.confirm_saved(:document, :second_writer))
-  })
-
-  tester.record(:saves_after_kill, steps_done, save_mishap, history)
-  if save_mishap is none { trial.release(:second_writer) }
-}
-
-// A Mishap that ends one of these trials came before the kill, so the save itself is at fault.
-fn kill_after_each_step(edit lab: Lab, history: History, edit tester: WayTester) {
-  last = tester.way.steps.size
-  for steps_done in 1..=last {
-    mishap = lab.attempt(trial => kill_after(edit trial, history, steps_done, edit tester))
-    if mishap is not none { tester.record(:saving, last, mishap) }
-  }
-}
 
 // A document that's in use has been saved before, so a save meets whatever the last one left.
 fn try_saving_twice(edit lab: Lab, edit tester: WayTester) {
@@ -202,10 +127,7 @@ fn save_with(edit trial: Trial, asset: Asset, edit tester: WayTester) {
 
 fn recover_with(edit trial: Trial, asset: Asset, edit tester: WayTester, kill: Kill) {
   give_asset(edit trial, asset)
-  play_history(edit trial, edit tester, kill.history, asset.contents_at)
-  steps = tester.way.steps
-  tester.run(edit trial, :first_writer, steps[..kill.steps_done])
-  trial.kill(:first_writer)
+  tester.save_until_killed(edit trial, kill, asset.contents_at)
 
   // A lock that the report doesn't tell a recovery to take can't be trusted to hold it back. One
   // that doesn't finish counts against the needs that are about kills.
@@ -222,12 +144,12 @@ fn recover_with(edit trial: Trial, asset: Asset, edit tester: WayTester, kill: K
 }
 
 // A finished save has to leave the document this, and so does each recovery that finishes.
-fn try_keeping(edit lab: Lab, asset: Asset, edit tester: WayTester) {
+fn try_keeping(edit lab: Lab, asset: Asset, edit tester: WayTester, to_recover: [Kill]) {
   save_mishap = lab.attempt(trial => save_with(edit trial, asset, edit tester), asset.contents_at)
   tester.record(asset.need, tester.way.steps.size, save_mishap)
 
   // What a step does to names and permissions doesn't depend on the versions' lengths.
-  for kill in tester.to_recover.filter(kill => kill.history is :first_longer | :later_longer) {
+  for kill in to_recover.filter(kill => kill.history.lengthens()) {
     mishap =
       lab.attempt(trial => recover_with(edit trial, asset, edit tester, kill), asset.contents_at)
     tester.record(asset.need, kill.steps_done, mishap, kill.history)
@@ -238,22 +160,16 @@ fn try_way(edit lab: Lab, way: Way, evidence: Evidence) -> Results {
   var tester = WayTester(way, evidence)
   last = way.steps.size
 
-  kill_after_each_step(edit lab, :first_longer, edit tester)
+  var to_recover = kill_trials.try_usual_history(edit lab, edit tester)
   try_saving_twice(edit lab, edit tester)
-
-  // A way that doesn't save is rejected for that alone, and can't give a document its history.
-  for history in History.all {
-    if history is not :first_longer and not has_failure(tester.results.checks, :saving) {
-      kill_after_each_step(edit lab, history, edit tester)
-    }
-  }
+  to_recover += kill_trials.try_other_histories(edit lab, edit tester)
 
   if lab.attempt(trial => race_writers(edit trial, edit tester)) is some(mishap) {
     tester.record(:one_writer, last, mishap)
   }
 
   for asset in Asset.all {
-    if evidence.shows(asset.feature) { try_keeping(edit lab, asset, edit tester) }
+    if evidence.shows(asset.feature) { try_keeping(edit lab, asset, edit tester, to_recover) }
   }
 
   tester.results

@@ -30,6 +30,8 @@ pub const max_bytes = samples.map(sample => sample.size).max() else 0
 
 pub fn Version.bytes(self) -> [u8] { samples[Int(self)].bytes }
 
+pub fn Version.is_longer_than(self, other: Version) -> Bool { @bytes().size > other.bytes().size }
+
 // Returns true if the tester could have written every one of these bytes. That includes a part of
 // a version, and the zeros or the mixture of versions that a power cut may leave.
 pub fn is_test_data(bytes: [u8]) -> Bool {

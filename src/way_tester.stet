@@ -1,22 +1,20 @@
 // Carries out one way's saves and recoveries in trials, and collects what those trials find.
 import ./evidence { Check, Evidence, Finding, Lapse, Results }
 import ./features { Feature }
-import ./histories { History }
+import ./histories { History, Kill }
 import ./names { Role }
 import ./needs { Need }
 import ./reader { Sighting }
+import ./samples { Version }
 import ./steps { Lock, Step }
 import ./trial { Mishap, Trial, Watched }
 import ./ways { Way }
 import ./writer { Actor }
 
-pub data Kill { history: History, steps_done: Size }
-
 pub type WayTester {
   pub readonly way: Way,
   working: List<Feature>,  // As far as was known before this way's trials.
   pub readonly results: Results = Results {},
-  pub to_recover: List<Kill> = [],  // The kills that left the recovery something to do.
 }
 
 pub fn WayTester.new(take way: Way, evidence: Evidence) -> WayTester {
@@ -88,7 +86,7 @@ pub fn WayTester.run_watched(edit self, edit trial: Trial, step: Step) -> Mishap
 
 // An application's next draft has a new name, but a writer's here doesn't. So one that it has left
 // has to go. If it won't, the next save or recovery runs into it.
-pub fn discard_draft(edit trial: Trial, actor: Actor) {
+fn discard_draft(edit trial: Trial, actor: Actor) {
   if trial.folder().exists(trial.name(actor.draft)) { _ = trial.ask(actor, :remove(:draft)) }
 }
 
@@ -116,4 +114,38 @@ pub fn WayTester.save<E>(edit self, edit trial: Trial, actor: Actor, check: fn(T
     @recover(edit trial)
     check(trial)
   }
+}
+
+// The steps don't say which version they write, so the sequence has to.
+fn announce(edit trial: Trial, version: Version, previous: Version) {
+  length = if version.is_longer_than(previous) { "longer" } else { "shorter" }
+  trial.note("writer: begins to save {version.title}, which is {length}")
+}
+
+// Brings a trial to where the save that will be killed begins.
+fn WayTester.play_history(edit self, edit trial: Trial, history: History, contents_at: Role) {
+  if history.earlier is some(earlier) {
+    trial.assign(:first_writer, earlier)
+    announce(edit trial, earlier, previous: :original)
+    @save(edit trial, :first_writer, saved => saved.confirm_saved(contents_at, :first_writer))
+    discard_draft(edit trial, :first_writer)
+  }
+
+  trial.assign(:first_writer, history.killed)
+  trial.assign(:second_writer, history.next)
+  if history.is_announced { announce(edit trial, history.killed, history.previous()) }
+}
+
+// Plays the kill's history, saves as far as its step and kills the writer there. `contents_at` is
+// the file that the document's name leads to.
+pub fn WayTester.save_until_killed(
+  edit self,
+  edit trial: Trial,
+  kill: Kill,
+  contents_at: Role = :document,
+) {
+  @play_history(edit trial, kill.history, contents_at)
+  steps = @way.steps
+  @run(edit trial, :first_writer, steps[..kill.steps_done])
+  trial.kill(:first_writer)
 }
