@@ -13,9 +13,8 @@ fn check_restart(edit trial: Trial, edit tester: WayTester, kill: Kill) {
 
   recovery_mishap = mishap_in(() => tester.recover(edit trial))
   damage = recovery_mishap else trial.check(:document, allowed)
-  save_mishap = recovery_mishap else mishap_in(() => {
-    tester.save(edit trial, :second_writer, saved => saved.confirm_saved(:document, :second_writer))
-  })
+  save_mishap =
+    recovery_mishap else mishap_in(() => tester.save_to(edit trial, :second_writer, :document))
 
   tester.record(:survives_kill, kill.steps_done, damage, kill.history)
   tester.record(:saves_after_kill, kill.steps_done, save_mishap, kill.history)

@@ -3,10 +3,13 @@ import json
 import system { FsError }
 import server/scenarios { read_file_bytes, run_command, write_file }
 import ./faulty_folder { Fault, SwapCall, lacking, report_with, rows, trials_with, with_fault }
+import ./features { Feature }
 import ./methods { Method }
-import ./names { Owner, Run }
+import ./names { Owner, Role, Run }
+import ./needs { Need }
 import ./needs_file { entry, run_for }
 import ./sample_steps { write_draft }
+import ./samples { Version }
 import ./steps { Step }
 import ./writer { Actor, Order }
 

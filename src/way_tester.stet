@@ -13,7 +13,7 @@ import ./writer { Actor }
 
 pub type WayTester {
   pub readonly way: Way,
-  working: List<Feature>,  // As far as was known before this way's trials.
+  pub readonly working: List<Feature>,  // As far as was known before this way's trials.
   pub readonly results: Results = Results {},
 }
 
@@ -107,13 +107,24 @@ pub fn WayTester.needs_recovery(self, trial: Trial) -> Bool {
 }
 
 // Carries out a whole save. What it leaves has to pass `check`, both before any recovery and after.
-pub fn WayTester.save<E>(edit self, edit trial: Trial, actor: Actor, check: fn(Trial) fails E) {
+// Returns true if a recovery ran.
+pub fn WayTester.save<E>(
+  edit self,
+  edit trial: Trial,
+  actor: Actor,
+  check: fn(Trial) fails E,
+) -> Bool {
   @run(edit trial, actor, @way.steps)
   check(trial)
-  if @needs_recovery(trial) {
-    @recover(edit trial)
-    check(trial)
-  }
+  if not @needs_recovery(trial) { return false }
+  @recover(edit trial)
+  check(trial)
+  true
+}
+
+// Carries out a whole save, which has to leave the writer's version in this file.
+pub fn WayTester.save_to(edit self, edit trial: Trial, actor: Actor, role: Role) {
+  _ = @save(edit trial, actor, saved => saved.confirm_saved(role, actor))
 }
 
 // The steps don't say which version they write, so the sequence has to.
@@ -127,7 +138,7 @@ fn WayTester.play_history(edit self, edit trial: Trial, history: History, conten
   if history.earlier is some(earlier) {
     trial.assign(:first_writer, earlier)
     announce(edit trial, earlier, previous: :original)
-    @save(edit trial, :first_writer, saved => saved.confirm_saved(contents_at, :first_writer))
+    @save_to(edit trial, :first_writer, contents_at)
     discard_draft(edit trial, :first_writer)
   }
 
