@@ -106,7 +106,7 @@ fn try_keeping(edit lab: Lab, asset: Asset, edit tester: WayTester, to_recover: 
   for kill in to_recover.filter(kill => kill.history.lengthens()) {
     mishap =
       lab.attempt(trial => recover_with(edit trial, asset, edit tester, kill), asset.contents_at)
-    tester.record(asset.need, kill.steps_done, mishap, kill.history)
+    tester.record_kill(kill, [(asset.need, mishap)])
   }
 }
 

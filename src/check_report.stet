@@ -43,13 +43,8 @@ fn methods_section(evidence: Evidence) -> Text {
   var key: List<List<Text>> = tried.map(need => [need.heading, need.name, needs.meaning(need)])
   key.push(["-", "not tried", "something that it relies on doesn't work here"])
 
-  // A kill that's checked for saves_after_kill is checked for survives_kill too.
-  kills = Method.all.sum(method => {
-    evidence.checks_of(method.way())
-      .count(check => check.killed_in is not none and check.need is not :saves_after_kill)
-  })
-
-  "HOW THE METHODS DID ({kills.with_noun("writer", "writers")} killed, one after each step)\n"
+  writers = evidence.kill_count.with_noun("writer", "writers")
+  "HOW THE METHODS DID ({writers} killed, one after each step)\n"
     + "{table_of(rows)}\n{table_of(key)}"
 }
 

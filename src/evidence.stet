@@ -32,13 +32,14 @@ pub fn has_failure(checks: [Check], need: Need) -> Bool {
 pub data Lapse { feature: Feature, sequence: Sequence }
 
 // What the trials of one way found.
-pub data Results { checks: List<Check> = [], lapses: List<Lapse> = [] }
+pub data Results { checks: List<Check> = [], lapses: List<Lapse> = [], kill_count: Size = 0 }
 
 pub data Evidence {
   // What each probe found, unless a trial has since ruled its feature out.
   features: Map<Feature, Finding> = Map(),
   precision: Precision? = none,
   checks: Map<Way, List<Check>> = Map(),
+  kill_count: Size = 0,  // Of all the ways that were tried.
 }
 
 pub fn Evidence.shows(self, feature: Feature) -> Bool { @features.get(feature) is some(:worked) }
@@ -57,6 +58,7 @@ fn Evidence.rule_out(edit self, feature: Feature, take sequence: Sequence) {
 // The checks count for just this way. A lapse counts against every way, tried or not.
 pub fn Evidence.add(edit self, way: Way, take results: Results) {
   for lapse in results.lapses { @rule_out(lapse.feature, lapse.sequence) }
+  @kill_count += results.kill_count
   @checks[way] = results.checks
 }
 

@@ -16,8 +16,7 @@ fn check_restart(edit trial: Trial, edit tester: WayTester, kill: Kill) {
   save_mishap =
     recovery_mishap else mishap_in(() => tester.save_to(edit trial, :second_writer, :document))
 
-  tester.record(:survives_kill, kill.steps_done, damage, kill.history)
-  tester.record(:saves_after_kill, kill.steps_done, save_mishap, kill.history)
+  tester.record_kill(kill, [(:survives_kill, damage), (:saves_after_kill, save_mishap)])
   if save_mishap is none { trial.release(:second_writer) }
 }
 

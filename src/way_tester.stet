@@ -21,15 +21,26 @@ pub fn WayTester.new(take way: Way, evidence: Evidence) -> WayTester {
   WayTester { way, working: Feature.all.filter(feature => evidence.shows(feature)) }
 }
 
-pub fn WayTester.record(
-  edit self,
-  need: Need,
-  steps_done: Int,
-  take mishap: Mishap?,
-  killed_in: History? = none,
-) {
-  finding: Finding = if mishap is some(found) { :failed(found.sequence) } else { :worked }
-  @results.checks.push(Check { need, steps_done, killed_in, finding })
+fn finding_from(take mishap: Mishap?) -> Finding {
+  if mishap is some(found) { :failed(found.sequence) } else { :worked }
+}
+
+// Records how a need fared in a save that wasn't killed.
+pub fn WayTester.record(edit self, need: Need, steps_done: Int, take mishap: Mishap?) {
+  @results.checks.push(Check { need, steps_done, finding: finding_from(mishap) })
+}
+
+// Records one trial of a kill, and how each need fared that it checked.
+pub fn WayTester.record_kill(edit self, kill: Kill, outcomes: [(Need, Mishap?)]) {
+  @results.kill_count += 1
+  for (need, mishap) in outcomes {
+    @results.checks.push(Check {
+      need,
+      steps_done: kill.steps_done,
+      killed_in: kill.history,
+      finding: finding_from(mishap),
+    })
+  }
 }
 
 // A step that puts one whole version in the place of another. If the reader finds anything but
